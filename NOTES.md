@@ -1,0 +1,15 @@
+# Notes
+
+## Open questions
+- **Is distance a difference or a factor?** It's taken as the plain difference, so 59:1 and 61:1 are equally far from 60:1.
+- **What is a chain's shaft spacing?** It depends on the chain's length, which the spec doesn't give. The program gives the shortest loop that works, and its spacing. Chain and shafts aren't counted as parts.
+- **Must the first part fit the motor, and the last the arm?** The spec gives neither shaft, so any hole is allowed at both ends, and both are shown.
+- **Are idlers wanted?** They're left out. Each stage has two parts of its own.
+
+## Rules that must always hold
+1. No arrangement uses more of a part than we own.
+2. Gears that mesh have the same tooth size, and so do sprockets on one chain. A gear never drives a sprocket.
+3. Parts that share a shaft have the same hole.
+4. An arrangement's ratio is exactly what its teeth give, and a closer one is never listed below one that's farther from the target.
+5. Every arrangement of one to three stages that we could build can be reached, and a stage never hides a better finish than the one shown for it.
+6. What's printed is the arrangement that I chose, with the right direction and shaft spacing.
