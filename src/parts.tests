@@ -1,0 +1,29 @@
+test "a tooth size is the same however it's written" {
+  expect parse_tooth_size(:gear, each("20DP", " 20 dp ", "DP20", "20.0DP")) == :diametral_pitch(20)
+  expect parse_tooth_size(:gear, each("M0.8", "0.8 mod", "Module 0.80")) == :metric_module(0.8)
+  expect parse_tooth_size(:sprocket, each("#25", "25")) == :numbered_chain(:number_25)
+  expect parse_tooth_size(:sprocket, each("8mm", "8 MM")) == :metric_chain(8)
+}
+
+test "a tooth size that's unclear, or is for the other kind of part, is refused" {
+  expect parse_tooth_size(:gear, each("", "20", "0DP", "-20DP", "M0.8001", "#25", "8mm")) is none
+  expect parse_tooth_size(:sprocket, each("", "#26", "0mm", "20DP", "M1")) is none
+}
+
+test "a tooth size's text reads back the same" (size: ToothSize) {
+  expect parse_tooth_size(size.kind(), "{size}") == size
+}
+
+test "capitals, spaces and inch marks don't make a different hole" {
+  expect parse_hole(each("1/2 hex", `1/2" Hex`, "1/2” hex", " 1/2HEX ")) == Hole("1/2 hex")
+  expect parse_hole("8mm") == parse_hole("8  mm")
+}
+
+test "different holes stay different" {
+  expect parse_hole("1 1/16") != parse_hole("11/16")
+  expect parse_hole("1/2 hex") != parse_hole("1/2 round")
+}
+
+test "a hole can't be blank, or hold a terminal's control codes" {
+  expect parse_hole(each("", ` " `, "hex\x1b[2J")) is none
+}
