@@ -3,7 +3,7 @@
 // Fewer teeth don't make a wheel. The upper limit lets three stages multiply out within a Ratio.
 pub type Teeth = Int where 3 <= it <= 10_000
 
-type Thousandths = Decimal(3)
+pub type Thousandths = Decimal(3)
 pub type Measure = Thousandths where it > 0
 
 pub type Kind = gear | sprocket
