@@ -1,4 +1,5 @@
 // Helpers that several modules' tests share.
+import ./arrangement { Arrangement, Stage }
 import ./inventory { Inventory }
 import ./parts { Hole, Part, Teeth }
 
@@ -12,4 +13,20 @@ pub fn gear(teeth: Teeth, hole: Str = "hex") -> Part {
 
 pub fn sprocket(teeth: Teeth, hole: Str = "hex") -> Part {
   Part { teeth, tooth_size: :numbered_chain(:number_25), hole: Hole(hole) }
+}
+
+pub fn stage_of(driver: Part, driven: Part) -> Stage {
+  Stage.between(Frozen.of(driver), Frozen.of(driven)) else panic("those parts don't mesh")
+}
+
+// Builds from an inventory that has just these parts, which come as a driver and then its driven.
+pub fn arrangement_of(used: [Part]) -> Arrangement {
+  var counts = Map<Part, Size>()
+  for part in used { counts.get_or_insert(part, 0) += 1 }
+  var built = Arrangement.bare_motor(Frozen.of(Inventory { counts }))
+  for pair in used.chunks(2) {
+    built = built.followed_by(stage_of(pair[0], pair[1])) else panic("that can't be built")
+  }
+
+  built
 }

@@ -1,0 +1,101 @@
+// Stages, and arrangements of them. Their rules are claims on their types, so no other module can
+// make one that the team couldn't build.
+import ./inventory { Inventory }
+import ./parts { Kind, Part }
+import ./ratio { Ratio }
+
+pub const max_stages = 3
+
+// Two gears in mesh, or two sprockets on a chain. The driver is on the motor's side.
+pub type Stage { pub readonly driver: Frozen<Part>, pub readonly driven: Frozen<Part> }
+  claim @driver.tooth_size == @driven.tooth_size
+  claim @driver.tooth_size.kind() == @driven.tooth_size.kind()
+
+pub fn Stage.between(driver: Frozen<Part>, driven: Frozen<Part>) -> Stage? {
+  claim (result is not none) == (driver.tooth_size == driven.tooth_size)
+  claim if result is some(stage) { stage.driver == driver and stage.driven == driven }
+
+  if driver.tooth_size == driven.tooth_size { Stage { driver, driven } } else { none }
+}
+
+pub fn Stage.kind(self) -> Kind { @driver.tooth_size.kind() }
+
+pub fn Stage.ratio(self) -> Ratio { Ratio { motor: @driven.teeth, output: @driver.teeth } }
+
+// Stages in order from the motor. Each one's driven part shares a shaft with the next one's driver.
+pub type Arrangement { pub readonly inventory: Frozen<Inventory>, pub readonly stages: List<Stage> }
+  claim is_buildable(@stages, @inventory.value)
+
+spec fn is_buildable(stages: [Stage], inventory: Inventory) -> Bool {
+  stages.size <= 3
+    and (every i in 1..stages.size { stages[i - 1].driven.hole == stages[i].driver.hole })
+    and every part: Part {
+      times_used(stages, part) <= (inventory.counts.get(part) else 0)
+    }
+}
+
+spec fn times_used(stages: [Stage], part: Part) -> Int {
+  stages.count(stage => stage.driver.value == part)
+    + stages.count(stage => stage.driven.value == part)
+}
+
+// The motor by itself, which every arrangement starts from.
+pub fn Arrangement.bare_motor(inventory: Frozen<Inventory>) -> Arrangement {
+  claim result.stages.is_empty() and identical(result.inventory, inventory)
+
+  Arrangement { inventory, stages: [] }
+}
+
+// Returns none if the result couldn't be built.
+pub fn Arrangement.followed_by(self, stage: Stage) -> Arrangement? {
+  claim (result is not none) == is_buildable(@stages + [stage], @inventory.value)
+  claim if result is some(longer) {
+    longer.stages == @stages + [stage] and identical(longer.inventory, @inventory)
+  }
+
+  if @stages.size == max_stages { return none }
+  if @stages.last() is some(last) and last.driven.hole != stage.driver.hole { return none }
+  stages = @stages + [stage]
+  if count_uses(stages, stage.driver.value) > @inventory.owned(stage.driver.value) { return none }
+  if count_uses(stages, stage.driven.value) > @inventory.owned(stage.driven.value) { return none }
+  Arrangement { inventory: @inventory, stages }
+}
+
+fn count_uses(stages: [Stage], part: Part) -> Int {
+  claim result == times_used(stages, part)
+
+  var uses_so_far = 0
+  for stage in stages {
+    if stage.driver.value == part { uses_so_far += 1 }
+    if stage.driven.value == part { uses_so_far += 1 }
+  }
+
+  uses_so_far
+}
+
+// The product of the driven parts' teeth, and the product of the drivers'.
+pub spec fn driven_product(stages: [Stage]) -> Int {
+  last = stages.last() else return 1
+  driven_product(stages[..stages.size - 1]) * last.driven.teeth
+}
+
+pub spec fn driver_product(stages: [Stage]) -> Int {
+  last = stages.last() else return 1
+  driver_product(stages[..stages.size - 1]) * last.driver.teeth
+}
+
+pub fn Arrangement.ratio(self) -> Ratio {
+  claim result.motor == driven_product(@stages) and result.output == driver_product(@stages)
+
+  var ratio = Ratio { motor: 1, output: 1 }
+  for stage in @stages { ratio = ratio.times(stage.ratio()) }
+  ratio
+}
+
+// How the output turns compared with the motor, when both are seen from the same side.
+pub type Direction = same | opposite
+
+// Gears in mesh turn opposite ways, and sprockets on a chain turn the same way.
+pub fn Arrangement.direction(self) -> Direction {
+  if @stages.count(stage => stage.kind() is :gear) % 2 == 0 { :same } else { :opposite }
+}
