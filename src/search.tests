@@ -1,0 +1,153 @@
+import ./fixtures { gear, inventory_of, sprocket }
+import ./parts { Part, Teeth }
+
+fn teeth_of(way: Arrangement) -> Text {
+  way.stages.map(stage => "{stage.driver.teeth}>{stage.driven.teeth}").join(" ")
+}
+
+fn first_stages(lines: [Str], target: Str) -> List<Text> {
+  catalog = Catalog.new(inventory_of(lines))
+  catalog.ways_to_finish(catalog.bare_motor, ratio.parse(target)).map(way => teeth_of(way))
+}
+
+test "each first stage is listed once, with its best finish" {
+  expect first_stages(["gear,10,20DP,hex,2", "gear,40,20DP,hex,2"], "15")
+    == ["10>40 10>40", "10>10", "40>40", "40>10 10>40"]
+}
+
+test "a tie goes to fewer stages, and then to fewer teeth" {
+  lines: List<Str> = [
+    "gear,80,20DP,hex,1", "gear,40,20DP,hex,1", "gear,20,20DP,hex,2", "gear,10,20DP,hex,2",
+  ]
+  expect first_stages(lines, "4")[..3] == ["10>40", "20>80", "10>20 10>20"]
+}
+
+test "there's nothing to list if no two parts go together" {
+  expect first_stages([], "60").is_empty()
+  expect first_stages(["gear,12,20DP,hex,1", "gear,60,32DP,hex,1", "gear,60,20DP,hex,0"], "60")
+    .is_empty()
+}
+
+test "the largest parts and the most extreme targets are handled exactly" {
+  lines: List<Str> = ["gear,3,20DP,hex,6", "gear,9999,20DP,hex,6", "gear,10000,20DP,hex,6"]
+  expect first_stages(lines, "1000000000000")[0] == "3>10000 3>10000 3>10000"
+  expect first_stages(lines, "1:1000000000000")[0] == "10000>3 10000>3 10000>3"
+  expect first_stages(lines, "1000000000000:999999999999")[0] == "3>3"
+}
+
+// A slow model, written from the spec. It lists every arrangement as its parts, from the motor on.
+
+fn model_arrangements(pile: [Part]) -> List<List<Part>> {
+  var complete = List<List<Part>>(), partial: List<List<Part>> = [[]]
+  for length in 1..=6 {
+    var longer = List<List<Part>>()
+    for used in partial {
+      for part in Set.of(pile) {
+        if model_fits(pile, used, part) { longer.push(used + [part]) }
+      }
+    }
+
+    if length % 2 == 0 { complete.extend(longer) }
+    partial = longer
+  }
+
+  complete
+}
+
+fn model_fits(pile: [Part], used: [Part], part: Part) -> Bool {
+  if used.count(other => other == part) == pile.count(other => other == part) { return false }
+  previous = used.last() else return true
+  if used.size % 2 == 1 {
+    previous.tooth_size == part.tooth_size
+  } else {
+    previous.hole == part.hole
+  }
+}
+
+// The distance from the target, as a numerator and a denominator.
+fn model_distance(used: [Part], target: Ratio) -> (Int, Int) {
+  var drivers = 1, driven = 1
+  for at, part in used {
+    if at % 2 == 0 { drivers *= part.teeth } else { driven *= part.teeth }
+  }
+
+  ((driven * target.output - target.motor * drivers).abs(), drivers * target.output)
+}
+
+fn model_is_better(a: [Part], b: [Part], target: Ratio) -> Bool {
+  (a_over, a_under) = model_distance(a, target)
+  (b_over, b_under) = model_distance(b, target)
+  (a_over * b_under, a.size, a.sum(part => Int(part.teeth)))
+    < (b_over * a_under, b.size, b.sum(part => Int(part.teeth)))
+}
+
+fn parts_of(stages: [Stage]) -> List<Part> {
+  var used = List<Part>()
+  for stage in stages { used.extend([stage.driver.value, stage.driven.value]) }
+  used
+}
+
+// Opens every row below `opened`. `finishes` is the model's arrangements that begin with it.
+fn check_against_model(
+  catalog: Catalog,
+  opened: Arrangement,
+  finishes: [List<Part>],
+  target: Ratio,
+) {
+  ways = catalog.ways_to_finish(opened, target)
+  rows = ways.map(way => parts_of(way.stages))
+  for at in 1..rows.size { expect not model_is_better(rows[at], rows[at - 1], target) }
+
+  shown_parts = 2 * opened.stages.size + 2
+  var groups = finishes.group_by(used => copy used.first_items(shown_parts))
+  for at, row in rows {
+    group =
+      groups.swap_remove(row.first_items(shown_parts)) else panic("a row is impossible or repeated")
+    expect group.has(row) and not group.any(other => model_is_better(other, row, target))
+    if ways[at].stages.get(opened.stages.size) is some(next) {
+      check_against_model(
+        catalog,
+        opened.followed_by(next) else panic("a row can be opened"),
+        group,
+        target,
+      )
+    }
+  }
+
+  expect groups.is_empty()
+}
+
+// These are few, and have factors in common, so that ties and shortages come up often.
+table FewTeeth | count: Teeth {
+  a            | 10
+  b            | 12
+  c            | 20
+  d            | 24
+  e            | 30
+  f            | 37
+  g            | 60
+}
+
+type FewCopies = Int where 1 <= it <= 3
+type SmallTerm = Int where 1 <= it <= 70
+data Bin { teeth: FewTeeth, is_gear: Bool, is_hex: Bool, copies: FewCopies }
+
+test "every list agrees with trying every arrangement" (
+  bins: [Bin; 5],
+  motor: SmallTerm,
+  output: SmallTerm,
+) {
+  var pile = List<Part>(), counts = Map<Part, Size>()
+  for bin in bins {
+    hole = if bin.is_hex { "hex" } else { "round" }
+    part = if bin.is_gear { gear(bin.teeth.count, hole) } else { sprocket(bin.teeth.count, hole) }
+    pile.grow_by(bin.copies, part)
+    counts.get_or_insert(part, 0) += bin.copies
+  }
+
+  catalog = Catalog.new(Inventory { counts })
+  check_against_model(catalog, catalog.bare_motor, model_arrangements(pile), Ratio {
+    motor,
+    output,
+  })
+}
