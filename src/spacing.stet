@@ -1,0 +1,47 @@
+// How far apart a stage's two shafts go, from center to center.
+import math { pi }
+import ./arrangement { Stage }
+
+const mm_per_inch = 25.4
+
+// `links` is the length of the chain, if the stage has one.
+pub data Spacing { inches: F64, links: Int? = none }
+
+pub fn Spacing.mm(self) -> F64 { @inches * mm_per_inch }
+
+pub fn for_stage(stage: Stage) -> Spacing {
+  small = F64(min(stage.driver.teeth, stage.driven.teeth))
+  large = F64(max(stage.driver.teeth, stage.driven.teeth))
+  match stage.driver.tooth_size {
+    :diametral_pitch(pitch) => Spacing { inches: (small + large) / 2.0 / F64(pitch) }
+    :metric_module(size) => Spacing { inches: (small + large) / 2.0 * F64(size) / mm_per_inch }
+    :numbered_chain(chain) => shortest_loop(small, large, chain.pitch_inches)
+    :metric_chain(pitch) => shortest_loop(small, large, F64(pitch) / mm_per_inch)
+  }
+}
+
+// This works in pitches, by the usual formula for a chain's length at a spacing of c:
+//     links = 2c + (small + large) / 2 + slant / c
+fn shortest_loop(small: F64, large: F64, pitch_inches: F64) -> Spacing {
+  wrapped = (small + large) / 2.0
+  slant = ((large - small) / (2.0 * pi)).powi(2)
+  closest = closest_spacing(small, large)
+  needed =
+    (2.0 * closest + wrapped + slant / closest).ceil().to_int() else panic("tooth counts are small")
+
+  // An odd number would need a half link.
+  links = needed.round_up(2)
+  straight = F64(links) - wrapped
+  pitches = (straight + (straight.powi(2) - 8.0 * slant).sqrt()) / 4.0
+  Spacing { inches: pitches * pitch_inches, links }
+}
+
+// Leaves a pitch between the tips of the teeth, and wraps the chain a third of the way around the
+// small sprocket, so that it doesn't skip.
+fn closest_spacing(small: F64, large: F64) -> F64 {
+  to_clear = (outside_diameter(small) + outside_diameter(large)) / 2.0 + 1.0
+  to_wrap = (large - small) / pi  // The difference between their diameters.
+  max(to_clear, to_wrap)
+}
+
+fn outside_diameter(teeth: F64) -> F64 { 0.6 + 1.0 / (pi / teeth).tan() }
