@@ -30,3 +30,15 @@ pub fn arrangement_of(used: [Part]) -> Arrangement {
 
   built
 }
+
+// Exactly 60:1 takes all six parts.
+pub fn small_inventory() -> Inventory {
+  inventory_of([
+    "gear,12,20DP,8mm,1",
+    "gear,60,20DP,hex,1",
+    "gear,18,20DP,hex,1",
+    "gear,72,20DP,hex,1",
+    "sprocket,16,#25,hex,1",
+    "sprocket,48,#25,hex,1",
+  ])
+}

@@ -1,0 +1,49 @@
+// Narrowing stage by stage: which stages are open, and which arrangement is selected.
+import ./arrangement { Arrangement, Stage, max_stages }
+import ./ratio { Ratio }
+import ./search { Catalog }
+
+// The large values are Frozen because the event loop copies the state for each key.
+pub data Level { opened: Arrangement, ways: Frozen<List<Arrangement>>, selected: Size }
+
+pub type Picker {
+  catalog: Frozen<Catalog>,
+  pub readonly target: Ratio,
+  pub readonly level: Level,
+  earlier_levels: List<Level>,
+}
+
+pub fn Picker.new(catalog: Frozen<Catalog>, target: Ratio) -> Picker {
+  opened = catalog.bare_motor
+  ways = Frozen.of(catalog.ways_to_finish(opened, target))
+  Picker { catalog, target, level: Level { opened, ways, selected: 0 }, earlier_levels: [] }
+}
+
+// This is none if nothing can be built.
+pub fn Picker.selection(self) -> Arrangement? { @level.ways.value.get(@level.selected) }
+
+pub fn Picker.select(edit self, row: Size) { @level.selected = row }
+
+// The selection's first stage that isn't open yet. A third stage has nothing after it to show.
+pub fn Picker.stage_to_open(self) -> Stage? {
+  open_count = @level.opened.stages.size
+  if open_count + 1 == max_stages { return none }
+  (try @selection()).stages.get(open_count)
+}
+
+// The same arrangement stays selected.
+pub fn Picker.open(edit self) {
+  selection = @selection() else return
+  stage = @stage_to_open() else return
+  opened = @level.opened.followed_by(stage) else panic("the selection begins with these stages")
+  ways = @catalog.ways_to_finish(opened, @target)
+  selected = ways.find_where(way => way.stages == selection.stages)
+    else panic("a stage's best finish is one of its finishes")
+  @earlier_levels.push(replace(edit @level, Level { opened, ways: Frozen.of(ways), selected }))
+}
+
+pub fn Picker.can_go_back(self) -> Bool { not @earlier_levels.is_empty() }
+
+pub fn Picker.go_back(edit self) {
+  if @earlier_levels.pop() is some(level) { @level = level }
+}
