@@ -5,8 +5,15 @@ import ./app { App, Prompt }
 import ./arrangement { Arrangement, Stage }
 import ./picker { Picker }
 import ./ratio { Ratio }
+import ./sheet
 
 const muted = Style { dim: true }
+
+// A sheet of three stages and its border. The height is fixed so that the list doesn't jump.
+const sheet_rows = 10
+
+// On a short screen, the sheet gives way to the list.
+const min_list_rows = 6
 
 table Column | title: Str   | align: ui.Align {
   ratio      | "Ratio"      | :right
@@ -20,7 +27,7 @@ table Column | title: Str   | align: ui.Align {
 
 pub fn show(edit app: App) {
   title_bar(app)
-  if edit app.picker is some(picker) { way_list(edit picker) } else { ui.spacer() }
+  if edit app.picker is some(picker) { picker_panels(edit picker) } else { ui.spacer() }
 
   if ui.is_pressed(:char('t'), help: "target") { app.prompt = Prompt {} }
   if ui.is_pressed(:char('q'), help: "quit") { ui.quit() }
@@ -42,7 +49,7 @@ fn target_dialog(edit app: App) {
   ui.dialog("prompt", "Target", width: :fixed(60), () => {
     edit prompt = app.prompt else return
     ui.text("How many times slower than the motor?")
-    is_entered = ui.text_input("target", edit prompt.typed)
+    is_entered = ui.text_input("target", edit prompt.typed, placeholder: "type a number")
     if prompt.problem is some(problem) {
       ui.text(problem.message, style: ui.theme().error)
     } else {
@@ -55,9 +62,8 @@ fn target_dialog(edit app: App) {
   })
 }
 
-fn way_list(edit picker: Picker) {
-  ways = picker.level.ways
-  if ways.value.is_empty() {
+fn picker_panels(edit picker: Picker) {
+  if picker.level.ways.value.is_empty() {
     return ui.panel("No arrangements", height: :fill, () => {
       ui.text(
         "A stage needs two parts with the same tooth size, and the inventory has no such pair."
@@ -65,6 +71,31 @@ fn way_list(edit picker: Picker) {
     })
   }
 
+  ui.with_size((_, rows) => {
+    way_list(edit picker)
+    if rows >= min_list_rows + sheet_rows { sheet_panel(picker) }
+  })
+
+  if picker.stage_to_open() is not none
+      and (ui.is_pressed(:enter, help: "open stage {picker.level.opened.stages.size + 1}")
+        or ui.is_pressed(:right)) {
+    picker.open()
+  }
+
+  if picker.can_go_back() and (ui.is_pressed(:escape, help: "back") or ui.is_pressed(:left)) {
+    picker.go_back()
+  }
+}
+
+fn sheet_panel(picker: Picker) {
+  selection = picker.selection() else return
+  ui.panel("Build sheet", height: :fixed(sheet_rows), padding: (1, 0), () => {
+    for line in sheet.lines(selection, picker.target) { ui.label(line) }
+  })
+}
+
+fn way_list(edit picker: Picker) {
+  ways = picker.level.ways
   columns = Column.all.map(column => ui.TableColumn {
     title: column.title,
     width: :fit,
@@ -84,7 +115,13 @@ fn way_list(edit picker: Picker) {
 }
 
 fn list_title(picker: Picker) -> Text {
-  "{picker.level.ways.value.size.with_noun("first stage", "first stages")}, each with its best finish"
+  count = picker.level.ways.value.size
+  opened = picker.level.opened.stages.map(stage => stage_name(stage))
+  match opened {
+    [] => "{count.with_noun("first stage", "first stages")}, each with its best finish"
+    [first] => "Ways to finish {first}: the best for each second stage"
+    else => "Every way to finish {opened.join(", ")}"
+  }
 }
 
 fn cell(way: Arrangement, column: Column, picker: Picker) {
@@ -93,9 +130,9 @@ fn cell(way: Arrangement, column: Column, picker: Picker) {
     :miss => miss_cell(way.ratio(), picker.target)
     :direction => ui.label(way.direction().name)
     :motor_hole => ui.label(Str(way.stages[0].driver.hole))
-    :first => stage_cell(way, 0)
-    :second => stage_cell(way, 1)
-    :third => stage_cell(way, 2)
+    :first => stage_cell(way, 0, picker)
+    :second => stage_cell(way, 1, picker)
+    :third => stage_cell(way, 2, picker)
   }
 }
 
@@ -104,9 +141,10 @@ fn miss_cell(ratio: Ratio, target: Ratio) {
   ui.label("exact", style: Style { color: :green }, align: :right)
 }
 
-fn stage_cell(way: Arrangement, index: Size) {
+fn stage_cell(way: Arrangement, index: Size, picker: Picker) {
   stage = way.stages.get(index) else return ui.label("")
-  ui.label(stage_name(stage))
+  is_open = index < picker.level.opened.stages.size
+  ui.label(stage_name(stage), style: Style { color: if is_open { :cyan } else { :usual } })
 }
 
 fn stage_name(stage: Stage) -> Text {

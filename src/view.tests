@@ -4,6 +4,8 @@ import ./fixtures { inventory_of, small_inventory }
 import ./inventory { Inventory }
 
 const down = "\x1b[B"
+const right = "\x1b[C"
+const left = "\x1b[D"
 const escape = "\x1b"
 
 type Screen { app: App, session: ui.Session }
@@ -61,4 +63,41 @@ test "q quits, and so does Escape before there's a target" {
 test "a screen of any size can be drawn" (columns: u8, rows: u8) {
   var screen = Screen.new(small_inventory(), (Int(columns), Int(rows)))
   for keys in ["", "60\r", "\r", "t"] { _ = screen.press(keys) }
+}
+
+test "the sheet follows the selection, unless the screen is too short for it" {
+  expect frame_after("60\r").text().contains("60:1, exactly the target")
+  expect frame_after("60\r").text().contains("with a loop of 58 links")
+  expect frame_after("60\r{down}{down}").text().contains("12:1, -80% from the target of 60:1")
+
+  var screen = Screen.new(small_inventory(), (80, 12))
+  text = screen.press("60\r").text()
+  expect text.contains("12→60 20DP") and not text.contains("Build sheet")
+}
+
+test "Enter or Right opens a stage, and Escape or Left goes back" {
+  (open, back) = each(("\r", escape), (right, left))
+  expect frame_after("60\r{down}{open}").text().contains("Ways to finish 12→72 20DP")
+  expect frame_after("60\r{open}{open}")
+    .text()
+    .contains("Every way to finish 12→60 20DP, 16→48 #25")
+  expect frame_after("60\r{down}{open}{down}{back}").text() == frame_after("60\r{down}").text()
+}
+
+test "a new target starts again from the first stage" {
+  expect frame_after("60\r\rt20\r").text().contains("14 first stages")
+}
+
+test "whatever is pressed or clicked, the selection finishes the open stages" (choices: List<u8>) {
+  var screen = Screen.new(small_inventory())
+  _ = screen.press("60\r")
+  for choice in choices {
+    events = screen.session.active_events()
+    screen.session.send_event(events[choice % events.size])
+    _ = screen.press("")
+    picker = screen.app.picker else panic("the picker was lost")
+    selection = picker.selection() else panic("the selection was lost")
+    opened = picker.level.opened.stages
+    expect selection.stages.first_items(opened.size) == opened
+  }
 }
