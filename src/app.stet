@@ -3,6 +3,7 @@ import ./inventory { Inventory }
 import ./picker { Picker }
 import ./ratio
 import ./search { Catalog }
+import ./sheet
 
 // A target that's being typed, and why it was last refused.
 pub data Prompt { typed: Text = "", problem: ratio.Problem? = none }
@@ -12,6 +13,8 @@ pub data App {
   prompt: Prompt? = Prompt {},
   // There's none until the first target is entered.
   picker: Picker? = none,
+  // This is printed once the screen has closed.
+  chosen_sheet: List<Text> = [],
 }
 
 pub fn App.new(take inventory: Inventory) -> App {
@@ -27,4 +30,10 @@ pub fn App.enter_target(edit self) {
 
   @picker = Picker.new(@catalog, target)
   @prompt = none
+}
+
+pub fn App.choose(edit self) {
+  picker = @picker else return
+  selection = picker.selection() else return
+  @chosen_sheet = sheet.lines(selection, picker.target)
 }

@@ -1,6 +1,6 @@
 // gearbox INVENTORY
 //
-// Picks a gear and chain reduction from the parts that INVENTORY lists.
+// Picks a gear and chain reduction from the parts that INVENTORY lists, and prints it.
 import cli
 import io
 import screen_io { ScreenIo }
@@ -20,13 +20,20 @@ Options is cli.Cli { inventory as "INVENTORY" }
 // How long the program has to finish after a signal such as SIGTERM.
 const time_to_stop = 5s
 
-// Takes over the terminal, runs the view until it ends, and then puts the terminal back.
-fn run_on_screen(edit app: App) -> ui.Ending {
+fn run_view(edit app: App, screen: terminal.Screen) -> ui.Ending {
+  // No key uses Alt, so a quick Escape and a letter are two keys.
   options = ui.Options { uses_alt: false }
-  (ending, received) = terminal.full_screen(time_to_stop, screen => with ScreenIo = screen.io() {
+  with ScreenIo = screen.io() {
     ui.run(edit app, options, (edit draft, edit provider) => with ui.View = edit provider {
       view.show(edit draft)
     })
+  }
+}
+
+// Takes over the terminal, even if the output goes to a file, and puts it back when the view ends.
+fn run_on_screen(edit app: App) -> ui.Ending {
+  (ending, received) = terminal.take_over_output(() => {
+    terminal.full_screen(time_to_stop, screen => run_view(edit app, screen))
   })
 
   // If a signal stopped the program, it exits by that signal once main has returned.
@@ -45,8 +52,7 @@ fn main() -> u8 {
     return io.report(1, "gearbox: can't use the terminal: {e}")
   }
 
-  match ending {
-    :quit => 0
-    :interrupted => 130  // as a shell reports Ctrl-C
-  }
+  if ending is :interrupted { return 130 }  // as a shell reports Ctrl-C
+  for line in app.chosen_sheet { Console.print(line) }
+  0
 }

@@ -57,3 +57,18 @@ test "a mistake in the inventory is reported by its line, before the screen open
   expect Log.lines
     == ["gearbox: can't read the inventory: line 3: the kind has to be gear or sprocket"]
 }
+
+test "p prints the selection after the screen has closed, even if the output is redirected" {
+  run_as_written()
+  Terminal.has_piped_output = each(false, true)
+  Stdin.after(1s, "5\r\x1b[Bp")
+  expect main() == 0 and Terminal.mode is :normal
+
+  printed = """
+    Ratio      1:5, -96% from the target of 5:1
+    Direction  the output turns the opposite way to the motor
+    Stage 1    20DP gears: 60T (1/2 hex) drives 12T (8 mm), 1:5
+               shafts 1.800 in (45.72 mm) apart
+    """
+  expect Stdout.out.ends_with("{printed}\n")
+}

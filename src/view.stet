@@ -29,10 +29,28 @@ pub fn show(edit app: App) {
   title_bar(app)
   if edit app.picker is some(picker) { picker_panels(edit picker) } else { ui.spacer() }
 
+  picker_keys(edit app)
   if ui.is_pressed(:char('t'), help: "target") { app.prompt = Prompt {} }
   if ui.is_pressed(:char('q'), help: "quit") { ui.quit() }
   ui.key_help()
   if app.prompt is not none { target_dialog(edit app) }
+}
+
+fn picker_keys(edit app: App) {
+  edit picker = app.picker else return
+  if picker.stage_to_open() is not none {
+    help = "open stage {picker.level.opened.stages.size + 1}"
+    if ui.is_pressed(:enter, help: help) or ui.is_pressed(:right) { picker.open() }
+  }
+
+  if picker.can_go_back() and (ui.is_pressed(:escape, help: "back") or ui.is_pressed(:left)) {
+    picker.go_back()
+  }
+
+  if picker.selection() is not none and ui.is_pressed(:char('p'), help: "print and quit") {
+    app.choose()
+    ui.quit()
+  }
 }
 
 fn title_bar(app: App) {
@@ -75,16 +93,6 @@ fn picker_panels(edit picker: Picker) {
     way_list(edit picker)
     if rows >= min_list_rows + sheet_rows { sheet_panel(picker) }
   })
-
-  if picker.stage_to_open() is not none
-      and (ui.is_pressed(:enter, help: "open stage {picker.level.opened.stages.size + 1}")
-        or ui.is_pressed(:right)) {
-    picker.open()
-  }
-
-  if picker.can_go_back() and (ui.is_pressed(:escape, help: "back") or ui.is_pressed(:left)) {
-    picker.go_back()
-  }
 }
 
 fn sheet_panel(picker: Picker) {

@@ -57,7 +57,7 @@ test "it says why if nothing can be built" {
 test "q quits, and so does Escape before there's a target" {
   var screen = Screen.new(small_inventory())
   _ = screen.press(each("60\rq", escape))
-  expect screen.session.has_quit()
+  expect screen.session.has_quit() and screen.app.chosen_sheet.is_empty()
 }
 
 test "a screen of any size can be drawn" (columns: u8, rows: u8) {
@@ -100,4 +100,12 @@ test "whatever is pressed or clicked, the selection finishes the open stages" (c
     opened = picker.level.opened.stages
     expect selection.stages.first_items(opened.size) == opened
   }
+}
+
+test "p chooses the sheet that's on the screen, however many stages are open" {
+  var screen = Screen.new(small_inventory())
+  shown = screen.press("60\r" + "{down}\r".repeat(each(0..3)) + down).text()
+  _ = screen.press("p")
+  expect screen.session.has_quit() and screen.app.chosen_sheet.size >= 4
+  expect screen.app.chosen_sheet.all(line => shown.contains(line))
 }
