@@ -85,10 +85,16 @@ pub spec fn driver_product(stages: [Stage]) -> Int {
 }
 
 pub fn Arrangement.ratio(self) -> Ratio {
+  claim never panics
   claim result.motor == driven_product(@stages) and result.output == driver_product(@stages)
 
   var ratio = Ratio { motor: 1, output: 1 }
-  for stage in @stages { ratio = ratio.times(stage.ratio()) }
+  for at, stage in @stages {
+    invariant max(ratio.motor, ratio.output) <= [1, 10_000, 100_000_000, 1_000_000_000_000][at]
+
+    ratio = ratio.times(stage.ratio())
+  }
+
   ratio
 }
 

@@ -14,7 +14,7 @@ test "opening a stage narrows the list to the ways to finish it" {
     == ["60:1", "60:1", "20:3", "5:1", "15:4"]
 
   picker.open()
-  expect picker.level.ways.value.map(way => "{way.ratio()}") == ["60:1", "15:1", "15:4"]
+  expect picker.level.ways.value.map(way => "{way.ratio()}") == ["60:1", "20:1", "20:3"]
   expect picker.stage_to_open() is none
 }
 

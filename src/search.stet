@@ -12,6 +12,8 @@ pub type Catalog {
   pub readonly bare_motor: Arrangement,
   stages: List<Stage>,
   by_driver_hole: Map<Hole, List<Stage>>,
+  // By the driver's hole, and then by the driven part's.
+  by_both_holes: Map<Hole, Map<Hole, List<Stage>>>,
 }
 
 pub fn Catalog.new(take inventory: Inventory) -> Catalog {
@@ -27,11 +29,35 @@ pub fn Catalog.new(take inventory: Inventory) -> Catalog {
     on_hand.flat_map(driver => on_hand.filter_map(driven => Stage.between(driver, driven)))
   stages.sort_with((a, b) => a.ratio().is_below(b.ratio()))
   by_driver_hole = stages.group_by(stage => stage.driver.hole)
-  Catalog { bare_motor: Arrangement.bare_motor(Frozen.of(inventory)), stages, by_driver_hole }
+  var by_both_holes = Map<Hole, Map<Hole, List<Stage>>>()
+  for hole, group in by_driver_hole {
+    by_both_holes[hole] = group.group_by(stage => stage.driven.hole)
+  }
+
+  bare_motor = Arrangement.bare_motor(Frozen.of(inventory))
+  Catalog { bare_motor, stages, by_driver_hole, by_both_holes }
+}
+
+// Says that `way` begins with the opened stages, and draws on the same inventory.
+pub spec fn is_finish_of(way: Arrangement, opened: Arrangement) -> Bool {
+  identical(way.inventory, opened.inventory)
+    and way.stages.size >= max(opened.stages.size, 1)
+    and every i in 0..opened.stages.size { way.stages[i] == opened.stages[i] }
+}
+
+pub spec fn is_ranked(ways: [Arrangement], target: Ratio) -> Bool {
+  every later in 0..ways.size {
+    every earlier in 0..later {
+      not is_closer(ways[later].ratio(), ways[earlier].ratio(), target)
+    }
+  }
 }
 
 // Lists `opened` itself, and its best finish through each stage that can follow it, closest first.
 pub fn Catalog.ways_to_finish(self, opened: Arrangement, target: Ratio) -> List<Arrangement> {
+  claim every way in result { is_finish_of(way, opened) }
+  claim is_ranked(result, target)
+
   var ways = List<Arrangement>()
   if not opened.stages.is_empty() { ways.push(opened) }
 
@@ -40,8 +66,28 @@ pub fn Catalog.ways_to_finish(self, opened: Arrangement, target: Ratio) -> List<
     if opened.followed_by(stage) is some(start) { ways.push(@best_finish(start, target)) }
   }
 
-  ways.sort_with((a, b) => Score.of(a).beats(Score.of(b), target))
+  rank(edit ways, target)
   ways
+}
+
+fn rank(edit ways: [Arrangement], target: Ratio) {
+  claim is_permutation(ways, old ways) and is_ranked(ways, target)
+
+  prove every a: Score, b: Score, c: Score {
+    if a.beats(c, target) { a.beats(b, target) or b.beats(c, target) }
+  } by {
+    beating_is_an_order(a, b, c, target)
+  }
+
+  ways.sort_with((a, b) => Score.of(a).beats(Score.of(b), target))
+}
+
+proof fn beating_is_an_order(a: Score, b: Score, c: Score, target: Ratio) {
+  claim if a.beats(c, target) { a.beats(b, target) or b.beats(c, target) }
+
+  ratio.closeness_is_an_order(a.ratio, b.ratio, c.ratio, target)
+  ratio.closeness_is_an_order(b.ratio, c.ratio, a.ratio, target)
+  ratio.closeness_is_an_order(c.ratio, a.ratio, b.ratio, target)
 }
 
 // The stages whose driver fits this stage's output shaft.
@@ -53,6 +99,9 @@ fn Catalog.stages_after(self, stage: Stage) -> [Stage] {
 type Score { ratio: Ratio, stage_count: Int, teeth: Int }
 
 fn Score.of(arrangement: Arrangement) -> Score {
+  claim never panics
+  claim result.ratio == arrangement.ratio()
+
   Score {
     ratio: arrangement.ratio(),
     stage_count: arrangement.stages.size,
@@ -81,20 +130,53 @@ type Best { arrangement: Arrangement, score: Score }
 
 // Returns the best arrangement that begins with `start`, which may be `start` itself.
 fn Catalog.best_finish(self, start: Arrangement, target: Ratio) -> Arrangement {
+  require not start.stages.is_empty()
+
+  claim is_finish_of(result, start)
+
   if start.stages.size == max_stages { return start }
 
   var best = Best { arrangement: start, score: Score.of(start) }
-  next_stages = @stages_after(start.stages[start.stages.size - 1])
-  best.try_last_stages(start, next_stages, target)
+  end = start.stages[start.stages.size - 1]
+  best.try_last_stages(start, @stages_after(end), target)
   if start.stages.size + 2 <= max_stages {
-    for middle in next_stages {
-      if start.followed_by(middle) is some(longer) {
-        best.try_last_stages(longer, @stages_after(middle), target)
-      }
+    groups = @by_both_holes.get(end.driven.hole) else panic("a part that's driven can also drive")
+    for _, middles in groups {
+      best.try_two_stages(start, middles, @stages_after(middles[0]), target)
     }
   }
 
   best.arrangement
+}
+
+// This is the hot loop, so it rules out most middle stages without building anything. As their
+// ratio falls, the place where the last stages cross the target only moves up.
+fn Best.try_two_stages(
+  edit self,
+  start: Arrangement,
+  middles: [Stage],
+  lasts: [Stage],
+  target: Ratio,
+) {
+  // Without this, a target that's too low to reach would make every middle stage a new best.
+  for middle in middles {
+    lowest = start.followed_by(middle) else continue
+    @try_last_stages(lowest, lasts, target)
+    break
+  }
+
+  start_ratio = start.ratio()
+  var crossing = 0
+  for middle in reverse middles {
+    so_far = start_ratio.times(middle.ratio())
+    while crossing < lasts.size and so_far.times(lasts[crossing].ratio()).is_below(target) {
+      crossing += 1
+    }
+
+    nearest = lasts[max(crossing - 1, 0)..min(crossing + 1, lasts.size)]
+    if nearest.all(last => @is_closer_than(so_far.times(last.ratio()), target)) { continue }
+    if start.followed_by(middle) is some(longer) { @try_last_stages(longer, lasts, target) }
+  }
 }
 
 // The candidates are in order of ratio, so this starts where they cross the target, and works
@@ -114,10 +196,14 @@ fn Best.try_last_stages(edit self, start: Arrangement, candidates: [Stage], targ
 // Keeps `start` and `last` if they're better and can be built. Returns false if they're farther
 // from the target than the best is.
 fn Best.offer(edit self, start: Arrangement, last: Stage, score: Score, target: Ratio) -> Bool {
-  if score.ratio.closeness(@score.ratio, target) is :farther { return false }
+  if @is_closer_than(score.ratio, target) { return false }
   if score.beats(@score, target) and start.followed_by(last) is some(arrangement) {
     self = Best { arrangement, score }
   }
 
   true
+}
+
+fn Best.is_closer_than(self, ratio: Ratio, target: Ratio) -> Bool {
+  @score.ratio.closeness(ratio, target) is :closer
 }

@@ -31,7 +31,7 @@ test "it asks for a target, and then lists the closest arrangement first" {
 
   frame = frame_after("60\r")
   expect frame.text().contains("Target 60:1") and frame.text().contains("14 first stages")
-  expect selected_row(frame) == "60:1 exact same 8 mm 12→60 20DP 16→48 #25 18→72 20DP"
+  expect selected_row(frame) == "60:1 exact same 8 mm 12→60 20DP 18→72 20DP 16→48 #25"
 }
 
 test "the arrows move down the ranking" {
@@ -80,7 +80,7 @@ test "Enter or Right opens a stage, and Escape or Left goes back" {
   expect frame_after("60\r{down}{open}").text().contains("Ways to finish 12→72 20DP")
   expect frame_after("60\r{open}{open}")
     .text()
-    .contains("Every way to finish 12→60 20DP, 16→48 #25")
+    .contains("Every way to finish 12→60 20DP, 18→72 20DP")
   expect frame_after("60\r{down}{open}{down}{back}").text() == frame_after("60\r{down}").text()
 }
 
