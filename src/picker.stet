@@ -1,7 +1,7 @@
 // Narrowing stage by stage: which stages are open, and which arrangement is selected.
 import ./arrangement { Arrangement, Stage, max_stages }
 import ./ratio { Ratio }
-import ./search { Catalog }
+import ./search { Catalog, is_finish_of, is_ranked }
 
 // The large values are Frozen because the event loop copies the state for each key.
 pub data Level { opened: Arrangement, ways: Frozen<List<Arrangement>>, selected: Size }
@@ -11,6 +11,15 @@ pub type Picker {
   pub readonly target: Ratio,
   pub readonly level: Level,
   earlier_levels: List<Level>,
+}
+  claim is_sound(@level, @catalog.value, @target)
+  claim every level in @earlier_levels { is_sound(level, @catalog.value, @target) }
+
+// Says that the list is ranked for this target, and finishes the open stages from this inventory.
+spec fn is_sound(level: Level, catalog: Catalog, target: Ratio) -> Bool {
+  identical(level.opened.inventory, catalog.bare_motor.inventory)
+    and is_ranked(level.ways.value, target)
+    and every way in level.ways.value { is_finish_of(way, level.opened) }
 }
 
 pub fn Picker.new(catalog: Frozen<Catalog>, target: Ratio) -> Picker {

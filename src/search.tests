@@ -137,17 +137,24 @@ test "every list agrees with trying every arrangement" (
   motor: SmallTerm,
   output: SmallTerm,
 ) {
-  var pile = List<Part>(), counts = Map<Part, Size>()
+  var pile = List<Part>()
   for bin in bins {
     hole = if bin.is_hex { "hex" } else { "round" }
     part = if bin.is_gear { gear(bin.teeth.count, hole) } else { sprocket(bin.teeth.count, hole) }
     pile.grow_by(bin.copies, part)
-    counts.get_or_insert(part, 0) += bin.copies
   }
 
+  check_every_list(pile, Ratio { motor, output })
+}
+
+test "the lists agree when the nearest stages' parts are mostly in use" {
+  pile = [gear(11), gear(14), gear(19), gear(24), gear(37), gear(50), gear(72), gear(84, "round")]
+  check_every_list(pile, ratio.parse(each("1:1000", "1", "7.3", "60", "1000")))
+}
+
+fn check_every_list(pile: [Part], target: Ratio) {
+  var counts = Map<Part, Size>()
+  for part in pile { counts.get_or_insert(part, 0) += 1 }
   catalog = Catalog.new(Inventory { counts })
-  check_against_model(catalog, catalog.bare_motor, model_arrangements(pile), Ratio {
-    motor,
-    output,
-  })
+  check_against_model(catalog, catalog.bare_motor, model_arrangements(pile), target)
 }
