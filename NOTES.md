@@ -13,3 +13,16 @@
 4. An arrangement's ratio is exactly what its teeth give, and a closer one is never listed below one that's farther from the target.
 5. Every arrangement of one to three stages that we could build can be reached, and a stage never hides a better finish than the one shown for it.
 6. What's printed is the arrangement that I chose, with the right direction and shaft spacing.
+
+## Other rules
+- Of two arrangements that are equally far from the target, the one with fewer stages comes first, and then the one with fewer teeth in all.
+- A stage may be 1:1 or speed things up, and a target may be below 1.
+- An opened list includes stopping at the open stages. Opening keeps the same arrangement selected.
+- A new target starts again from the first stage.
+- Direction is as seen from one side of the gearbox.
+- Lines of the inventory that describe the same part are added together, and a count may be 0.
+- A mistake in the inventory stops the program with the line's number and exit code 1. No part is skipped.
+- Tooth sizes in different units never go together, even 25.4DP and M1. Nor do #40 and #41. A size has at most three decimal places.
+- A part has 3 to 10,000 teeth, and each side of a target in lowest terms is at most 10^12, so that ranking is exact.
+- A chain's loop has an even number of links, leaves a pitch between the sprockets' teeth, and wraps at least 120° of the small one.
+- q exits with 0 and Ctrl-C with 130, and neither prints a sheet.
