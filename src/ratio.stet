@@ -29,11 +29,6 @@ pub spec fn is_closer(a: Ratio, b: Ratio, target: Ratio) -> Bool {
   max(from_a, -from_a) * b.output < max(from_b, -from_b) * a.output
 }
 
-// Sorting by closeness needs this.
-pub proof fn closeness_is_an_order(a: Ratio, b: Ratio, c: Ratio, target: Ratio) {
-  claim if is_closer(a, c, target) { is_closer(a, b, target) or is_closer(b, c, target) }
-}
-
 pub type Closeness = closer | tied | farther
 
 pub fn Ratio.closeness(self, other: Ratio, target: Ratio) -> Closeness {

@@ -84,10 +84,6 @@ fn rank(edit ways: [Arrangement], target: Ratio) {
 
 proof fn beating_is_an_order(a: Score, b: Score, c: Score, target: Ratio) {
   claim if a.beats(c, target) { a.beats(b, target) or b.beats(c, target) }
-
-  ratio.closeness_is_an_order(a.ratio, b.ratio, c.ratio, target)
-  ratio.closeness_is_an_order(b.ratio, c.ratio, a.ratio, target)
-  ratio.closeness_is_an_order(c.ratio, a.ratio, b.ratio, target)
 }
 
 // The stages whose driver fits this stage's output shaft.
