@@ -1,7 +1,9 @@
 // Helpers that several modules' tests share.
+import random
 import ./arrangement { Arrangement, Stage }
 import ./inventory { Inventory }
-import ./parts { Hole, Part, Teeth }
+import ./parts { Hole, Part, Teeth, ToothSize }
+import ./ratio { Ratio }
 
 pub const heading = "kind,teeth,size,hole,count\n"
 
@@ -19,11 +21,15 @@ pub fn stage_of(driver: Part, driven: Part) -> Stage {
   Stage.between(Frozen.of(driver), Frozen.of(driven)) else panic("those parts don't mesh")
 }
 
+pub fn inventory_with(pile: [Part]) -> Inventory {
+  var counts = Map<Part, Size>()
+  for part in pile { counts.get_or_insert(part, 0) += 1 }
+  Inventory { counts }
+}
+
 // Builds from an inventory that has just these parts, which come as a driver and then its driven.
 pub fn arrangement_of(used: [Part]) -> Arrangement {
-  var counts = Map<Part, Size>()
-  for part in used { counts.get_or_insert(part, 0) += 1 }
-  var built = Arrangement.bare_motor(Frozen.of(Inventory { counts }))
+  var built = Arrangement.bare_motor(Frozen.of(inventory_with(used)))
   for pair in used.chunks(2) {
     built = built.followed_by(stage_of(pair[0], pair[1])) else panic("that can't be built")
   }
@@ -41,4 +47,43 @@ pub fn small_inventory() -> Inventory {
     "sprocket,16,#25,hex,1",
     "sprocket,48,#25,hex,1",
   ])
+}
+
+// Several of these have the same pitch or the same number, and yet no two go together.
+pub const tooth_sizes: [ToothSize] = [
+  :diametral_pitch(20),
+  :diametral_pitch(25.4),
+  :metric_module(1),
+  :metric_module(20),
+  :numbered_chain(:number_40),
+  :numbered_chain(:number_41),
+  :metric_chain(12.7),
+  :metric_chain(20),
+]
+
+// The parts that a team has, with one entry for each copy, and the ratio that it wants.
+pub data Workshop { pile: List<Part>, target: Ratio }
+
+// Up to twelve kinds of part, in up to four tooth sizes and four holes. This takes a seed because
+// generated values lean toward being alike, and so would seldom mix that many.
+pub fn Workshop.drawn(seed: u64) -> Workshop {
+  var rng = random.new(seed), sizes = copy tooth_sizes
+  rng.shuffle(edit sizes)
+  (size_count, hole_count) = (1 + rng.below(4), 1 + rng.below(4))
+
+  // In half of the workshops, many arrangements tie in distance, stages and teeth all at once.
+  has_many_ties = rng.below(2) == 0
+  var pile = List<Part>()
+  for _ in 0..4 + size_count + hole_count {
+    part = Part {
+      teeth: if has_many_ties { 10 * (1 + rng.below(4)) } else { 8 + rng.below(90) },
+      tooth_size: sizes[rng.below(size_count)],
+      hole: Hole("hole {rng.below(hole_count)}"),
+    }
+
+    pile.grow_by([1, 1, 1, 2, 2, 3, 6][rng.below(7)], part)
+  }
+
+  largest_term = if has_many_ties { 12 } else { 400 }
+  Workshop { pile, target: Ratio { motor: 1 + rng.below(largest_term), output: 1 + rng.below(12) } }
 }

@@ -1,4 +1,4 @@
-import ./fixtures { inventory_of, small_inventory }
+import ./fixtures { Workshop, inventory_of, inventory_with, small_inventory }
 import ./inventory { Inventory }
 
 fn picker_for(inventory: Inventory, target: Str) -> Picker {
@@ -34,6 +34,11 @@ test "opening keeps the selection, even among many ties" {
     "sprocket,10,#25,a,2", "sprocket,20,#25,a,3",
   ]
   check_opening(picker_for(inventory_of(lines), each("1", "3", "4", "6", "8", "1:8")))
+}
+
+test "opening any row keeps the selection, whatever the inventory" (seed: u64) {
+  workshop = Workshop.drawn(seed)
+  check_opening(picker_for(inventory_with(workshop.pile), "{workshop.target}"))
 }
 
 fn check_opening(picker: Picker) {

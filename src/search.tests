@@ -1,4 +1,4 @@
-import ./fixtures { gear, inventory_of, sprocket }
+import ./fixtures { Workshop, gear, inventory_of, inventory_with, sprocket }
 import ./parts { Part, Teeth }
 
 fn teeth_of(way: Arrangement) -> Text {
@@ -152,9 +152,12 @@ test "the lists agree when the nearest stages' parts are mostly in use" {
   check_every_list(pile, ratio.parse(each("1:1000", "1", "7.3", "60", "1000")))
 }
 
+test "the lists agree when there are many tooth sizes and holes" (seed: u64) {
+  workshop = Workshop.drawn(seed)
+  check_every_list(workshop.pile, workshop.target)
+}
+
 fn check_every_list(pile: [Part], target: Ratio) {
-  var counts = Map<Part, Size>()
-  for part in pile { counts.get_or_insert(part, 0) += 1 }
-  catalog = Catalog.new(Inventory { counts })
+  catalog = Catalog.new(inventory_with(pile))
   check_against_model(catalog, catalog.bare_motor, model_arrangements(pile), target)
 }
