@@ -46,9 +46,13 @@ pub fn Arrangement.bare_motor(inventory: Frozen<Inventory>) -> Arrangement {
   Arrangement { inventory, stages: [] }
 }
 
+pub spec fn Arrangement.can_take(self, stage: Stage) -> Bool {
+  is_buildable(@stages + [stage], @inventory.value)
+}
+
 // Returns none if the result couldn't be built.
 pub fn Arrangement.followed_by(self, stage: Stage) -> Arrangement? {
-  claim (result is not none) == is_buildable(@stages + [stage], @inventory.value)
+  claim (result is not none) == @can_take(stage)
   claim if result is some(longer) {
     longer.stages == @stages + [stage] and identical(longer.inventory, @inventory)
   }

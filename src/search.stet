@@ -4,7 +4,7 @@
 // each stage that could come next: the best that goes through that stage.
 import ./arrangement { Arrangement, Stage, max_stages }
 import ./inventory { Inventory }
-import ./parts { Hole }
+import ./parts { Hole, Part }
 import ./ratio { Ratio, is_closer }
 
 // Every pair of the inventory's parts that makes a stage. Each list is in order of ratio.
@@ -15,27 +15,73 @@ pub type Catalog {
   // By the driver's hole, and then by the driven part's.
   by_both_holes: Map<Hole, Map<Hole, List<Stage>>>,
 }
+  claim every stage: Stage {
+    if is_on_hand(stage, @bare_motor.inventory.value) { @stages.has(stage) }
+  }
+  claim is_grouped(@by_driver_hole, @stages, :driver)
+
+spec fn is_on_hand(stage: Stage, inventory: Inventory) -> Bool {
+  inventory.owned(stage.driver.value) > 0 and inventory.owned(stage.driven.value) > 0
+}
+
+type Side = driver | driven
+
+fn hole_at(side: Side, stage: Stage) -> Hole {
+  match side {
+    :driver => stage.driver.hole
+    :driven => stage.driven.hole
+  }
+}
+
+spec fn is_grouped(groups: Map<Hole, List<Stage>>, stages: [Stage], side: Side) -> Bool {
+  every stage in stages {
+    groups.get(hole_at(side, stage)) is some(group) and group.has(stage)
+  }
+}
 
 pub fn Catalog.new(take inventory: Inventory) -> Catalog {
   claim identical(result.bare_motor.inventory.value, inventory)
 
-  on_hand = inventory.counts.filter_map((part, count) => if count > 0 {
-    some(Frozen.of(part))
-  } else {
-    none
-  })
-
-  var stages =
-    on_hand.flat_map(driver => on_hand.filter_map(driven => Stage.between(driver, driven)))
+  var stages = stages_among(parts_on_hand(inventory))
   stages.sort_with((a, b) => a.ratio().is_below(b.ratio()))
-  by_driver_hole = stages.group_by(stage => stage.driver.hole)
+  by_driver_hole = group_by_hole(stages, :driver)
   var by_both_holes = Map<Hole, Map<Hole, List<Stage>>>()
-  for hole, group in by_driver_hole {
-    by_both_holes[hole] = group.group_by(stage => stage.driven.hole)
-  }
+  for hole, group in by_driver_hole { by_both_holes[hole] = group_by_hole(group, :driven) }
 
   bare_motor = Arrangement.bare_motor(Frozen.of(inventory))
   Catalog { bare_motor, stages, by_driver_hole, by_both_holes }
+}
+
+fn parts_on_hand(inventory: Inventory) -> List<Frozen<Part>> {
+  claim every part: Frozen<Part> { result.has(part) == (inventory.owned(part.value) > 0) }
+
+  inventory.counts.filter_map((part, count) => if count > 0 { some(Frozen.of(part)) } else { none })
+}
+
+fn stages_among(on_hand: [Frozen<Part>]) -> List<Stage> {
+  claim every stage: Stage {
+    result.has(stage) == (on_hand.has(stage.driver) and on_hand.has(stage.driven))
+  }
+
+  on_hand.flat_map(driver => on_hand.filter_map(driven => Stage.between(driver, driven)))
+}
+
+fn group_by_hole(stages: [Stage], side: Side) -> Map<Hole, List<Stage>> {
+  claim is_grouped(result, stages, side)
+
+  groups = stages.group_by(stage => hole_at(side, stage))
+  prove every hole, group in groups {
+    group == stages.filter(stage => hole_at(side, stage) == hole)
+  }
+
+  prove every stage in stages { groups.has(hole_at(side, stage)) }
+  prove every hole, group in groups {
+    every stage in stages {
+      if hole_at(side, stage) == hole { group.has(stage) }
+    }
+  }
+
+  groups
 }
 
 // Says that `way` begins with the opened stages, and draws on the same inventory.
@@ -43,6 +89,20 @@ pub spec fn is_finish_of(way: Arrangement, opened: Arrangement) -> Bool {
   identical(way.inventory, opened.inventory)
     and way.stages.size >= max(opened.stages.size, 1)
     and every i in 0..opened.stages.size { way.stages[i] == opened.stages[i] }
+}
+
+// Two finishes of `opened` belong to one row if they have the same next stage, or both stop there.
+pub spec fn share_a_row(a: Arrangement, b: Arrangement, opened: Arrangement) -> Bool {
+  a.stages.get(opened.stages.size) == b.stages.get(opened.stages.size)
+}
+
+// Says that whatever could be built from `opened` has a row.
+pub spec fn is_complete(ways: [Arrangement], opened: Arrangement) -> Bool {
+  every finish: Arrangement {
+    if is_finish_of(finish, opened) {
+      any way in ways { share_a_row(way, finish, opened) }
+    }
+  }
 }
 
 pub spec fn is_ranked(ways: [Arrangement], target: Ratio) -> Bool {
@@ -55,17 +115,43 @@ pub spec fn is_ranked(ways: [Arrangement], target: Ratio) -> Bool {
 
 // Lists `opened` itself, and its best finish through each stage that can follow it, closest first.
 pub fn Catalog.ways_to_finish(self, opened: Arrangement, target: Ratio) -> List<Arrangement> {
+  proved require identical(opened.inventory, @bare_motor.inventory)
+
   claim every way in result { is_finish_of(way, opened) }
   claim is_ranked(result, target)
+  claim is_complete(result, opened)
 
   var ways = List<Arrangement>()
   if not opened.stages.is_empty() { ways.push(opened) }
 
   next_stages = if opened.stages.last() is some(last) { @stages_after(last) } else { @stages[..] }
-  for stage in next_stages {
+  prove every next: Stage {
+    if opened.can_take(next) { next_stages.has(next) }
+  } by {
+    prove is_on_hand(next, opened.inventory.value)
+  }
+
+  prove every finish: Arrangement {
+    if is_finish_of(finish, opened) and finish.stages.get(opened.stages.size) is some(next) {
+      next_stages.has(next) and opened.can_take(next)
+    }
+  } by {
+    next_stage_fits(finish, opened)
+  }
+
+  for at, stage in next_stages {
+    invariant opened.stages.is_empty()
+      or (ways.size > 0 and ways[0].stages.size == opened.stages.size)
+    invariant every i in 0..at {
+      if opened.can_take(next_stages[i]) {
+        any way in ways { way.stages.get(opened.stages.size) == next_stages[i] }
+      }
+    }
+
     if opened.followed_by(stage) is some(start) { ways.push(@best_finish(start, target)) }
   }
 
+  prove is_complete(ways, opened)
   rank(edit ways, target)
   ways
 }
@@ -86,8 +172,21 @@ proof fn beating_is_an_order(a: Score, b: Score, c: Score, target: Ratio) {
   claim if a.beats(c, target) { a.beats(b, target) or b.beats(c, target) }
 }
 
+proof fn next_stage_fits(finish: Arrangement, opened: Arrangement) {
+  require is_finish_of(finish, opened), finish.stages.size > opened.stages.size
+
+  claim opened.can_take(finish.stages[opened.stages.size])
+
+  prove opened.stages + [finish.stages[opened.stages.size]]
+    == finish.stages[..opened.stages.size + 1]
+}
+
 // The stages whose driver fits this stage's output shaft.
 fn Catalog.stages_after(self, stage: Stage) -> [Stage] {
+  claim every next in @stages {
+    if next.driver.hole == stage.driven.hole { result.has(next) }
+  }
+
   @by_driver_hole.get(stage.driven.hole) else panic("a part that's driven can also drive")
 }
 
