@@ -18,7 +18,11 @@ pub type Catalog {
   claim every stage: Stage {
     if is_on_hand(stage, @bare_motor.inventory.value) { @stages.has(stage) }
   }
+  claim is_in_order(@stages)
   claim is_grouped(@by_driver_hole, @stages, :driver)
+  claim every hole, group in @by_driver_hole {
+    @by_both_holes.get(hole) is some(groups) and is_grouped(groups, group, :driven)
+  }
 
 spec fn is_on_hand(stage: Stage, inventory: Inventory) -> Bool {
   inventory.owned(stage.driver.value) > 0 and inventory.owned(stage.driven.value) > 0
@@ -33,17 +37,34 @@ fn hole_at(side: Side, stage: Stage) -> Hole {
   }
 }
 
-spec fn is_grouped(groups: Map<Hole, List<Stage>>, stages: [Stage], side: Side) -> Bool {
-  every stage in stages {
-    groups.get(hole_at(side, stage)) is some(group) and group.has(stage)
+spec fn is_in_order(stages: [Stage]) -> Bool {
+  every later in 0..stages.size {
+    every earlier in 0..later { not stages[later].ratio().is_below(stages[earlier].ratio()) }
   }
+}
+
+// Says that each stage is filed under its hole on this side, and that each group is in order.
+spec fn is_grouped(groups: Map<Hole, List<Stage>>, stages: [Stage], side: Side) -> Bool {
+  (every stage in stages {
+    groups.get(hole_at(side, stage)) is some(group) and group.has(stage)
+  })
+    and every hole, group in groups {
+      group.size > 0
+        and is_in_order(group)
+        and every stage in group { hole_at(side, stage) == hole }
+    }
 }
 
 pub fn Catalog.new(take inventory: Inventory) -> Catalog {
   claim identical(result.bare_motor.inventory.value, inventory)
 
   var stages = stages_among(parts_on_hand(inventory))
+  prove every a: Ratio, b: Ratio, c: Ratio {
+    if a.is_below(c) { a.is_below(b) or b.is_below(c) }
+  }
+
   stages.sort_with((a, b) => a.ratio().is_below(b.ratio()))
+  prove is_in_order(stages)
   by_driver_hole = group_by_hole(stages, :driver)
   var by_both_holes = Map<Hole, Map<Hole, List<Stage>>>()
   for hole, group in by_driver_hole { by_both_holes[hole] = group_by_hole(group, :driven) }
@@ -67,11 +88,17 @@ fn stages_among(on_hand: [Frozen<Part>]) -> List<Stage> {
 }
 
 fn group_by_hole(stages: [Stage], side: Side) -> Map<Hole, List<Stage>> {
+  proved require is_in_order(stages)
+
   claim is_grouped(result, stages, side)
 
   groups = stages.group_by(stage => hole_at(side, stage))
   prove every hole, group in groups {
     group == stages.filter(stage => hole_at(side, stage) == hole)
+  }
+
+  prove every hole, group in groups { is_in_order(group) } by {
+    filtering_keeps_order(stages, side, hole)
   }
 
   prove every stage in stages { groups.has(hole_at(side, stage)) }
@@ -82,6 +109,12 @@ fn group_by_hole(stages: [Stage], side: Side) -> Map<Hole, List<Stage>> {
   }
 
   groups
+}
+
+proof fn filtering_keeps_order(stages: [Stage], side: Side, hole: Hole) {
+  require is_in_order(stages)
+
+  claim is_in_order(stages.filter(stage => hole_at(side, stage) == hole))
 }
 
 // Says that `way` begins with the opened stages, and draws on the same inventory.
