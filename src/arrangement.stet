@@ -52,6 +52,7 @@ pub spec fn Arrangement.can_take(self, stage: Stage) -> Bool {
 
 // Returns none if the result couldn't be built.
 pub fn Arrangement.followed_by(self, stage: Stage) -> Arrangement? {
+  claim never panics
   claim (result is not none) == @can_take(stage)
   claim if result is some(longer) {
     longer.stages == @stages + [stage] and identical(longer.inventory, @inventory)
@@ -88,13 +89,26 @@ pub spec fn driver_product(stages: [Stage]) -> Int {
   driver_product(stages[..stages.size - 1]) * last.driver.teeth
 }
 
+// Says that the terms are no larger than this many stages could make them.
+pub spec fn fits_stages(ratio: Ratio, count: Int) -> Bool {
+  largest = match count {
+    0 => 1
+    1 => 10_000
+    2 => 100_000_000
+    else => 1_000_000_000_000
+  }
+
+  ratio.motor <= largest and ratio.output <= largest
+}
+
 pub fn Arrangement.ratio(self) -> Ratio {
   claim never panics
   claim result.motor == driven_product(@stages) and result.output == driver_product(@stages)
+  claim fits_stages(result, @stages.size)
 
   var ratio = Ratio { motor: 1, output: 1 }
   for at, stage in @stages {
-    invariant max(ratio.motor, ratio.output) <= [1, 10_000, 100_000_000, 1_000_000_000_000][at]
+    invariant fits_stages(ratio, at)
 
     ratio = ratio.times(stage.ratio())
   }

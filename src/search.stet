@@ -2,7 +2,9 @@
 //
 // A hundred parts make billions of arrangements, so they're never all listed. A list has one for
 // each stage that could come next: the best that goes through that stage.
-import ./arrangement { Arrangement, Stage, max_stages }
+part proofs/search
+
+import ./arrangement { Arrangement, Stage, fits_stages, max_stages }
 import ./inventory { Inventory }
 import ./parts { Hole, Part }
 import ./ratio { Ratio, is_closer }
@@ -111,12 +113,6 @@ fn group_by_hole(stages: [Stage], side: Side) -> Map<Hole, List<Stage>> {
   groups
 }
 
-proof fn filtering_keeps_order(stages: [Stage], side: Side, hole: Hole) {
-  require is_in_order(stages)
-
-  claim is_in_order(stages.filter(stage => hole_at(side, stage) == hole))
-}
-
 // Says that `way` begins with the opened stages, and draws on the same inventory.
 pub spec fn is_finish_of(way: Arrangement, opened: Arrangement) -> Bool {
   identical(way.inventory, opened.inventory)
@@ -138,6 +134,34 @@ pub spec fn is_complete(ways: [Arrangement], opened: Arrangement) -> Bool {
   }
 }
 
+// A tie in distance goes to fewer stages, and then to fewer teeth.
+pub spec fn is_better(a: Arrangement, b: Arrangement, target: Ratio) -> Bool {
+  if is_closer(a.ratio(), b.ratio(), target) { return true }
+  if is_closer(b.ratio(), a.ratio(), target) { return false }
+  if a.stages.size != b.stages.size { return a.stages.size < b.stages.size }
+  teeth_in(a.stages) < teeth_in(b.stages)
+}
+
+spec fn teeth_in(stages: [Stage]) -> Int {
+  stages.sum(stage => stage.driver.teeth + stage.driven.teeth)
+}
+
+// Says that nothing that could be built from `start` is better than `way`.
+spec fn is_unbeaten(way: Arrangement, start: Arrangement, target: Ratio) -> Bool {
+  every finish: Arrangement {
+    if is_finish_of(finish, start) { not is_better(finish, way, target) }
+  }
+}
+
+// Says that this row of `opened`'s list hides no better finish than the one that it shows.
+pub spec fn is_best_of_row(way: Arrangement, opened: Arrangement, target: Ratio) -> Bool {
+  every finish: Arrangement {
+    if is_finish_of(finish, opened) and share_a_row(way, finish, opened) {
+      not is_better(finish, way, target)
+    }
+  }
+}
+
 pub spec fn is_ranked(ways: [Arrangement], target: Ratio) -> Bool {
   every later in 0..ways.size {
     every earlier in 0..later {
@@ -153,6 +177,7 @@ pub fn Catalog.ways_to_finish(self, opened: Arrangement, target: Ratio) -> List<
   claim every way in result { is_finish_of(way, opened) }
   claim is_ranked(result, target)
   claim is_complete(result, opened)
+  claim every way in result { is_best_of_row(way, opened, target) }
 
   var ways = List<Arrangement>()
   if not opened.stages.is_empty() { ways.push(opened) }
@@ -172,7 +197,15 @@ pub fn Catalog.ways_to_finish(self, opened: Arrangement, target: Ratio) -> List<
     next_stage_fits(finish, opened)
   }
 
+  prove every finish: Arrangement {
+    if is_finish_of(finish, opened) and share_a_row(opened, finish, opened) {
+      finish.stages == opened.stages
+    }
+  }
+
+  prove is_best_of_row(opened, opened, target)
   for at, stage in next_stages {
+    invariant every way in ways { is_best_of_row(way, opened, target) }
     invariant opened.stages.is_empty()
       or (ways.size > 0 and ways[0].stages.size == opened.stages.size)
     invariant every i in 0..at {
@@ -181,7 +214,16 @@ pub fn Catalog.ways_to_finish(self, opened: Arrangement, target: Ratio) -> List<
       }
     }
 
-    if opened.followed_by(stage) is some(start) { ways.push(@best_finish(start, target)) }
+    start = opened.followed_by(stage) else continue
+    way = @best_finish(start, target)
+    prove every finish: Arrangement {
+      if is_finish_of(finish, opened) and share_a_row(way, finish, opened) {
+        is_finish_of(finish, start)
+      }
+    }
+
+    prove is_best_of_row(way, opened, target)
+    ways.push(way)
   }
 
   prove is_complete(ways, opened)
@@ -201,21 +243,9 @@ fn rank(edit ways: [Arrangement], target: Ratio) {
   ways.sort_with((a, b) => Score.of(a).beats(Score.of(b), target))
 }
 
-proof fn beating_is_an_order(a: Score, b: Score, c: Score, target: Ratio) {
-  claim if a.beats(c, target) { a.beats(b, target) or b.beats(c, target) }
-}
-
-proof fn next_stage_fits(finish: Arrangement, opened: Arrangement) {
-  require is_finish_of(finish, opened), finish.stages.size > opened.stages.size
-
-  claim opened.can_take(finish.stages[opened.stages.size])
-
-  prove opened.stages + [finish.stages[opened.stages.size]]
-    == finish.stages[..opened.stages.size + 1]
-}
-
 // The stages whose driver fits this stage's output shaft.
 fn Catalog.stages_after(self, stage: Stage) -> [Stage] {
+  claim result == @stages_on(stage.driven.hole) and is_in_order(result)
   claim every next in @stages {
     if next.driver.hole == stage.driven.hole { result.has(next) }
   }
@@ -225,10 +255,14 @@ fn Catalog.stages_after(self, stage: Stage) -> [Stage] {
 
 // What arrangements are ranked by, in order.
 type Score { ratio: Ratio, stage_count: Int, teeth: Int }
+  claim 0 <= @stage_count <= max_stages and 0 <= @teeth <= 20_000 * @stage_count
+  claim fits_stages(@ratio, @stage_count)
 
 fn Score.of(arrangement: Arrangement) -> Score {
   claim never panics
   claim result.ratio == arrangement.ratio()
+  claim result.stage_count == arrangement.stages.size
+    and result.teeth == teeth_in(arrangement.stages)
 
   Score {
     ratio: arrangement.ratio(),
@@ -238,6 +272,11 @@ fn Score.of(arrangement: Arrangement) -> Score {
 }
 
 fn Score.plus(self, stage: Stage) -> Score {
+  proved require @stage_count < max_stages
+
+  claim never panics
+  claim result.ratio == @ratio.times(stage.ratio())
+
   Score {
     ratio: @ratio.times(stage.ratio()),
     stage_count: @stage_count + 1,
@@ -255,25 +294,85 @@ fn Score.beats(self, other: Score, target: Ratio) -> Bool {
 
 // The best finish that's been found so far.
 type Best { arrangement: Arrangement, score: Score }
+  claim @score == Score.of(@arrangement)
+
+spec fn is_no_worse(later: Score, earlier: Score, target: Ratio) -> Bool {
+  opaque
+  not earlier.beats(later, target)
+}
+
+// Says that `start` and `last` can't be built, or don't beat this score.
+spec fn withstands(score: Score, start: Arrangement, last: Stage, target: Ratio) -> Bool {
+  opaque
+  start.stages.size == max_stages
+    or not start.can_take(last)
+    or not Score.of(start).plus(last).beats(score, target)
+}
+
+// The same of `start`, `middle` and each of `lasts`.
+spec fn withstands_all(
+  score: Score,
+  start: Arrangement,
+  middle: Stage,
+  lasts: [Stage],
+  target: Ratio,
+) -> Bool {
+  opaque
+  longer = start.followed_by(middle) else return true
+  every last in lasts { withstands(score, longer, last, target) }
+}
+
+spec fn withstands_pairs(
+  score: Score,
+  start: Arrangement,
+  middles: [Stage],
+  lasts: [Stage],
+  target: Ratio,
+) -> Bool {
+  every middle in middles { withstands_all(score, start, middle, lasts, target) }
+}
+
+// Says that this is still `earlier`, or else a finish of `start` that's at least as good.
+spec fn Best.follows(self, earlier: Best, start: Arrangement, target: Ratio) -> Bool {
+  (identical(self, earlier) or is_finish_of(@arrangement, start))
+    and is_no_worse(@score, earlier.score, target)
+}
 
 // Returns the best arrangement that begins with `start`, which may be `start` itself.
 fn Catalog.best_finish(self, start: Arrangement, target: Ratio) -> Arrangement {
   require not start.stages.is_empty()
+  proved require identical(start.inventory, @bare_motor.inventory)
 
   claim is_finish_of(result, start)
+  claim is_unbeaten(result, start, target)
 
-  if start.stages.size == max_stages { return start }
+  if start.stages.size == max_stages {
+    prove every finish: Arrangement {
+      if is_finish_of(finish, start) { finish.stages == start.stages }
+    }
+
+    return start
+  }
 
   var best = Best { arrangement: start, score: Score.of(start) }
   end = start.stages[start.stages.size - 1]
   best.try_last_stages(start, @stages_after(end), target)
+  spec after_one = best.score
   if start.stages.size + 2 <= max_stages {
     groups = @by_both_holes.get(end.driven.hole) else panic("a part that's driven can also drive")
     for _, middles in groups {
+      invariant is_finish_of(best.arrangement, start) and is_no_worse(best.score, after_one, target)
+      invariant every hole, group in groups {
+        _rest.has(hole) or withstands_pairs(best.score, start, group, @stages_on(hole), target)
+      }
+
       best.try_two_stages(start, middles, @stages_after(middles[0]), target)
     }
+
+    proof groups_have_every_middle(self, end.driven.hole, groups, best.score, start, target)
   }
 
+  proof no_finish_is_better(self, best, start, target)
   best.arrangement
 }
 
@@ -286,6 +385,11 @@ fn Best.try_two_stages(
   lasts: [Stage],
   target: Ratio,
 ) {
+  proved require start.stages.size + 2 <= max_stages and is_in_order(middles) and is_in_order(lasts)
+
+  claim @follows(old self, start, target)
+  claim withstands_pairs(@score, start, middles, lasts, target)
+
   // Without this, a target that's too low to reach would make every middle stage a new best.
   for middle in middles {
     lowest = start.followed_by(middle) else continue
@@ -295,37 +399,82 @@ fn Best.try_two_stages(
 
   start_ratio = start.ratio()
   var crossing = 0
-  for middle in reverse middles {
+  for at, middle in reverse middles {
+    invariant @follows(old self, start, target)
+    invariant every i in at..middles.size {
+      withstands_all(@score, start, middles[i], lasts, target)
+    }
+
+    invariant 0 <= crossing <= lasts.size
+    invariant crossing == 0
+      or (at < middles.size
+        and start_ratio
+          .times(middles[at].ratio())
+          .times(lasts[crossing - 1].ratio())
+          .is_below(target))
+
     so_far = start_ratio.times(middle.ratio())
     while crossing < lasts.size and so_far.times(lasts[crossing].ratio()).is_below(target) {
+      invariant crossing == 0 or so_far.times(lasts[crossing - 1].ratio()).is_below(target)
+
       crossing += 1
     }
 
     nearest = lasts[max(crossing - 1, 0)..min(crossing + 1, lasts.size)]
-    if nearest.all(last => @is_closer_than(so_far.times(last.ratio()), target)) { continue }
+    if nearest.all(last => @is_closer_than(so_far.times(last.ratio()), target)) {
+      proof rule_out_middle(@score, start, middle, lasts, crossing, target)
+      continue
+    }
+
     if start.followed_by(middle) is some(longer) { @try_last_stages(longer, lasts, target) }
+    prove withstands_all(@score, start, middle, lasts, target)
   }
 }
 
 // The candidates are in order of ratio, so this starts where they cross the target, and works
 // outward until they're too far from it. It can't stop at the nearest, whose parts may be in use.
 fn Best.try_last_stages(edit self, start: Arrangement, candidates: [Stage], target: Ratio) {
+  proved require start.stages.size < max_stages and is_in_order(candidates)
+
+  claim @follows(old self, start, target)
+  claim every last in candidates { withstands(@score, start, last, target) }
+
   so_far = Score.of(start)
   crossing = candidates.partition_point(stage => so_far.plus(stage).ratio.is_below(target))
-  for stage in candidates[crossing..] {
-    if not @offer(start, stage, so_far.plus(stage), target) { break }
+  prove crosses_at(so_far.ratio, candidates, crossing, target)
+  for at in crossing..candidates.size {
+    invariant @follows(old self, start, target)
+    invariant every i in crossing..at { withstands(@score, start, candidates[i], target) }
+
+    if not @offer(start, candidates[at], so_far.plus(candidates[at]), target) {
+      proof rule_out_higher(@score, start, candidates, crossing, at, target)
+      break
+    }
   }
 
-  for stage in reverse candidates[..crossing] {
-    if not @offer(start, stage, so_far.plus(stage), target) { break }
+  for at in reverse 0..crossing {
+    invariant @follows(old self, start, target)
+    invariant every i in at..candidates.size { withstands(@score, start, candidates[i], target) }
+
+    if not @offer(start, candidates[at], so_far.plus(candidates[at]), target) {
+      proof rule_out_lower(@score, start, candidates, crossing, at, target)
+      break
+    }
   }
 }
 
 // Keeps `start` and `last` if they're better and can be built. Returns false if they're farther
 // from the target than the best is.
 fn Best.offer(edit self, start: Arrangement, last: Stage, score: Score, target: Ratio) -> Bool {
+  proved require start.stages.size < max_stages and score == Score.of(start).plus(last)
+
+  claim @follows(old self, start, target)
+  claim withstands(@score, start, last, target)
+  claim result or is_closer(@score.ratio, score.ratio, target)
+
   if @is_closer_than(score.ratio, target) { return false }
   if score.beats(@score, target) and start.followed_by(last) is some(arrangement) {
+    proof scores_add_up(arrangement, start, last)
     self = Best { arrangement, score }
   }
 
