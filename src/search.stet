@@ -18,7 +18,7 @@ pub type Catalog {
   by_both_holes: Map<Hole, Map<Hole, List<Stage>>>,
 }
   claim every stage: Stage {
-    if is_on_hand(stage, @bare_motor.inventory.value) { @stages.has(stage) }
+    @stages.has(stage) == is_on_hand(stage, @bare_motor.inventory.value)
   }
   claim is_in_order(@stages)
   claim is_grouped(@by_driver_hole, @stages, :driver)
@@ -53,7 +53,7 @@ spec fn is_grouped(groups: Map<Hole, List<Stage>>, stages: [Stage], side: Side) 
     and every hole, group in groups {
       group.size > 0
         and is_in_order(group)
-        and every stage in group { hole_at(side, stage) == hole }
+        and every stage in group { stages.has(stage) and hole_at(side, stage) == hole }
     }
 }
 
@@ -164,9 +164,7 @@ pub spec fn is_best_of_row(way: Arrangement, opened: Arrangement, target: Ratio)
 
 pub spec fn is_ranked(ways: [Arrangement], target: Ratio) -> Bool {
   every later in 0..ways.size {
-    every earlier in 0..later {
-      not is_closer(ways[later].ratio(), ways[earlier].ratio(), target)
-    }
+    every earlier in 0..later { not is_better(ways[later], ways[earlier], target) }
   }
 }
 
@@ -174,6 +172,7 @@ pub spec fn is_ranked(ways: [Arrangement], target: Ratio) -> Bool {
 pub fn Catalog.ways_to_finish(self, opened: Arrangement, target: Ratio) -> List<Arrangement> {
   proved require identical(opened.inventory, @bare_motor.inventory)
 
+  claim never panics
   claim every way in result { is_finish_of(way, opened) }
   claim is_ranked(result, target)
   claim is_complete(result, opened)
@@ -182,6 +181,7 @@ pub fn Catalog.ways_to_finish(self, opened: Arrangement, target: Ratio) -> List<
   var ways = List<Arrangement>()
   if not opened.stages.is_empty() { ways.push(opened) }
 
+  proof used_parts_are_on_hand(opened)
   next_stages = if opened.stages.last() is some(last) { @stages_after(last) } else { @stages[..] }
   prove every next: Stage {
     if opened.can_take(next) { next_stages.has(next) }
@@ -245,11 +245,15 @@ fn rank(edit ways: [Arrangement], target: Ratio) {
 
 // The stages whose driver fits this stage's output shaft.
 fn Catalog.stages_after(self, stage: Stage) -> [Stage] {
+  proved require @bare_motor.inventory.value.owned(stage.driven.value) > 0
+
+  claim never panics
   claim result == @stages_on(stage.driven.hole) and is_in_order(result)
   claim every next in @stages {
     if next.driver.hole == stage.driven.hole { result.has(next) }
   }
 
+  proof driven_part_can_drive(self, stage)
   @by_driver_hole.get(stage.driven.hole) else panic("a part that's driven can also drive")
 }
 
@@ -343,6 +347,7 @@ fn Catalog.best_finish(self, start: Arrangement, target: Ratio) -> Arrangement {
   require not start.stages.is_empty()
   proved require identical(start.inventory, @bare_motor.inventory)
 
+  claim never panics
   claim is_finish_of(result, start)
   claim is_unbeaten(result, start, target)
 
@@ -356,6 +361,8 @@ fn Catalog.best_finish(self, start: Arrangement, target: Ratio) -> Arrangement {
 
   var best = Best { arrangement: start, score: Score.of(start) }
   end = start.stages[start.stages.size - 1]
+  proof used_parts_are_on_hand(start)
+  proof driven_part_can_drive(self, end)
   best.try_last_stages(start, @stages_after(end), target)
   spec after_one = best.score
   if start.stages.size + 2 <= max_stages {
@@ -366,6 +373,7 @@ fn Catalog.best_finish(self, start: Arrangement, target: Ratio) -> Arrangement {
         _rest.has(hole) or withstands_pairs(best.score, start, group, @stages_on(hole), target)
       }
 
+      prove @stages.has(middles[0])
       best.try_two_stages(start, middles, @stages_after(middles[0]), target)
     }
 
@@ -387,6 +395,7 @@ fn Best.try_two_stages(
 ) {
   proved require start.stages.size + 2 <= max_stages and is_in_order(middles) and is_in_order(lasts)
 
+  claim never panics
   claim @follows(old self, start, target)
   claim withstands_pairs(@score, start, middles, lasts, target)
 
@@ -436,6 +445,7 @@ fn Best.try_two_stages(
 fn Best.try_last_stages(edit self, start: Arrangement, candidates: [Stage], target: Ratio) {
   proved require start.stages.size < max_stages and is_in_order(candidates)
 
+  claim never panics
   claim @follows(old self, start, target)
   claim every last in candidates { withstands(@score, start, last, target) }
 
@@ -468,6 +478,7 @@ fn Best.try_last_stages(edit self, start: Arrangement, candidates: [Stage], targ
 fn Best.offer(edit self, start: Arrangement, last: Stage, score: Score, target: Ratio) -> Bool {
   proved require start.stages.size < max_stages and score == Score.of(start).plus(last)
 
+  claim never panics
   claim @follows(old self, start, target)
   claim withstands(@score, start, last, target)
   claim result or is_closer(@score.ratio, score.ratio, target)

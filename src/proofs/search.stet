@@ -194,6 +194,20 @@ proof fn rule_out_middle(
 
 spec fn Catalog.stages_on(self, hole: Hole) -> [Stage] { @by_driver_hole.get(hole) else [] }
 
+proof fn used_parts_are_on_hand(arrangement: Arrangement) {
+  claim every stage in arrangement.stages { is_on_hand(stage, arrangement.inventory.value) }
+}
+
+// The catalog pairs each part with itself, even if there's only one.
+proof fn driven_part_can_drive(catalog: Catalog, stage: Stage) {
+  require catalog.bare_motor.inventory.value.owned(stage.driven.value) > 0
+
+  claim catalog.by_driver_hole.has(stage.driven.hole)
+    and catalog.by_both_holes.has(stage.driven.hole)
+
+  prove Stage.between(stage.driven, stage.driven) is some(pair) and catalog.stages.has(pair)
+}
+
 proof fn next_stage_is_listed(catalog: Catalog, start: Arrangement, next: Stage) {
   require identical(start.inventory, catalog.bare_motor.inventory), start.can_take(next)
 
