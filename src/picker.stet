@@ -1,7 +1,7 @@
 // Narrowing stage by stage: which stages are open, and which arrangement is selected.
 import ./arrangement { Arrangement, Stage, max_stages }
 import ./ratio { Ratio }
-import ./search { Catalog, is_finish_of, is_ranked }
+import ./search { Catalog, is_best_of_row, is_complete, is_finish_of, is_ranked }
 
 // The large values are Frozen because the event loop copies the state for each key.
 pub data Level { opened: Arrangement, ways: Frozen<List<Arrangement>>, selected: Size }
@@ -15,23 +15,44 @@ pub type Picker {
   claim is_sound(@level, @catalog.value, @target)
   claim every level in @earlier_levels { is_sound(level, @catalog.value, @target) }
 
-// Says that the list is ranked for this target, and finishes the open stages from this inventory.
+// Says that the list is the right one for this inventory, this target and the open stages, and that
+// a row is selected if there is one.
 spec fn is_sound(level: Level, catalog: Catalog, target: Ratio) -> Bool {
+  ways = level.ways.value
   identical(level.opened.inventory, catalog.bare_motor.inventory)
-    and is_ranked(level.ways.value, target)
-    and every way in level.ways.value { is_finish_of(way, level.opened) }
+    and level.opened.stages.size < max_stages
+    and level.selected < max(ways.size, 1)
+    and is_ranked(ways, target)
+    and is_complete(ways, level.opened)
+    and every way in ways {
+      is_finish_of(way, level.opened) and is_best_of_row(way, level.opened, target)
+    }
 }
 
 pub fn Picker.new(catalog: Frozen<Catalog>, target: Ratio) -> Picker {
+  claim identical(result.level.opened, catalog.bare_motor) and result.target == target
+  claim result.level.selected == 0
+
   opened = catalog.bare_motor
   ways = Frozen.of(catalog.ways_to_finish(opened, target))
   Picker { catalog, target, level: Level { opened, ways, selected: 0 }, earlier_levels: [] }
 }
 
 // This is none if nothing can be built.
-pub fn Picker.selection(self) -> Arrangement? { @level.ways.value.get(@level.selected) }
+pub fn Picker.selection(self) -> Arrangement? {
+  claim (result is none) == @level.ways.value.is_empty()
+  claim if result is some(way) { identical(way, @level.ways.value[@level.selected]) }
 
-pub fn Picker.select(edit self, row: Size) { @level.selected = row }
+  @level.ways.value.get(@level.selected)
+}
+
+pub fn Picker.select(edit self, row: Size) {
+  proved require row == 0 or row < @level.ways.value.size
+
+  claim identical(self, Picker { ..old self, level: Level { ..old @level, selected: row } })
+
+  @level.selected = row
+}
 
 // The selection's first stage that isn't open yet. A third stage has nothing after it to show.
 pub fn Picker.stage_to_open(self) -> Stage? {

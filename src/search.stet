@@ -20,7 +20,7 @@ pub type Catalog {
   claim every stage: Stage {
     @stages.has(stage) == is_on_hand(stage, @bare_motor.inventory.value)
   }
-  claim is_in_order(@stages)
+  claim @bare_motor.stages.is_empty() and is_in_order(@stages)
   claim is_grouped(@by_driver_hole, @stages, :driver)
   claim every hole, group in @by_driver_hole {
     @by_both_holes.get(hole) is some(groups) and is_grouped(groups, group, :driven)
