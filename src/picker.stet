@@ -1,7 +1,11 @@
 // Narrowing stage by stage: which stages are open, and which arrangement is selected.
+part proofs/picker
+
 import ./arrangement { Arrangement, Stage, max_stages }
 import ./ratio { Ratio }
-import ./search { Catalog, is_best_of_row, is_complete, is_finish_of, is_ranked }
+import ./search {
+  Catalog, is_best_of_row, is_better, is_complete, is_finish_of, is_ranked, share_a_row,
+}
 
 // The large values are Frozen because the event loop copies the state for each key.
 pub data Level { opened: Arrangement, ways: Frozen<List<Arrangement>>, selected: Size }
@@ -63,13 +67,45 @@ pub fn Picker.stage_to_open(self) -> Stage? {
 
 // The same arrangement stays selected.
 pub fn Picker.open(edit self) {
+  claim never panics
+  claim identical(@selection(), (old self).selection()) and @target == old @target
+  claim if (old self).stage_to_open() is some(stage) {
+    @level.opened.stages == old @level.opened.stages + [stage]
+  }
+
   selection = @selection() else return
   stage = @stage_to_open() else return
+  proof search.next_stage_fits(selection, @level.opened)
   opened = @level.opened.followed_by(stage) else panic("the selection begins with these stages")
-  ways = @catalog.ways_to_finish(opened, @target)
-  selected = ways.find_where(way => way.stages == selection.stages)
-    else panic("a stage's best finish is one of its finishes")
-  @earlier_levels.push(replace(edit @level, Level { opened, ways: Frozen.of(ways), selected }))
+  proof stays_best_when_opened(selection, @level.opened, opened, @target)
+  level = Level.showing(selection, opened, @catalog.value, @target)
+  @earlier_levels.push(replace(edit @level, level))
+}
+
+// Lists the ways to finish `opened`, with `selection` among them and selected.
+fn Level.showing(
+  selection: Arrangement,
+  opened: Arrangement,
+  catalog: Catalog,
+  target: Ratio,
+) -> Level {
+  proved require identical(opened.inventory, catalog.bare_motor.inventory)
+  proved require opened.stages.size < max_stages
+  proved require is_finish_of(selection, opened) and is_best_of_row(selection, opened, target)
+
+  claim never panics
+  claim is_sound(result, catalog, target) and identical(result.opened, opened)
+  claim result.ways.value.get(result.selected) is some(way) and identical(way, selection)
+
+  var ways = catalog.ways_to_finish(opened, target)
+  next = opened.stages.size
+  selected = ways.find_where(way => way.stages.get(next) == selection.stages.get(next))
+    else panic("every next stage has a row")
+
+  // The search is free to give any of the finishes that tie, so it may not be the selected one.
+  proof a_tie_can_stand_in(ways, selected, selection, opened, target)
+  ways[selected] = selection
+  Level { opened, ways: Frozen.of(ways), selected }
 }
 
 pub fn Picker.can_go_back(self) -> Bool { not @earlier_levels.is_empty() }

@@ -7,7 +7,7 @@ proof fn filtering_keeps_order(stages: [Stage], side: Side, hole: Hole) {
   claim is_in_order(stages.filter(stage => hole_at(side, stage) == hole))
 }
 
-proof fn next_stage_fits(finish: Arrangement, opened: Arrangement) {
+pub proof fn next_stage_fits(finish: Arrangement, opened: Arrangement) {
   require is_finish_of(finish, opened), finish.stages.size > opened.stages.size
 
   claim opened.can_take(finish.stages[opened.stages.size])
@@ -240,6 +240,24 @@ proof fn groups_have_every_middle(
 
 proof fn better_is_beating(a: Arrangement, b: Arrangement, target: Ratio) {
   claim is_better(a, b, target) == Score.of(a).beats(Score.of(b), target)
+}
+
+pub proof fn ties_rank_alike(a: Arrangement, b: Arrangement, other: Arrangement, target: Ratio) {
+  require not is_better(a, b, target), not is_better(b, a, target)
+
+  claim is_better(other, a, target) == is_better(other, b, target)
+  claim is_better(a, other, target) == is_better(b, other, target)
+
+  better_is_an_order(other, a, b, target)
+  better_is_an_order(other, b, a, target)
+  better_is_an_order(a, b, other, target)
+  better_is_an_order(b, a, other, target)
+}
+
+proof fn better_is_an_order(a: Arrangement, b: Arrangement, c: Arrangement, target: Ratio) {
+  claim if is_better(a, c, target) { is_better(a, b, target) or is_better(b, c, target) }
+
+  beating_is_an_order(Score.of(a), Score.of(b), Score.of(c), target)
 }
 
 // Each finish adds no stage, one or two, and the search has covered all three.

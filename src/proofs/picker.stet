@@ -1,0 +1,46 @@
+// The lemmas that the picker's claims rest on.
+part of picker
+
+proof fn stays_best_when_opened(
+  way: Arrangement,
+  outer: Arrangement,
+  inner: Arrangement,
+  target: Ratio,
+) {
+  require is_finish_of(way, outer), is_best_of_row(way, outer, target)
+  require way.stages.get(outer.stages.size) is some(stage)
+    and inner.stages == outer.stages + [stage]
+  require identical(inner.inventory, outer.inventory)
+
+  claim is_finish_of(way, inner) and is_best_of_row(way, inner, target)
+
+  prove every finish: Arrangement {
+    if is_finish_of(finish, inner) {
+      is_finish_of(finish, outer) and share_a_row(way, finish, outer)
+    }
+  }
+}
+
+proof fn a_tie_can_stand_in(
+  ways: [Arrangement],
+  row: Int,
+  way: Arrangement,
+  opened: Arrangement,
+  target: Ratio,
+) {
+  require is_ranked(ways, target), is_complete(ways, opened), 0 <= row < ways.size
+  require share_a_row(ways[row], way, opened)
+  require not is_better(way, ways[row], target), not is_better(ways[row], way, target)
+
+  claim is_ranked(ways.with_item_at(row, way), target)
+  claim is_complete(ways.with_item_at(row, way), opened)
+
+  prove every other in ways {
+    is_better(other, way, target) == is_better(other, ways[row], target)
+      and is_better(way, other, target) == is_better(ways[row], other, target)
+  } by {
+    search.ties_rank_alike(way, ways[row], other, target)
+  }
+
+  prove every i in 0..ways.size { share_a_row(ways.with_item_at(row, way)[i], ways[i], opened) }
+}
