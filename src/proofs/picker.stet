@@ -44,3 +44,25 @@ proof fn a_tie_can_stand_in(
 
   prove every i in 0..ways.size { share_a_row(ways.with_item_at(row, way)[i], ways[i], opened) }
 }
+
+// Whatever could be built can be reached, by selecting the row for each of its stages and opening
+// it. This is only here to be proved, and it's code because a claim can't edit a Picker.
+pub fn reach(catalog: Frozen<Catalog>, target: Ratio, wanted: Arrangement) -> Picker {
+  proved require identical(wanted.inventory, catalog.bare_motor.inventory)
+  proved require not wanted.stages.is_empty()
+
+  claim never panics
+  claim result.selection() is some(way) and way.stages == wanted.stages
+
+  var picker = Picker.new(catalog, target)
+  for next in 0..max_stages {
+    invariant picker.level.opened.stages.size == next and is_finish_of(wanted, picker.level.opened)
+
+    row = picker.level.ways.value.find_where(way => way.stages.get(next) == wanted.stages.get(next))
+    picker.select(row else panic("every next stage has a row"))
+    if picker.stage_to_open() is none { break }
+    picker.open()
+  }
+
+  picker
+}
