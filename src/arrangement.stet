@@ -119,7 +119,19 @@ pub fn Arrangement.ratio(self) -> Ratio {
 // How the output turns compared with the motor, when both are seen from the same side.
 pub type Direction = same | opposite
 
-// Gears in mesh turn opposite ways, and sprockets on a chain turn the same way.
+// Follows the motor's turn from shaft to shaft. Gears in mesh turn opposite ways, and sprockets on
+// a chain turn the same way.
+pub spec fn turns_with_motor(stages: [Stage]) -> Bool {
+  last = stages.last() else return true
+  driver_does = turns_with_motor(stages[..stages.size - 1])
+  match last.driven.tooth_size {
+    :diametral_pitch(_) | :metric_module(_) => not driver_does
+    :numbered_chain(_) | :metric_chain(_) => driver_does
+  }
+}
+
 pub fn Arrangement.direction(self) -> Direction {
+  claim (result is :same) == turns_with_motor(@stages)
+
   if @stages.count(stage => stage.kind() is :gear) % 2 == 0 { :same } else { :opposite }
 }

@@ -1,10 +1,24 @@
 // The build sheet: all that a student needs to put an arrangement together.
-import ./arrangement { Arrangement, Direction, Stage }
+import ./arrangement { Arrangement, Direction, Stage, turns_with_motor }
 import ./parts { Kind, Part }
 import ./ratio { Ratio }
 import ./spacing
 
 pub fn lines(arrangement: Arrangement, target: Ratio) -> List<Text> {
+  claim result.size == 2 + 2 * arrangement.stages.size
+  claim result[0] == entry("Ratio", ratio_text(arrangement.ratio(), target))
+  claim result[1]
+    == if turns_with_motor(arrangement.stages) {
+      entry("Direction", "the output turns the same way as the motor")
+    } else {
+      entry("Direction", "the output turns the opposite way to the motor")
+    }
+
+  claim every index, stage in arrangement.stages {
+    result[2 + 2 * index].ends_with(stage_text(stage))
+      and result[3 + 2 * index].ends_with(spacing_text(stage))
+  }
+
   var sheet: List<Text> = [
     entry("Ratio", ratio_text(arrangement.ratio(), target)),
     entry("Direction", direction_text(arrangement.direction())),
