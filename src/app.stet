@@ -8,16 +8,20 @@ import ./sheet
 // A target that's being typed, and why it was last refused.
 pub data Prompt { typed: Text = "", problem: ratio.Problem? = none }
 
-pub data App {
-  catalog: Frozen<Catalog>,
-  prompt: Prompt? = Prompt {},
+pub type App {
+  pub readonly catalog: Frozen<Catalog>,
+  pub prompt: Prompt? = Prompt {},
   // There's none until the first target is entered.
-  picker: Picker? = none,
+  pub picker: Picker? = none,
   // This is printed once the screen has closed.
-  chosen_sheet: List<Text> = [],
+  pub readonly chosen_sheet: List<Text> = [],
 }
+  claim every method except [choose] { @chosen_sheet == old @chosen_sheet }
 
 pub fn App.new(take inventory: Inventory) -> App {
+  claim identical(result.catalog.bare_motor.inventory.value, inventory)
+  claim result.chosen_sheet.is_empty()
+
   App { catalog: Frozen.of(Catalog.new(inventory)) }
 }
 
@@ -32,7 +36,19 @@ pub fn App.enter_target(edit self) {
   @prompt = none
 }
 
+// Says that the chosen sheet is the one for the selected row, and for the list's target.
+pub spec fn App.has_chosen_selection(self) -> Bool {
+  @picker is some(picker)
+    and picker.level.ways.value.get(picker.level.selected) is some(way)
+    and @chosen_sheet == sheet.lines(way, picker.target)
+}
+
 pub fn App.choose(edit self) {
+  claim identical(@picker, old @picker)
+  claim if @picker is some(picker) and not picker.level.ways.value.is_empty() {
+    @has_chosen_selection()
+  }
+
   picker = @picker else return
   selection = picker.selection() else return
   @chosen_sheet = sheet.lines(selection, picker.target)

@@ -48,6 +48,16 @@ fn main() -> u8 {
   }
 
   var app = App.new(on_hand)
+  pick_and_print(edit app)
+}
+
+fn pick_and_print(edit app: App) -> u8 {
+  claim if result == 0 {
+    Console.print.calls.map(call => call.args.t) == app.chosen_sheet
+  } else {
+    Console.print never called
+  }
+
   ending = run_on_screen(edit app) catch e {
     return io.report(1, "gearbox: can't use the terminal: {e}")
   }

@@ -72,3 +72,17 @@ test "p prints the selection after the screen has closed, even if the output is 
     """
   expect Stdout.out.ends_with("{printed}\n")
 }
+
+test "keys that arrive along with p don't change what's printed" {
+  run_as_written()
+  Stdin.after(1s, "5\rp" + each("\x1b[Bp", "t0.2\rp", "q"))
+  expect main() == 0 and Console.print.calls.size == 4
+  expect Console.print.calls[0].args.t == "Ratio      5:1, exactly the target"
+}
+
+test "neither q nor Ctrl-C prints a sheet, even if p comes straight after" {
+  run_as_written()
+  (key, exit_code) = each(("q", 0), ("\x03", 130))
+  Stdin.after(1s, "5\r{key}p")
+  expect main() == exit_code and Console.print never called
+}

@@ -26,6 +26,8 @@ table Column | title: Str   | align: ui.Align {
 }
 
 pub fn show(edit app: App) {
+  claim never uses App.choose except [picker_keys]
+
   title_bar(app)
   if edit app.picker is some(picker) { picker_panels(edit picker) } else { ui.spacer() }
 
@@ -37,6 +39,9 @@ pub fn show(edit app: App) {
 }
 
 fn picker_keys(edit app: App) {
+  // A sheet is only chosen for the selected row, and the screen then closes.
+  claim app.chosen_sheet == old app.chosen_sheet or (app.has_chosen_selection() and ui.quit called)
+
   edit picker = app.picker else return
   if picker.stage_to_open() is not none {
     help = "open stage {picker.level.opened.stages.size + 1}"

@@ -1,6 +1,6 @@
 // A Session runs the view with no terminal.
 import extra/tui { Frame }
-import ./fixtures { inventory_of, small_inventory }
+import ./fixtures { Workshop, inventory_of, inventory_with, small_inventory }
 import ./inventory { Inventory }
 
 const down = "\x1b[B"
@@ -108,4 +108,38 @@ test "p chooses the sheet that's on the screen, however many stages are open" {
   _ = screen.press("p")
   expect screen.session.has_quit() and screen.app.chosen_sheet.size >= 4
   expect screen.app.chosen_sheet.all(line => shown.contains(line))
+}
+
+table Move  | keys: Str {
+  next_row  | "\x1b[B"
+  next_page | "\x1b[6~"
+  last_row  | "\x1b[F"
+  open      | "\r"
+  back      | "\x1b[D"
+}
+
+// Reads the stages from a sheet, and names them as a row does.
+fn stages_on(printed: [Text]) -> Text {
+  printed
+    .filter(line => line.starts_with("Stage"))
+    .map(line => {
+      words = line.words().list()
+      teeth = words.filter_map(word => word.strip_suffix("T"))
+      "{teeth.join("→")} {words[2]}"
+    })
+    .join(" ")
+}
+
+test "p prints the row that's highlighted, after any moves" (seed: u64, moves: [Move; 5]) {
+  workshop = Workshop.drawn(seed)
+  var screen = Screen.new(inventory_with(workshop.pile), (110, 8))
+  keys = moves.map(move => move.keys).join("")
+  row = selected_row(screen.press("{workshop.target}\r{keys}"))
+  _ = screen.press("p")
+
+  printed = screen.app.chosen_sheet
+  cells = row.words().list()  // The motor's hole is two words.
+  expect cells[5..].join(" ") == stages_on(printed)
+  expect printed[0].cut(',').0.words().any(word => word.trim_chars(ascii_set("()")) == cells[0])
+  expect printed[1].contains("turns the {cells[2]} way")
 }
