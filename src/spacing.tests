@@ -23,18 +23,86 @@ test "a chain's number begins with its pitch in eighths of an inch" {
   expect chain.pitch_inches == F64(chain.number / 10) / 8.0
 }
 
-// This measures the loop by its tangents and arcs, and not by the formula. #80's pitch is an inch.
-test "a chain closes, clears and wraps at its spacing" (driver: Teeth, driven: Teeth) {
+// Two sprockets with their shafts some pitches apart. This measures them by tangents and arcs, and
+// shares no formula with the program.
+data Layout { small: Teeth, large: Teeth, apart: F64 }
+
+// That of the circle whose length is one pitch for each tooth.
+fn radius(teeth: Teeth) -> F64 { F64(teeth) / (2.0 * pi) }
+
+// The rollers sit at a polygon's corners, and a standard tooth stands 0.3 above a side's middle.
+fn tip_radius(teeth: Teeth) -> F64 {
+  to_corner = 0.5 / (pi / F64(teeth)).sin()
+  (to_corner.powi(2) - 0.25).sqrt() + 0.3
+}
+
+// The angle between a straight run of chain and the line through the shafts.
+fn Layout.tilt(self) -> F64 { ((radius(@large) - radius(@small)) / @apart).asin() }
+
+fn Layout.wrap(self) -> F64 { pi - 2.0 * @tilt() }
+
+fn Layout.length(self) -> F64 {
+  2.0 * @apart * @tilt().cos() + radius(@small) * @wrap() + radius(@large) * (2.0 * pi - @wrap())
+}
+
+// The closest layout that leaves a pitch between the tips, and wraps 120°, which is a tilt of 30°.
+fn Layout.tightest(small: Teeth, large: Teeth) -> Layout {
+  to_clear = tip_radius(small) + 1.0 + tip_radius(large)
+  to_wrap = (radius(large) - radius(small)) / F64(30).to_radians().sin()
+  Layout { small, large, apart: max(to_clear, to_wrap) }
+}
+
+// #80's pitch is an inch.
+fn check_loop(driver: Teeth, driven: Teeth) {
   spacing = spacing_of(:numbered_chain(:number_80), driver, driven)
   links = spacing.links else panic("a chain has links")
-  (small, large) = (F64(min(driver, driven)), F64(max(driver, driven)))
-  (small_radius, large_radius) = (small / (2.0 * pi), large / (2.0 * pi))
-  tilt = ((large_radius - small_radius) / spacing.inches).asin()
-  length = 2.0 * spacing.inches * tilt.cos()
-    + small_radius * (pi - 2.0 * tilt)
-    + large_radius * (pi + 2.0 * tilt)
+  (small, large) = (min(driver, driven), max(driver, driven))
+  layout = Layout { small, large, apart: spacing.inches }
 
-  expect links % 2 == 0 and (length / F64(links) - 1.0).abs() < 0.0015
-  expect spacing.inches > small_radius + large_radius + 1.0
-  expect pi - 2.0 * tilt >= F64(120).to_radians()
+  expect links % 2 == 0 and (layout.length() / F64(links) - 1.0).abs() < 0.0015
+  expect layout.apart > radius(small) + radius(large) + 1.0
+  expect layout.apart - tip_radius(small) - tip_radius(large) >= 1.0
+  expect layout.wrap() >= F64(120).to_radians()
+  expect F64(links - 2) < Layout.tightest(small, large).length()
 }
+
+test "a chain closes, clears and wraps, and no shorter one would" (driver: Teeth, driven: Teeth) {
+  check_loop(driver, driven)
+}
+
+test "that holds for every pair up to 300 teeth, and for any sprocket with the extreme ones" {
+  for driver in 3..=300 {
+    for driven in 3..=300 { check_loop(driver, driven) }
+  }
+
+  for teeth in 3..=10_000 {
+    for other in [3, teeth, 10_000] { check_loop(teeth, other) }
+  }
+}
+
+test "every size of chain has the same loop, scaled by its pitch" (
+  driver: Teeth,
+  driven: Teeth,
+  chain: parts.Chain,
+  pitch: parts.Measure,
+) {
+  unit = spacing_of(:numbered_chain(:number_80), driver, driven)
+  numbered = spacing_of(:numbered_chain(chain), driver, driven)
+  metric = spacing_of(:metric_chain(pitch), driver, driven)
+  expect numbered.links == unit.links
+    and is_about(numbered.inches, unit.inches * chain.pitch_inches)
+  expect metric.links == unit.links and is_about(metric.mm(), unit.inches * F64(pitch))
+}
+
+test "any two gears are as far apart as their pitch radii add up to" (
+  driver: Teeth,
+  driven: Teeth,
+  size: parts.Measure,
+) {
+  inch = spacing_of(:diametral_pitch(size), driver, driven)
+  metric = spacing_of(:metric_module(size), driver, driven)
+  expect inch.links is none and is_about(2.0 * inch.inches * F64(size), F64(driver + driven))
+  expect metric.links is none and is_about(2.0 * metric.mm() / F64(size), F64(driver + driven))
+}
+
+fn is_about(found: F64, wanted: F64) -> Bool { (found / wanted - 1.0).abs() < 1e-12 }
