@@ -10,6 +10,13 @@ pub data Spacing { inches: F64, links: Int? = none }
 pub fn Spacing.mm(self) -> F64 { @inches * mm_per_inch }
 
 pub fn for_stage(stage: Stage) -> Spacing {
+  // Each chain has a loop, and it never needs a half link.
+  claim if result.links is some(links) {
+    stage.kind() is :sprocket and links % 2 == 0
+  } else {
+    stage.kind() is :gear
+  }
+
   small = F64(min(stage.driver.teeth, stage.driven.teeth))
   large = F64(max(stage.driver.teeth, stage.driven.teeth))
   match stage.driver.tooth_size {
