@@ -27,11 +27,41 @@ const columns: [Str] = ["kind", "teeth", "size", "hole", "count"]
 
 // Lines that describe the same part are added together.
 pub fn parse(text: Str) -> Inventory {
+  claim if succeeds {
+    any read_table(_, _, _) returned counted { identical(counted, result) }
+  }
+
   separator = csv.guess_separator(text)
 
   // A quote inside a cell is an inch mark.
   repaired = csv.repair(text, separator, csv.Leniency { quotes: :allow_bare })
-  var reader = csv.named_reader(repaired, separator)
+  var rows: ProofOnly<List<csv.Reader>> = proof_only([])
+  read_table(repaired, separator, edit rows)
+}
+
+// `rows` gets the reader as it stood at each row, so that the claims can say what was read.
+fn read_table(
+  text: Str,
+  separator: csv.Separator,
+  edit rows: ProofOnly<List<csv.Reader>>,
+) -> Inventory {
+  proved require rows.is_empty()
+
+  spec whole = csv.table_of(csv.without_bom(text, true), separator)
+
+  // No row below the heading is skipped, and none has a mistake.
+  claim if succeeds { rows.size + 1 == whole.size and follow_heading(rows, whole) }
+  claim if succeeds {
+    every row in rows { read_entry(row) succeeds }
+  }
+
+  // The team owns just what the rows add up to.
+  claim if succeeds {
+    every part: Part { result.owned(part) == rows.sum(row => count_on(row, part)) }
+  }
+
+  var reader = csv.named_reader(text, separator)
+  proof csv.table_splits_at_first_record(reader.names, csv.without_bom(text, true), separator)
   reader.rename_columns(name => name.trim().lower_ascii())
   if not columns.all(column => reader.names.any(name => name == column)) {
     fail BadLine { line: reader.line, problem: :bad_heading }
@@ -39,18 +69,59 @@ pub fn parse(text: Str) -> Inventory {
 
   var inventory = Inventory { counts: Map() }
   while reader.next() {
-    // A spreadsheet writes an empty row as a line of commas.
-    if reader.row.all(value => value.is_blank()) { continue }
-    inventory.add(read_part(reader), read_count(reader)) catch problem {
-      fail BadLine { line: reader.line, problem }
+    invariant not reader.is_exact() and reader.separator_byte() == separator
+    invariant follow_heading(rows, whole)
+    invariant whole[rows.size + 1..] == csv.table_of(reader.remaining(), separator)
+    invariant every row in rows { read_entry(row) succeeds }
+    invariant every part: Part {
+      inventory.owned(part) == rows.sum(row => count_on(row, part))
     }
+
+    rows = proof_only(rows + [reader])
+    inventory.add_row(reader) catch problem { fail BadLine { line: reader.line, problem } }
   }
 
   inventory
 }
 
-fn Inventory.add(edit self, part: Part, count: Size) {
-  @counts[part] = Size.of(@owned(part) + count) else fail Problem.too_many
+// Says that these rows have the cells of the table's second row, its third, and so on.
+spec fn follow_heading(rows: [csv.Reader], whole: [List<List<u8>>]) -> Bool {
+  rows.size < whole.size
+    and csv.has_same_cells(rows.map(reader => reader.row), whole[1..rows.size + 1])
+}
+
+spec fn count_on(row: csv.Reader, part: Part) -> Int {
+  if read_entry(row) returns some(entry) and entry.part == part { entry.count } else { 0 }
+}
+
+fn Inventory.add_row(edit self, reader: csv.Reader) {
+  claim if succeeds { read_entry(reader) succeeds }
+  claim if succeeds {
+    every part: Part {
+      @owned(part) == (old self).owned(part) + count_on(reader, part)
+    }
+  }
+
+  entry = read_entry(reader) else return
+  @counts[entry.part] = Size.of(@owned(entry.part) + entry.count) else fail Problem.too_many
+}
+
+data Entry { part: Part, count: Size }
+
+// This is none for an empty row, which a spreadsheet writes as a line of commas.
+fn read_entry(reader: csv.Reader) -> Entry? {
+  claim if succeeds {
+    (result is none) == every value in reader.row { value.is_blank() }
+  }
+
+  claim if succeeds and result is some(entry) {
+    reader.get("count") is some(written)
+      and written.trim().to_u64() is some(count)
+      and count == entry.count
+  }
+
+  if reader.row.all(value => value.is_blank()) { return none }
+  Entry { part: read_part(reader), count: read_count(reader) }
 }
 
 fn read_part(reader: csv.Reader) -> Part {
