@@ -1,4 +1,5 @@
-import ./fixtures { gear, heading, inventory_of, sprocket }
+import random
+import ./fixtures { Workshop, gear, heading, inventory_of, inventory_with, sprocket }
 
 test "each line gives a part and how many there are" {
   inventory = inventory_of(["gear,12,20DP,hex,2", "sprocket,48,#25,round,1", "gear,60,20DP,hex,0"])
@@ -45,4 +46,72 @@ test "a file needs its heading, and whole rows" {
   }
 
   expect parse(heading + "gear,12,20DP") fails csv.ParseError { line: 2, kind: :wrong_cell_count }
+}
+
+const written_columns: [Str] = ["kind", "teeth", "size", "hole", "count", "note"]
+
+// Any of the ways that a spreadsheet or a student might lay out the file.
+data Writer { rng: random.Rng, order: List<Str>, separator: Str, line_end: Str }
+
+fn Writer.new(seed: u64) -> Writer {
+  var rng = random.new(seed), order = copy written_columns
+  rng.shuffle(edit order)
+  separator = [",", ";", "\t"][rng.below(3)]
+  line_end = ["\n", "\r\n"][rng.below(2)]
+  Writer { rng, order, separator, line_end }
+}
+
+fn Writer.line(edit self, part: Part, count: Str) -> Text {
+  var cells = List<Text>()
+  for column in copy @order {
+    plain: Text = match column {
+      "kind" => part.tooth_size.kind().name
+      "teeth" => "{part.teeth}"
+      "size" => "{part.tooth_size}"
+      "hole" => "{part.hole}" + ["", `"`][@rng.below(2)]
+      "count" => count
+      else => {
+        cells.push(["", "7", `fits a 2" tube`, "\"top, left;\nworn gear\""][@rng.below(4)])
+        continue
+      }
+    }
+
+    cells.push([plain, plain.upper_ascii(), " {plain} "][@rng.below(3)])
+  }
+
+  cells.join(@separator) + @line_end
+}
+
+// Scatters each part's copies over several lines, among empty rows and counts of 0.
+fn Writer.lines(edit self, pile: [Part]) -> List<Text> {
+  var lines: List<Text> = [@line_end, @separator.repeat(5) + @line_end]
+  for part, owned in inventory_with(pile).counts {
+    var left = owned
+    while left > 0 {
+      count = @rng.below(left + 1)
+      lines.push(@line(part, "{count}"))
+      left -= count
+    }
+  }
+
+  @rng.shuffle(edit lines)
+  lines.insert(0, @order.join(@separator) + @line_end)
+  lines
+}
+
+test "any inventory is read back with the counts that were written" (seed: u64) {
+  pile = Workshop.drawn(seed).pile
+  var writer = Writer.new(~seed)
+  text = writer.lines(pile).join("")
+  expect parse(text) == inventory_with(pile)
+  expect parse(text.trim_suffix(writer.line_end)) == inventory_with(pile)
+}
+
+test "a bad line is refused by its number, wherever it is" (seed: u64) {
+  var writer = Writer.new(~seed)
+  var lines = writer.lines(Workshop.drawn(seed).pile)
+  at = 1 + writer.rng.below(lines.size)
+  lines.insert(at, writer.line(gear(12), each("", "two", "1.5")))
+  expect parse(lines.join("")) fails BadLine { line, problem: :bad_count }
+    and line == lines[..at].join("").count("\n") + 1
 }
