@@ -15,6 +15,7 @@ pub table Problem | message: LogLine {
   bad_hole        | "the hole needs a name in plain text, such as 1/2 hex"
   bad_count       | "the count has to be a whole number, 0 or more"
   too_many        | "the count is too large"
+  joined_lines    | "a cell begins with a quote, which joins this line to another part's"
 }
 
 pub data BadLine { line: Size, problem: Problem }
@@ -52,12 +53,14 @@ fn read_table(
   // No row below the heading is skipped, and none has a mistake.
   claim if succeeds { rows.size + 1 == whole.size and follow_heading(rows, whole) }
   claim if succeeds {
-    every row in rows { read_entry(row) succeeds }
+    every row in rows { read_entry(row, separator) succeeds }
   }
 
   // The team owns just what the rows add up to.
   claim if succeeds {
-    every part: Part { result.owned(part) == rows.sum(row => count_on(row, part)) }
+    every part: Part {
+      result.owned(part) == rows.sum(row => count_on(row, separator, part))
+    }
   }
 
   var reader = csv.named_reader(text, separator)
@@ -72,13 +75,15 @@ fn read_table(
     invariant not reader.is_exact() and reader.separator_byte() == separator
     invariant follow_heading(rows, whole)
     invariant whole[rows.size + 1..] == csv.table_of(reader.remaining(), separator)
-    invariant every row in rows { read_entry(row) succeeds }
+    invariant every row in rows { read_entry(row, separator) succeeds }
     invariant every part: Part {
-      inventory.owned(part) == rows.sum(row => count_on(row, part))
+      inventory.owned(part) == rows.sum(row => count_on(row, separator, part))
     }
 
     rows = proof_only(rows + [reader])
-    inventory.add_row(reader) catch problem { fail BadLine { line: reader.line, problem } }
+    inventory.add_row(reader, separator) catch problem {
+      fail BadLine { line: reader.line, problem }
+    }
   }
 
   inventory
@@ -90,26 +95,30 @@ spec fn follow_heading(rows: [csv.Reader], whole: [List<List<u8>>]) -> Bool {
     and csv.has_same_cells(rows.map(reader => reader.row), whole[1..rows.size + 1])
 }
 
-spec fn count_on(row: csv.Reader, part: Part) -> Int {
-  if read_entry(row) returns some(entry) and entry.part == part { entry.count } else { 0 }
+spec fn count_on(row: csv.Reader, separator: csv.Separator, part: Part) -> Int {
+  if read_entry(row, separator) returns some(entry) and entry.part == part {
+    entry.count
+  } else {
+    0
+  }
 }
 
-fn Inventory.add_row(edit self, reader: csv.Reader) {
-  claim if succeeds { read_entry(reader) succeeds }
+fn Inventory.add_row(edit self, reader: csv.Reader, separator: csv.Separator) {
+  claim if succeeds { read_entry(reader, separator) succeeds }
   claim if succeeds {
     every part: Part {
-      @owned(part) == (old self).owned(part) + count_on(reader, part)
+      @owned(part) == (old self).owned(part) + count_on(reader, separator, part)
     }
   }
 
-  entry = read_entry(reader) else return
+  entry = read_entry(reader, separator) else return
   @counts[entry.part] = Size.of(@owned(entry.part) + entry.count) else fail Problem.too_many
 }
 
 data Entry { part: Part, count: Size }
 
 // This is none for an empty row, which a spreadsheet writes as a line of commas.
-fn read_entry(reader: csv.Reader) -> Entry? {
+fn read_entry(reader: csv.Reader, separator: csv.Separator) -> Entry? {
   claim if succeeds {
     (result is none) == every value in reader.row { value.is_blank() }
   }
@@ -121,7 +130,17 @@ fn read_entry(reader: csv.Reader) -> Entry? {
   }
 
   if reader.row.all(value => value.is_blank()) { return none }
+  if reader.row.any(value => hides_a_line(value, separator)) { fail Problem.joined_lines }
   Entry { part: read_part(reader), count: read_count(reader) }
+}
+
+// A ditto mark opens a quoted cell, which runs on to the next ditto or inch mark. That's valid CSV,
+// but it loses the parts in between. A note that just has several lines is fine.
+fn hides_a_line(value: Str, separator: csv.Separator) -> Bool {
+  pieces = value.lines().flat_map(line => line.split(separator).list())
+  value.has('\n')
+    and pieces.size > columns.size
+    and pieces.any(piece => Kind.from_name(piece.trim().lower_ascii()) is not none)
 }
 
 fn read_part(reader: csv.Reader) -> Part {

@@ -48,6 +48,23 @@ test "a file needs its heading, and whole rows" {
   expect parse(heading + "gear,12,20DP") fails csv.ParseError { line: 2, kind: :wrong_cell_count }
 }
 
+test "a stray quote can't swallow another part's line" {
+  (first, second) = each(
+    (`gear,18,20DP,hex,1,"`, `gear,60,20DP,hex,4,"`),
+    (`gear,18,20DP,",1,`, `gear,60,20DP,",4,`),
+    (`gear,18,20DP,"1/2,1,`, `Sprocket ,60,#25,1/2",4,`),
+  )
+  lines: List<Str> = ["kind,teeth,size,hole,count,note", "gear,12,20DP,hex,1,drawer", first, second]
+  text = lines.join(each("\n", "\r\n")).replace(",", each(",", ";"))
+  expect parse(text) fails BadLine { line: 3, problem: :joined_lines }
+}
+
+test "a note may have several lines, or name a kind of part" {
+  note = each("spare\ngear", "a, b, c,\nd, e, f, g", "gear,60,20DP,hex,4,sold")
+  expect parse("kind,teeth,size,hole,count,note\ngear,12,20DP,hex,2,\"{note}\"")
+    == inventory_of(["gear,12,20DP,hex,2"])
+}
+
 const written_columns: [Str] = ["kind", "teeth", "size", "hole", "count", "note"]
 
 // Any of the ways that a spreadsheet or a student might lay out the file.
