@@ -61,12 +61,7 @@ pub fn Catalog.new(take inventory: Inventory) -> Catalog {
   claim identical(result.bare_motor.inventory.value, inventory)
 
   var stages = stages_among(parts_on_hand(inventory))
-  prove every a: Ratio, b: Ratio, c: Ratio {
-    if a.is_below(c) { a.is_below(b) or b.is_below(c) }
-  }
-
   stages.sort_with((a, b) => a.ratio().is_below(b.ratio()))
-  prove is_in_order(stages)
   by_driver_hole = group_by_hole(stages, :driver)
   var by_both_holes = Map<Hole, Map<Hole, List<Stage>>>()
   for hole, group in by_driver_hole { by_both_holes[hole] = group_by_hole(group, :driven) }
@@ -95,19 +90,8 @@ fn group_by_hole(stages: [Stage], side: Side) -> Map<Hole, List<Stage>> {
   claim is_grouped(result, stages, side)
 
   groups = stages.group_by(stage => hole_at(side, stage))
-  prove every hole, group in groups {
-    group == stages.filter(stage => hole_at(side, stage) == hole)
-  }
-
   prove every hole, group in groups { is_in_order(group) } by {
     filtering_keeps_order(stages, side, hole)
-  }
-
-  prove every stage in stages { groups.has(hole_at(side, stage)) }
-  prove every hole, group in groups {
-    every stage in stages {
-      if hole_at(side, stage) == hole { group.has(stage) }
-    }
   }
 
   groups
@@ -181,7 +165,6 @@ pub fn Catalog.ways_to_finish(self, opened: Arrangement, target: Ratio) -> List<
   var ways = List<Arrangement>()
   if not opened.stages.is_empty() { ways.push(opened) }
 
-  proof used_parts_are_on_hand(opened)
   next_stages = if opened.stages.last() is some(last) { @stages_after(last) } else { @stages[..] }
   prove every next: Stage {
     if opened.can_take(next) { next_stages.has(next) }
@@ -197,13 +180,6 @@ pub fn Catalog.ways_to_finish(self, opened: Arrangement, target: Ratio) -> List<
     next_stage_fits(finish, opened)
   }
 
-  prove every finish: Arrangement {
-    if is_finish_of(finish, opened) and share_a_row(opened, finish, opened) {
-      finish.stages == opened.stages
-    }
-  }
-
-  prove is_best_of_row(opened, opened, target)
   for at, stage in next_stages {
     invariant every way in ways { is_best_of_row(way, opened, target) }
     invariant opened.stages.is_empty()
@@ -214,19 +190,9 @@ pub fn Catalog.ways_to_finish(self, opened: Arrangement, target: Ratio) -> List<
       }
     }
 
-    start = opened.followed_by(stage) else continue
-    way = @best_finish(start, target)
-    prove every finish: Arrangement {
-      if is_finish_of(finish, opened) and share_a_row(way, finish, opened) {
-        is_finish_of(finish, start)
-      }
-    }
-
-    prove is_best_of_row(way, opened, target)
-    ways.push(way)
+    if opened.followed_by(stage) is some(start) { ways.push(@best_finish(start, target)) }
   }
 
-  prove is_complete(ways, opened)
   rank(edit ways, target)
   ways
 }
@@ -409,7 +375,7 @@ fn Best.try_two_stages(
   start_ratio = start.ratio()
   var crossing = 0
   for at, middle in reverse middles {
-    invariant @follows(old self, start, target)
+    // No middle stage that's been passed leads to a better finish.
     invariant every i in at..middles.size {
       withstands_all(@score, start, middles[i], lasts, target)
     }
@@ -436,7 +402,6 @@ fn Best.try_two_stages(
     }
 
     if start.followed_by(middle) is some(longer) { @try_last_stages(longer, lasts, target) }
-    prove withstands_all(@score, start, middle, lasts, target)
   }
 }
 

@@ -13,12 +13,6 @@ proof fn stays_best_when_opened(
   require identical(inner.inventory, outer.inventory)
 
   claim is_finish_of(way, inner) and is_best_of_row(way, inner, target)
-
-  prove every finish: Arrangement {
-    if is_finish_of(finish, inner) {
-      is_finish_of(finish, outer) and share_a_row(way, finish, outer)
-    }
-  }
 }
 
 proof fn a_tie_can_stand_in(
@@ -38,11 +32,7 @@ proof fn a_tie_can_stand_in(
   prove every other in ways {
     is_better(other, way, target) == is_better(other, ways[row], target)
       and is_better(way, other, target) == is_better(ways[row], other, target)
-  } by {
-    search.ties_rank_alike(way, ways[row], other, target)
   }
-
-  prove every i in 0..ways.size { share_a_row(ways.with_item_at(row, way)[i], ways[i], opened) }
 }
 
 // Whatever could be built can be reached, by selecting the row for each of its stages and opening

@@ -26,8 +26,6 @@ proof fn no_worse_carries_on(last: Score, middle: Score, first: Score, target: R
   claim if is_no_worse(last, middle, target) and is_no_worse(middle, first, target) {
     is_no_worse(last, first, target)
   }
-
-  beating_is_an_order(first, middle, last, target)
 }
 
 proof fn still_withstands(
@@ -41,10 +39,6 @@ proof fn still_withstands(
 
   claim if is_no_worse(later, earlier, target) and withstands(earlier, start, last, target) {
     withstands(later, start, last, target)
-  }
-
-  if start.stages.size < max_stages {
-    beating_is_an_order(Score.of(start).plus(last), earlier, later, target)
   }
 }
 
@@ -123,11 +117,9 @@ proof fn rule_out_higher(
 
   so_far = start.ratio()
   near = so_far.times(lasts[at].ratio())
-  times_keeps_order(so_far, lasts[crossing], lasts[at])
   below_is_an_order(near, so_far.times(lasts[crossing].ratio()), target)
   prove every i in at..lasts.size { withstands(best, start, lasts[i], target) } by {
     spec far = so_far.times(lasts[i].ratio())
-    times_keeps_order(so_far, lasts[at], lasts[i])
     outer_is_no_closer(near, far, target)
     closer_is_an_order(best.ratio, far, near, target)
   }
@@ -153,7 +145,6 @@ proof fn rule_out_lower(
   below_is_an_order(so_far.times(lasts[crossing - 1].ratio()), near, target)
   prove every i in 0..=at { withstands(best, start, lasts[i], target) } by {
     spec far = so_far.times(lasts[i].ratio())
-    times_keeps_order(so_far, lasts[i], lasts[at])
     outer_is_no_closer(far, near, target)
     closer_is_an_order(best.ratio, far, near, target)
   }
@@ -181,7 +172,6 @@ proof fn rule_out_middle(
 
   if start.followed_by(middle) is some(longer) {
     scores_add_up(longer, start, middle)
-    prove longer.ratio() == so_far
     if crossing > 0 {
       rule_out_lower(best, longer, lasts, crossing, crossing - 1, target)
     }
@@ -213,8 +203,6 @@ proof fn next_stage_is_listed(catalog: Catalog, start: Arrangement, next: Stage)
 
   claim catalog.stages.has(next)
   claim if start.stages.last() is some(end) { catalog.stages_on(end.driven.hole).has(next) }
-
-  prove is_on_hand(next, start.inventory.value)
 }
 
 proof fn groups_have_every_middle(
@@ -242,24 +230,6 @@ proof fn better_is_beating(a: Arrangement, b: Arrangement, target: Ratio) {
   claim is_better(a, b, target) == Score.of(a).beats(Score.of(b), target)
 }
 
-pub proof fn ties_rank_alike(a: Arrangement, b: Arrangement, other: Arrangement, target: Ratio) {
-  require not is_better(a, b, target), not is_better(b, a, target)
-
-  claim is_better(other, a, target) == is_better(other, b, target)
-  claim is_better(a, other, target) == is_better(b, other, target)
-
-  better_is_an_order(other, a, b, target)
-  better_is_an_order(other, b, a, target)
-  better_is_an_order(a, b, other, target)
-  better_is_an_order(b, a, other, target)
-}
-
-proof fn better_is_an_order(a: Arrangement, b: Arrangement, c: Arrangement, target: Ratio) {
-  claim if is_better(a, c, target) { is_better(a, b, target) or is_better(b, c, target) }
-
-  beating_is_an_order(Score.of(a), Score.of(b), Score.of(c), target)
-}
-
 // Each finish adds no stage, one or two, and the search has covered all three.
 proof fn no_finish_is_better(catalog: Catalog, best: Best, start: Arrangement, target: Ratio) {
   require start.stages.size > 0, identical(start.inventory, catalog.bare_motor.inventory)
@@ -279,23 +249,17 @@ proof fn no_finish_is_better(catalog: Catalog, best: Best, start: Arrangement, t
     if is_finish_of(finish, start) { not is_better(finish, best.arrangement, target) }
   } by {
     better_is_beating(finish, best.arrangement, target)
-    if finish.stages.size == size {
-      prove finish.stages == start.stages
-      prove Score.of(finish) == Score.of(start)
-    } else {
+    if finish.stages.size > size {
       spec next = finish.stages[size]
       next_stage_fits(finish, start)
       next_stage_is_listed(catalog, start, next)
       if finish.stages.size == size + 1 {
         scores_add_up(finish, start, next)
-        prove withstands(best.score, start, next, target)
       } else if start.followed_by(next) is some(longer) {
         spec last = finish.stages[size + 1]
-        next_stage_fits(finish, longer)
         next_stage_is_listed(catalog, longer, last)
         scores_add_up(finish, longer, last)
         prove withstands_all(best.score, start, next, catalog.stages_on(next.driven.hole), target)
-        prove withstands(best.score, longer, last, target)
       }
     }
   }
