@@ -44,14 +44,33 @@ It's a CSV file with these columns, in any order. Other columns are ignored.
 With 150 kinds of part in four tooth sizes, a target typically takes 0.3 seconds. With 100 that all mesh and share a hole it takes 1.5 to 6, and twice as many of those would take 16 times as long. The screen waits meanwhile.
 
 ## What's proved
-For the inventory as it was read:
-- No arrangement uses more of a part than the team owns, or has more than three stages.
+**The inventory.** If a file is accepted, each part's count is the sum of the count cells in its rows, and only empty rows are skipped. The proof starts once the separator has been guessed and the inch marks have been quoted. Which part a row describes is only tested.
+
+**Each arrangement.**
+- It uses no more of a part than the inventory has, and has at most three stages.
 - The two parts of a stage are of one kind and one tooth size, and parts that share a shaft have the same hole.
-- An arrangement's ratio is exactly the product of its driven teeth over the product of its driving teeth.
-- No list has an arrangement below one that's farther from the target.
+- Its ratio is exactly the product of its driven teeth over the product of its driving teeth.
+- Its direction is the motor's, reversed by each pair of gears and by no chain.
+- Each of its chains has a loop with an even number of links.
+
+**The lists,** for any inventory and target.
 - Every arrangement in a list begins with the stages that are open.
+- Every stage that could come next has a row, and so does stopping at the open stages.
+- Nothing that could be built through a row's stage is better than what the row shows. Better means closer to the target, or as close with fewer stages, or failing that, with fewer teeth.
+- No row is below a worse one.
+- Every arrangement that could be built can be reached by selecting rows and opening them.
+- The selected row exists, unless the list is empty.
+- Opening a stage keeps the same arrangement selected. Neither that nor the search can panic, though the proof says nothing of time or memory.
+
+**The sheet.**
+- A sheet is only chosen for the row that's selected at that moment.
+- It has that arrangement's ratio line, the right words for its direction, and each stage's two lines, in order.
+- When the screen is quit, the chosen sheet's lines are printed, all of them and in order. After an interruption, none is.
 
 ## What's only tested
-- That no arrangement is missing, that each row has its stage's best finish, and the order of ties. These are compared with a slow model that tries everything, on small inventories.
-- Reading the inventory and the target.
-- Direction, shaft spacing, the screen, the keys and the printed sheet.
+- **Shaft spacing.** A model made of tangents and arcs checks that a chain leaves a pitch between the tips of the teeth and wraps 120°, that a shorter even loop couldn't, and that its length is right to 0.15%. It tries every pair of sprockets up to 300 teeth, and a sample of larger ones. Gear spacing is checked on drawn sizes.
+- **The rest of reading the inventory:** that a good file is accepted, its separator, quotes and headings, each row's kind, teeth, size and hole, and a mistake's line number. Drawn inventories are written in many layouts and read back.
+- **That no stage has two rows.** The lists are compared with a slow model that tries everything, on up to twelve kinds of part in four tooth sizes and four holes.
+- Reading the target.
+- The wording and rounding of the sheet's ratio and stage lines.
+- The screen and the keys, including that the highlighted row is the one that p prints, and that going back returns to the row that was opened.

@@ -1,4 +1,4 @@
-// The lemmas that the picker's claims rest on.
+// The lemmas that the picker's claims rest on, and the proof that nothing is out of reach.
 part of picker
 
 proof fn stays_best_when_opened(
