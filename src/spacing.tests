@@ -18,6 +18,11 @@ test "equal sprockets go a whole number of pitches apart" {
   expect spacing_of(:metric_chain(8), 16, 16).mm().to_fixed(6) == "56.000000"
 }
 
+test "a short chain reaches around sprockets of very different sizes" {
+  spacing = spacing_of(:numbered_chain(:number_35), 9, 72)
+  expect spacing.links == 86 and spacing.inches.to_fixed(3) == "7.578"
+}
+
 test "a chain's number begins with its pitch in eighths of an inch" {
   chain = each(parts.Chain.all)
   expect chain.pitch_inches == F64(chain.number / 10) / 8.0
