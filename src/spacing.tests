@@ -28,18 +28,17 @@ test "a chain's number begins with its pitch in eighths of an inch" {
   expect chain.pitch_inches == F64(chain.number / 10) / 8.0
 }
 
-// Two sprockets with their shafts some pitches apart. This measures them by tangents and arcs, and
-// shares no formula with the program.
+// Two sprockets with their shafts some pitches apart.
 data Layout { small: Teeth, large: Teeth, apart: F64 }
 
 // That of the circle whose length is one pitch for each tooth.
 fn radius(teeth: Teeth) -> F64 { F64(teeth) / (2.0 * pi) }
 
-// The rollers sit at a polygon's corners, and a standard tooth stands 0.3 above a side's middle.
-fn tip_radius(teeth: Teeth) -> F64 {
-  to_corner = 0.5 / (pi / F64(teeth)).sin()
-  (to_corner.powi(2) - 0.25).sqrt() + 0.3
-}
+// The rollers sit at a polygon's corners.
+fn roller_radius(teeth: Teeth) -> F64 { 0.5 / (pi / F64(teeth)).sin() }
+
+// A standard tooth stands 0.3 above the middle of that polygon's side.
+fn tip_radius(teeth: Teeth) -> F64 { (roller_radius(teeth).powi(2) - 0.25).sqrt() + 0.3 }
 
 // The angle between a straight run of chain and the line through the shafts.
 fn Layout.tilt(self) -> F64 { ((radius(@large) - radius(@small)) / @apart).asin() }
@@ -48,6 +47,43 @@ fn Layout.wrap(self) -> F64 { pi - 2.0 * @tilt() }
 
 fn Layout.length(self) -> F64 {
   2.0 * @apart * @tilt().cos() + radius(@small) * @wrap() + radius(@large) * (2.0 * pi - @wrap())
+}
+
+// Lays the chain roller by roller, which shares no formula with the program. The length varies a
+// little as the sprockets turn, so this is the mean of sixteen positions.
+fn Layout.length_by_rollers(self) -> F64 {
+  turns = [0.0, 0.25, 0.5, 0.75]
+  var total = 0.0
+  for small_turn in turns {
+    for large_turn in turns { total += 2.0 * @upper_half(small_turn, large_turn) }
+  }
+
+  total / 16.0
+}
+
+// The chain above the line through the shafts, with each sprocket turned by part of a tooth. It's
+// pulled straight a few times, to find the last roller that each sprocket holds.
+fn Layout.upper_half(self, small_turn: F64, large_turn: F64) -> F64 {
+  var tilt = 0.0, length = 0.0
+  for _ in 0..8 {
+    left = roller_near(@small, small_turn, pi / 2.0 - tilt)
+    right = roller_near(@large, large_turn, pi / 2.0 + tilt)
+    (across, up) = (left.outward + @apart + right.outward, right.up - left.up)
+    tilt = up.atan2(across)
+    length = left.links + across.hypot(up) + right.links
+  }
+
+  length
+}
+
+// A roller's place from its shaft, and how much chain there is from it to the loop's end.
+data Roller { outward: F64, up: F64, links: F64 }
+
+fn roller_near(teeth: Teeth, turn: F64, wanted_angle: F64) -> Roller {
+  tooth_angle = 2.0 * pi / F64(teeth)
+  links = (wanted_angle / tooth_angle - turn).round() + turn
+  (reach, angle) = (roller_radius(teeth), links * tooth_angle)
+  Roller { outward: reach * angle.cos(), up: reach * angle.sin(), links }
 }
 
 // The closest layout that leaves a pitch between the tips, and wraps 120°, which is a tilt of 30°.
@@ -64,7 +100,8 @@ fn check_loop(driver: Teeth, driven: Teeth) {
   (small, large) = (min(driver, driven), max(driver, driven))
   layout = Layout { small, large, apart: spacing.inches }
 
-  expect links % 2 == 0 and (layout.length() / F64(links) - 1.0).abs() < 0.0015
+  expect links % 2 == 0 and is_about(layout.length(), F64(links))
+  expect (layout.length_by_rollers() - F64(links)).abs() < if small < 7 { 0.01 } else { 0.001 }
   expect layout.apart > radius(small) + radius(large) + 1.0
   expect layout.apart - tip_radius(small) - tip_radius(large) >= 1.0
   expect layout.wrap() >= F64(120).to_radians()
