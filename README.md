@@ -26,7 +26,7 @@ A printed arrangement looks like this:
     Stage 2    20DP gears: 18T (1/2 hex) drives 72T (1/2 hex), 4:1
                shafts 2.250 in (57.15 mm) apart
     Stage 3    #25 chain: 16T (1/2 hex) drives 48T (1/2 hex), 3:1
-               shafts 2.978 in (75.64 mm) apart, with a loop of 58 links
+               shafts 2.973 in (75.51 mm) apart, with a loop of 58 links
 
 Spacings are nominal, with nothing added for backlash or chain stretch. A chain's is for the shortest loop that works. The program doesn't judge whether the teeth can take the load, or whether a large gear clears another stage's shaft.
 
@@ -68,7 +68,7 @@ With 150 kinds of part in four tooth sizes, a target typically takes 0.3 seconds
 - When the screen is quit, the chosen sheet's lines are printed, all of them and in order. After an interruption, none is.
 
 ## What's only tested
-- **Shaft spacing.** A model made of tangents and arcs checks that a chain leaves a pitch between the tips of the teeth and wraps 120°, that a shorter even loop couldn't, and that its length is right to 0.15%. It tries every pair of sprockets up to 300 teeth, and a sample of larger ones. Gear spacing is checked on drawn sizes.
+- **Shaft spacing.** A model made of tangents and arcs checks that a chain leaves a pitch between the tips of the teeth and wraps 120°, that a shorter even loop couldn't, and that it closes exactly. Another lays it roller by roller, and agrees to a thousandth of a link, or a hundredth if a sprocket has under 7 teeth. They try every pair of sprockets up to 300 teeth, and a sample of larger ones. Gear spacing is checked on drawn sizes.
 - **The rest of reading the inventory:** that a good file is accepted, its separator, quotes and headings, each row's kind, teeth, size and hole, and a mistake's line number. Drawn inventories are written in many layouts and read back.
 - **That no stage has two rows.** The lists are compared with a slow model that tries everything, on up to twelve kinds of part in four tooth sizes and four holes.
 - Reading the target.

@@ -11,7 +11,7 @@ test "a sheet has the ratio, the direction and each stage's parts and spacing" {
     Stage 2    20DP gears: 18T (hex) drives 72T (hex), 4:1
                shafts 2.250 in (57.15 mm) apart
     Stage 3    #25 chain: 16T (hex) drives 48T (hex), 3:1
-               shafts 2.978 in (75.64 mm) apart, with a loop of 58 links
+               shafts 2.973 in (75.51 mm) apart, with a loop of 58 links
     """
 }
 

@@ -27,20 +27,37 @@ pub fn for_stage(stage: Stage) -> Spacing {
   }
 }
 
-// This works in pitches, by the usual formula for a chain's length at a spacing of c:
-//     links = 2c + (small + large) / 2 + slant / c
+// From here down, lengths are in pitches.
 fn shortest_loop(small: F64, large: F64, pitch_inches: F64) -> Spacing {
-  wrapped = (small + large) / 2.0
-  slant = ((large - small) / (2.0 * pi)).powi(2)
-  closest = closest_spacing(small, large)
-  needed =
-    (2.0 * closest + wrapped + slant / closest).ceil().to_int() else panic("tooth counts are small")
+  tightest = loop_length(small, large, closest_spacing(small, large))
+  needed = tightest.ceil().to_int() else panic("tooth counts are small")
 
   // An odd number would need a half link.
   links = needed.round_up(2)
-  straight = F64(links) - wrapped
-  pitches = (straight + (straight.powi(2) - 8.0 * slant).sqrt()) / 4.0
-  Spacing { inches: pitches * pitch_inches, links }
+  Spacing { inches: taut_spacing(small, large, F64(links)) * pitch_inches, links }
+}
+
+// Two straight runs and two arcs. The usual handbook formula comes out too short for a tight loop.
+fn loop_length(small: F64, large: F64, apart: F64) -> F64 {
+  angle = run_angle(small, large, apart)
+  2.0 * apart * angle.cos() + (small + large) / 2.0 + (large - small) * angle / pi
+}
+
+// The angle between a straight run of chain and the line through the shafts.
+fn run_angle(small: F64, large: F64, apart: F64) -> F64 {
+  ((large - small) / (2.0 * pi * apart)).asin()
+}
+
+// Solves `loop_length` for the spacing, by Newton's method. It starts from too far apart, and the
+// length is convex, so no step overshoots.
+fn taut_spacing(small: F64, large: F64, links: F64) -> F64 {
+  var apart = links / 2.0
+  for _ in 0..6 {
+    slope = 2.0 * run_angle(small, large, apart).cos()
+    apart -= (loop_length(small, large, apart) - links) / slope
+  }
+
+  apart
 }
 
 // Leaves a pitch between the tips of the teeth, and wraps the chain a third of the way around the
