@@ -59,6 +59,23 @@ test "a stray quote can't swallow another part's line" {
   expect parse(text) fails BadLine { line: 3, problem: :joined_lines }
 }
 
+test "a stray quote in the heading can't swallow the first part" {
+  text = """
+    kind,teeth,size,hole,count,"note
+    gear,12,20DP,hex,1,fits 2"
+    gear,60,20DP,hex,1,
+    """
+  expect parse(text) fails BadLine { line: 1, problem: :joined_lines }
+}
+
+test "a stray quote can't swallow a line whose kind is blank or misspelled" {
+  second = each("", "gears") + `,60,20DP,",4`
+  expect inventory_of([`gear,12,20DP,",1`, second]) fails BadLine {
+    line: 2,
+    problem: :joined_lines,
+  }
+}
+
 test "a note may have several lines, or name a kind of part" {
   note = each("spare\ngear", "a, b, c,\nd, e, f, g", "gear,60,20DP,hex,4,sold")
   expect parse("kind,teeth,size,hole,count,note\ngear,12,20DP,hex,2,\"{note}\"")
