@@ -95,21 +95,27 @@ fn Writer.new(seed: u64) -> Writer {
   Writer { rng, order, separator, line_end }
 }
 
+fn plain_cell(part: Part, count: Str, column: Str) -> Text {
+  match column {
+    "kind" => part.tooth_size.kind().name
+    "teeth" => "{part.teeth}"
+    "size" => "{part.tooth_size}"
+    "hole" => "{part.hole}"
+    "count" => count
+    else => ""
+  }
+}
+
 fn Writer.line(edit self, part: Part, count: Str) -> Text {
   var cells = List<Text>()
   for column in copy @order {
-    plain: Text = match column {
-      "kind" => part.tooth_size.kind().name
-      "teeth" => "{part.teeth}"
-      "size" => "{part.tooth_size}"
-      "hole" => "{part.hole}" + ["", `"`][@rng.below(2)]
-      "count" => count
-      else => {
-        cells.push(["", "7", `fits a 2" tube`, "\"top, left;\nworn gear\""][@rng.below(4)])
-        continue
-      }
+    if column == "note" {
+      cells.push(["", "7", `fits a 2" tube`, "\"top, left;\nworn gear\""][@rng.below(4)])
+      continue
     }
 
+    var plain = plain_cell(part, count, column)
+    if column == "hole" { plain.add(["", `"`][@rng.below(2)]) }
     cells.push([plain, plain.upper_ascii(), " {plain} "][@rng.below(3)])
   }
 
@@ -148,4 +154,30 @@ test "a bad line is refused by its number, wherever it is" (seed: u64) {
   lines.insert(at, writer.line(gear(12), each("", "two", "1.5")))
   expect parse(lines.join("")) fails BadLine { line, problem: :bad_count }
     and line == lines[..at].join("").count("\n") + 1
+}
+
+test "any two lines that a stray quote joins are refused" (seed: u64) {
+  var writer = Writer.new(~seed)
+  var rows: List<List<Text>> = [writer.order.map(column => Text(column))]
+  for part in Workshop.drawn(seed).pile[..4] {
+    rows.push(writer.order.map(column => plain_cell(part, "1", column)))
+  }
+
+  expect parse(writer.file(rows)).counts.size > 0
+  for opening in 0..rows.size {
+    for closing in opening + 1..rows.size {
+      for column in 0..written_columns.size {
+        // The second line may have a mistake of its own, or its quote in another column.
+        var quoted = copy rows
+        quoted[closing][writer.rng.below(6)].add(["", "s"][writer.rng.below(2)])
+        quoted[opening][column].insert(0, `"`)
+        quoted[closing][[column, writer.rng.below(6)][writer.rng.below(2)]].push('"')
+        expect parse(writer.file(quoted)) fails _
+      }
+    }
+  }
+}
+
+fn Writer.file(self, rows: [List<Text>]) -> Text {
+  rows.map(row => row.join(@separator)).join(@line_end)
 }
