@@ -65,6 +65,10 @@ fn read_table(
 
   var reader = csv.named_reader(text, separator)
   proof csv.table_splits_at_first_record(reader.names, csv.without_bom(text, true), separator)
+  if joins_lines(reader.names, separator) {
+    fail BadLine { line: reader.line, problem: :joined_lines }
+  }
+
   reader.rename_columns(name => name.trim().lower_ascii())
   if not columns.all(column => reader.names.any(name => name == column)) {
     fail BadLine { line: reader.line, problem: :bad_heading }
@@ -130,13 +134,20 @@ fn read_entry(reader: csv.Reader, separator: csv.Separator) -> Entry? {
   }
 
   if reader.row.all(value => value.is_blank()) { return none }
-  if reader.row.any(value => hides_a_line(value, separator)) { fail Problem.joined_lines }
+  if joins_lines(reader.row, separator) { fail Problem.joined_lines }
   Entry { part: read_part(reader), count: read_count(reader) }
 }
 
 // A ditto mark opens a quoted cell, which runs on to the next ditto or inch mark. That's valid CSV,
 // but it loses the parts in between. A note that just has several lines is fine.
-fn hides_a_line(value: Str, separator: csv.Separator) -> Bool {
+fn joins_lines(row: [Text], separator: csv.Separator) -> Bool {
+  written = row.join("{Char(separator)}")
+  whole_rows = written.lines().count(line => line.split(separator).count() >= row.size)
+  whole_rows > 1 or row.any(value => hides_a_part(value, separator))
+}
+
+// This finds a part's line even if it's too short to be a whole row.
+fn hides_a_part(value: Str, separator: csv.Separator) -> Bool {
   pieces = value.lines().flat_map(line => line.split(separator).list())
   value.has('\n')
     and pieces.size > columns.size

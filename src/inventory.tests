@@ -51,6 +51,7 @@ test "a file needs its heading, and whole rows" {
 test "a stray quote can't swallow another part's line" {
   (first, second) = each(
     (`gear,18,20DP,hex,1,"`, `gear,60,20DP,hex,4,"`),
+    (`gear,18,20DP,hex,1,"`, "gear,24,20DP,hex,1\n2\""),
     (`gear,18,20DP,",1,`, `gear,60,20DP,",4,`),
     (`gear,18,20DP,"1/2,1,`, `Sprocket ,60,#25,1/2",4,`),
   )
