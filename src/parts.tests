@@ -19,6 +19,15 @@ test "capitals, spaces and inch marks don't make a different hole" {
   expect parse_hole("8mm") == parse_hole("8  mm")
 }
 
+test "that goes for an inch mark before punctuation, and for capitals beyond A to Z" {
+  expect parse_hole(`hex (1/2")`) == parse_hole("hex (1/2)")
+  expect parse_hole(each(`1/2"-hex`, "1/2''-hex", "1/2“-hex")) == parse_hole("1/2-hex")
+  expect parse_hole(`½"hex`) == parse_hole("½hex")
+  expect parse_hole("Ø8") == parse_hole("ø8")
+}
+
+test "a ditto mark isn't the name of a hole" { expect parse_hole(each("''", "“")) is none }
+
 test "different holes stay different" {
   expect parse_hole("1 1/16") != parse_hole("11/16")
   expect parse_hole("1/2 hex") != parse_hole("1/2 round")
