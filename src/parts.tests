@@ -1,3 +1,6 @@
+import random
+import unicode
+
 test "a tooth size is the same however it's written" {
   expect parse_tooth_size(:gear, each("20DP", " 20 dp ", "DP20", "20.0DP")) == :diametral_pitch(20)
   expect parse_tooth_size(:gear, each("M0.8", "0.8 mod", "Module 0.80")) == :metric_module(0.8)
@@ -29,10 +32,40 @@ test "that goes for an inch mark before punctuation, and for capitals beyond A t
 test "a ditto mark isn't the name of a hole" { expect parse_hole(each("''", "“")) is none }
 
 test "different holes stay different" {
-  expect parse_hole("1 1/16") != parse_hole("11/16")
+  expect parse_hole(each("1 1/16", `1"1/16`)) != parse_hole("11/16")
   expect parse_hole("1/2 hex") != parse_hole("1/2 round")
 }
 
 test "a hole can't be blank, or hold a terminal's control codes" {
   expect parse_hole(each("", ` " `, "hex\x1b[2J")) is none
+}
+
+// In each, N stands for a size.
+const hole_names: [Str] = [
+  "N", "N hex", "N-hex", "hex (N)", "N (keyed)", "N, keyed", "øN", "N carré",
+]
+
+const hole_sizes: [Str] = ["8", "1/2", "0.375", "1 1/8", "11/8", "1-1/8", "½"]
+const inch_marks: [Str] = ["", `"`, "”", "“", "\u{2033}", "''", "’’"]
+const spaces: [Str] = [" ", "  ", "\t", "\u{a0}", " \u{200b}"]
+
+test "any spelling of a hole reads as its plain name" (seed: u64) {
+  var rng = random.new(seed)
+  for name in hole_names {
+    for size in hole_sizes {
+      marked = size + inch_marks[rng.below(inch_marks.size)]
+      var spelled = ""
+      for char in " {name} ".replace("N ", ["N ", "N"][rng.below(2)]).replace("N", marked).chars {
+        spelled.add(
+          if char == ' ' {
+            spaces[rng.below(spaces.size)]
+          } else {
+            ["{char}", unicode.upper("{char}"), unicode.nfd("{char}")][rng.below(3)]
+          }
+        )
+      }
+
+      expect parse_hole(spelled) == Hole(name.replace("N", size))
+    }
+  }
 }
