@@ -23,6 +23,7 @@
 - Lines of the inventory that describe the same part are added together, and a count may be 0.
 - A mistake in the inventory stops the program with the line's number and exit code 1. No part is skipped.
 - A quoted cell may have several lines, but it's a mistake if it takes in what looks like another part's line, or joins two lines that each have a cell for every column. That happens between two ditto marks ("), and goes for the heading too.
+- In a hole's name, a space may be left out between a number and the word or bracket after it. Other spaces count, so `hex 8` isn't `hex8`, and `1 / 2` isn't `1/2`. Invisible characters are dropped.
 - Tooth sizes in different units never go together, even 25.4DP and M1. Nor do #40 and #41. A size has at most three decimal places.
 - A part has 3 to 10,000 teeth, and each side of a target in lowest terms is at most 10^12, so that ranking is exact.
 - A chain's loop has an even number of links, leaves a pitch between the sprockets' teeth, and wraps at least 120° of the small one. Its spacing is where that loop is just taut. That and the wrap take a sprocket as a circle with a pitch for each tooth.

@@ -1,4 +1,5 @@
 // Gears and sprockets, and how their tooth sizes and holes are written.
+import unicode
 
 // Fewer teeth don't make a wheel. The upper limit lets three stages multiply out within a Ratio.
 pub type Teeth = Int where 3 <= it <= 10_000
@@ -83,18 +84,24 @@ fn parse_measure(text: Str, unit: Str) -> Measure? {
 // Evens out capitals, spaces and inch marks, so that `1/2" Hex` and `1/2hex` are both "1/2 hex".
 // Spaces can't just be dropped, since "1 1/16" isn't "11/16".
 pub fn parse_hole(text: Str) -> Hole? {
-  var spaced = "", follows_digit = false
-  for char in text.lower_ascii().chars {
-    if char.is_space() or char is '"' | '”' | '\u{2033}' | '\u{a0}' {
-      spaced.push(' ')
-    } else {
-      if char.is_unsafe_to_print() { return none }
-      if follows_digit and char is 'a'..='z' { spaced.push(' ') }
-      spaced.push_char(char)
+  folded = unicode.name_key(text).replace("''", `"`).replace("’’", `"`)
+  var spaced = "", follows_numeral = false, follows_inch_mark = false
+  for char in folded.chars {
+    if char.is_unsafe_to_print() and not char.is_space() { return none }
+    if unicode.is_default_ignorable(char) { continue }
+    if char is '"' | '“' | '”' | '\u{2033}' {
+      follows_inch_mark = true
+      continue
     }
 
-    follows_digit = char.is_digit()
+    starts_word = unicode.is_letter(char) or char == '(' or (follows_inch_mark and is_numeral(char))
+    if follows_numeral and starts_word { spaced.push(' ') }
+    spaced.push_char(if char.is_space() { ' ' } else { char })
+    (follows_numeral, follows_inch_mark) = (is_numeral(char), false)
   }
 
   if spaced.is_blank() { none } else { Hole(spaced.words().list().join(" ")) }
 }
+
+// A digit, or a fraction such as ½.
+fn is_numeral(char: Char) -> Bool { unicode.category(char) is :decimal_number | :other_number }
