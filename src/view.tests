@@ -65,6 +65,13 @@ test "a screen of any size can be drawn" (columns: u8, rows: u8) {
   for keys in ["", "60\r", "\r", "t"] { _ = screen.press(keys) }
 }
 
+test "a hole's long name doesn't crowd out the ratio or the stages" {
+  hole = "1/2 in thunderhex with set screw"
+  var screen = Screen.new(inventory_of(["gear,14,20DP,{hole},3", "gear,100,20DP,{hole},3"]))
+  row = selected_row(screen.press("360\r"))
+  expect row.starts_with("364.431:1 +1.231% opposite") and row.count("14→100 20DP") == 3
+}
+
 test "the sheet follows the selection, unless the screen is too short for it" {
   expect frame_after("60\r").text().contains("60:1, exactly the target")
   expect frame_after("60\r").text().contains("with a loop of 58 links")
