@@ -2,6 +2,7 @@
 import extra/tui { Frame }
 import ./fixtures { Workshop, inventory_of, inventory_with, small_inventory }
 import ./inventory { Inventory }
+import ./parts { Hole, Part }
 
 const down = "\x1b[B"
 const right = "\x1b[C"
@@ -70,6 +71,19 @@ test "a hole's long name doesn't crowd out the ratio or the stages" {
   var screen = Screen.new(inventory_of(["gear,14,20DP,{hole},3", "gear,100,20DP,{hole},3"]))
   row = selected_row(screen.press("360\r"))
   expect row.starts_with("364.431:1 +1.231% opposite") and row.count("14→100 20DP") == 3
+}
+
+test "on 80 columns, a row is whole apart from its hole's name" (seed: u64, extra_letters: u8) {
+  workshop = Workshop.drawn(seed)
+  suffix = "x".repeat(extra_letters)
+  pile = workshop.pile.map(part => Part { ..part, hole: Hole("{part.hole}{suffix}") })
+  var screen = Screen.new(inventory_with(pile))
+  row = selected_row(screen.press("{workshop.target}\r"))
+
+  way = screen.app.picker?.selection() else return
+  expect row.starts_with(way.ratio().rounded_text()) and row.contains(way.direction().name)
+  expect row.contains(way.ratio().percent_off(workshop.target) else "exact")
+  expect row.contains(way.stages.map(stage => stage_name(stage)).join(" "))
 }
 
 test "the sheet follows the selection, unless the screen is too short for it" {
