@@ -15,14 +15,15 @@ const sheet_rows = 10
 // On a short screen, the sheet gives way to the list.
 const min_list_rows = 6
 
-table Column | title: Str   | align: ui.Align {
-  ratio      | "Ratio"      | :right
-  miss       | "Off by"     | :right
-  direction  | "Turns"      | :left
-  motor_hole | "Motor hole" | :left
-  first      | "Stage 1"    | :left
-  second     | "Stage 2"    | :left
-  third      | "Stage 3"    | :left
+// A hole's name may be of any length, so it gets the room that the others leave.
+table Column | title: Str   | align: ui.Align | width: ui.Length {
+  ratio      | "Ratio"      | :right          | :fit
+  miss       | "Off by"     | :right          | :fit
+  direction  | "Turns"      | :left           | :fit
+  first      | "Stage 1"    | :left           | :fit
+  second     | "Stage 2"    | :left           | :fit
+  third      | "Stage 3"    | :left           | :fit
+  motor_hole | "Motor hole" | :left           | :fill
 }
 
 pub fn show(edit app: App) {
@@ -111,7 +112,7 @@ fn way_list(edit picker: Picker) {
   ways = picker.level.ways
   columns = Column.all.map(column => ui.TableColumn {
     title: column.title,
-    width: :fit,
+    width: column.width,
     align: column.align,
   })
 
@@ -142,10 +143,10 @@ fn cell(way: Arrangement, column: Column, picker: Picker) {
     :ratio => ui.label(way.ratio().rounded_text(), align: :right)
     :miss => miss_cell(way.ratio(), picker.target)
     :direction => ui.label(way.direction().name)
-    :motor_hole => ui.label(Str(way.stages[0].driver.hole))
     :first => stage_cell(way, 0, picker)
     :second => stage_cell(way, 1, picker)
     :third => stage_cell(way, 2, picker)
+    :motor_hole => ui.label(Str(way.stages[0].driver.hole))
   }
 }
 

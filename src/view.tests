@@ -32,12 +32,12 @@ test "it asks for a target, and then lists the closest arrangement first" {
 
   frame = frame_after("60\r")
   expect frame.text().contains("Target 60:1") and frame.text().contains("14 first stages")
-  expect selected_row(frame) == "60:1 exact same 8 mm 12→60 20DP 18→72 20DP 16→48 #25"
+  expect selected_row(frame) == "60:1 exact same 12→60 20DP 18→72 20DP 16→48 #25 8 mm"
 }
 
 test "the arrows move down the ranking" {
   expect selected_row(frame_after("60\r{down}{down}"))
-    == "12:1 -80% opposite hex 16→48 #25 18→72 20DP"
+    == "12:1 -80% opposite 16→48 #25 18→72 20DP hex"
 }
 
 test "a target that's refused stays to be corrected" {
@@ -46,7 +46,7 @@ test "a target that's refused stays to be corrected" {
 }
 
 test "t asks for another target, and Escape keeps the old one" {
-  expect selected_row(frame_after("60\r{down}t3\r")) == "3:1 exact same hex 16→48 #25"
+  expect selected_row(frame_after("60\r{down}t3\r")) == "3:1 exact same 16→48 #25 hex"
   expect frame_after("60\r{down}t3{escape}").text() == frame_after("60\r{down}").text()
 }
 
@@ -160,7 +160,7 @@ test "p prints the row that's highlighted, after any moves" (seed: u64, moves: [
 
   printed = screen.app.chosen_sheet
   cells = row.words().list()  // The motor's hole is two words.
-  expect cells[5..].join(" ") == stages_on(printed)
+  expect cells[3..cells.size - 2].join(" ") == stages_on(printed)
   expect printed[0].cut(',').0.words().any(word => word.trim_chars(ascii_set("()")) == cells[0])
   expect printed[1].contains("turns the {cells[2]} way")
 }
