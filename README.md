@@ -54,6 +54,7 @@ With 150 kinds of part in four tooth sizes, a target typically takes 0.3 seconds
 - Each of its chains has a loop with an even number of links.
 
 **The lists,** for any inventory and target.
+- Entering a target starts a new list for the ratio that was read and the parts on hand. One that's refused leaves the list alone.
 - Every arrangement in a list begins with the stages that are open.
 - Every stage that could come next has a row, and so does stopping at the open stages.
 - Nothing that could be built through a row's stage is better than what the row shows. Better means closer to the target, or as close with fewer stages, or failing that, with fewer teeth.
@@ -61,6 +62,7 @@ With 150 kinds of part in four tooth sizes, a target typically takes 0.3 seconds
 - Every arrangement that could be built can be reached by selecting rows and opening them.
 - The selected row exists, unless the list is empty.
 - Opening a stage keeps the same arrangement selected. Neither that nor the search can panic, though the proof says nothing of time or memory.
+- Going back returns to the list and the row that were opened.
 
 **The sheet.**
 - A sheet is only chosen for the row that's selected at that moment.
@@ -73,4 +75,4 @@ With 150 kinds of part in four tooth sizes, a target typically takes 0.3 seconds
 - **That no stage has two rows.** The lists are compared with a slow model that tries everything, on up to twelve kinds of part in four tooth sizes and four holes.
 - Reading the target.
 - The wording and rounding of the sheet's ratio and stage lines.
-- The screen and the keys, including that the highlighted row is the one that p prints, and that going back returns to the row that was opened.
+- The screen and the keys, including that the highlighted row is the one that p prints.

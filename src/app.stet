@@ -17,6 +17,7 @@ pub type App {
   pub readonly chosen_sheet: List<Text> = [],
 }
   claim every method except [choose] { @chosen_sheet == old @chosen_sheet }
+  claim every method { identical(@catalog, old @catalog) }
 
 pub fn App.new(take inventory: Inventory) -> App {
   claim identical(result.catalog.bare_motor.inventory.value, inventory)
@@ -26,6 +27,15 @@ pub fn App.new(take inventory: Inventory) -> App {
 }
 
 pub fn App.enter_target(edit self) {
+  // The list is for the target that was typed and the parts on hand, and has no stage open.
+  claim if old @prompt is some(asked) and ratio.parse(asked.typed) returns wanted {
+    @picker is some(picker)
+      and picker.target == wanted
+      and identical(picker.level.opened, (old self).catalog.bare_motor)
+  } else {
+    identical(@picker, old @picker)
+  }
+
   edit prompt = @prompt else return
   target = ratio.parse(prompt.typed) catch problem {
     prompt.problem = problem

@@ -52,6 +52,7 @@ fn main() -> u8 {
 }
 
 fn pick_and_print(edit app: App) -> u8 {
+  claim (result == 0) == (run_on_screen returned :quit)
   claim if result == 0 {
     Console.print.calls.map(call => call.args.t) == app.chosen_sheet
   } else {

@@ -71,6 +71,9 @@ pub fn Picker.open(edit self) {
   claim identical(@selection(), (old self).selection()) and @target == old @target
   claim if (old self).stage_to_open() is some(stage) {
     @level.opened.stages == old @level.opened.stages + [stage]
+      and identical(@earlier_levels, old @earlier_levels + [old @level])
+  } else {
+    identical(self, old self)
   }
 
   selection = @selection() else return
@@ -111,5 +114,12 @@ fn Level.showing(
 pub fn Picker.can_go_back(self) -> Bool { not @earlier_levels.is_empty() }
 
 pub fn Picker.go_back(edit self) {
+  claim @target == old @target
+  claim if (old self).can_go_back() {
+    identical(@earlier_levels + [@level], old @earlier_levels)
+  } else {
+    identical(self, old self)
+  }
+
   if @earlier_levels.pop() is some(level) { @level = level }
 }
