@@ -1,10 +1,14 @@
 # Notes
 
 ## Open questions
+- **Must a part clear the neighboring stage's shaft?** The spec doesn't ask for it, so it isn't checked, and such an arrangement needs shafts that stop short of the part. With examples/bin.csv, that's 7 of the 89 first rows for 60:1, one of them exact, and 29 for 7.3:1. They could be marked, or left out.
 - **Is distance a difference or a factor?** It's taken as the plain difference, so 59:1 and 61:1 are equally far from 60:1.
-- **What is a chain's shaft spacing?** It depends on the chain's length, which the spec doesn't give. The program gives the shortest loop that works, and its spacing. Chain and shafts aren't counted as parts.
+- **What is a chain's shaft spacing?** It depends on the chain's length, which the spec doesn't give. The program gives the shortest loop that works, and its spacing. That leaves no slack, and a set amount could be allowed for. Chain and shafts aren't counted as parts.
 - **Must the first part fit the motor, and the last the arm?** The spec gives neither shaft, so any hole is allowed at both ends, and both are shown.
 - **Are idlers wanted?** They're left out. Each stage has two parts of its own.
+- **Should holes come from a fixed list?** Any name is a hole, so two parts whose holes are written `?` or `ditto` may share a shaft, while `1/2 hex` and `0.5 hex` may not.
+- **Should looser files be read?** One is refused if it isn't UTF-8, ends its lines with CR alone, repeats any column's name, or has a row with a cell too few, even an empty note or a line of spaces. Reading those would take guesses.
+- **How large can a bin be?** Keys, even Ctrl-C, wait for the search, which takes about 14 seconds with 170 kinds of gear that all mesh and share a hole. It could run in the background.
 
 ## Rules that must always hold
 1. No arrangement uses more of a part than we own.

@@ -31,7 +31,7 @@ A printed arrangement looks like this:
 Spacings are nominal, with nothing added for backlash or chain stretch. A chain's is for the shortest loop that works. The program doesn't judge whether the teeth can take the load, or whether a large gear clears another stage's shaft.
 
 ## The inventory
-It's a CSV file with these columns, in any order. Other columns are ignored.
+It's a CSV file in UTF-8 with these columns, in any order. Other columns are ignored, but no two may have the same name, and each row needs a cell for every column.
 
     kind,teeth,size,hole,count
     gear,12,20DP,8mm keyed,2
