@@ -58,6 +58,23 @@ test "a mistake in the inventory is reported by its line, before the screen open
     == ["gearbox: can't read the inventory: line 3: the kind has to be gear or sprocket"]
 }
 
+test "a file with no part's row is refused" {
+  Fs.files["bin.csv"] = concat([
+    each("kind,teeth,size,hole,count,\"note\ngear,12,20DP,1/2\",2\n", heading, "{heading}\n,,,,\n"),
+  ])
+  Terminal.attached = false  // Otherwise a file that's accepted would wait for keys.
+  expect main() == 1
+  expect Log.lines
+    == ["gearbox: can't read the inventory: line 1: the file lists no parts below its heading"]
+}
+
+test "a file whose only part has a count of 0 opens the picker" {
+  run_as_written()
+  Fs.files["bin.csv"] = concat([heading, "gear,12,20DP,8mm,0\n"])
+  Stdin.after(1s, "5\rq")
+  expect main() == 0 and Stdout.out.contains("0 kinds of part on hand")
+}
+
 test "p prints the selection after the screen has closed, even if the output is redirected" {
   run_as_written()
   Terminal.has_piped_output = each(false, true)
