@@ -32,6 +32,9 @@ pub fn parse(text: Str) -> Inventory {
     any read_table(_, _, _) returned counted { identical(counted, result) }
   }
 
+  // Whatever became of the file's lines, it's only accepted if a part was read from it.
+  claim if succeeds { not result.counts.is_empty() }
+
   separator = csv.guess_separator(text)
 
   // A quote inside a cell is an inch mark.
