@@ -31,7 +31,7 @@ A printed arrangement looks like this:
 Spacings are nominal, with nothing added for backlash or chain stretch. A chain's is for the shortest loop that works. The program doesn't judge whether the teeth can take the load, or whether a large gear clears another stage's shaft.
 
 ## The inventory
-It's a CSV file in UTF-8 with these columns, in any order. Other columns are ignored, but no two may have the same name, and each row needs a cell for every column.
+It's a CSV file in UTF-8 with these columns, in any order. Other columns are ignored, but no two may have the same name, and each row needs a cell for every column. A file with no part's row is refused, though a row whose count is 0 will do.
 
     kind,teeth,size,hole,count
     gear,12,20DP,8mm keyed,2
@@ -41,10 +41,12 @@ It's a CSV file in UTF-8 with these columns, in any order. Other columns are ign
 - **size** is a gear's diametral pitch (`20DP`) or module (`M0.8`). For a sprocket it's the chain's number (`#25`, `#35`, `#40`, `#41`, `#50`, `#60` or `#80`) or pitch (`8mm`).
 - **hole** is any name. Two holes are the same if their names are, apart from capitals, extra spaces and inch marks.
 
+A stray quote (`"`) at the start of a cell joins its line to those below, as far as the next quote. The program refuses what looks like that, but it can miss one, and lose a part. So check the number of kinds at the top of the screen.
+
 With 150 kinds of part in four tooth sizes, a target typically takes 0.3 seconds. With 100 that all mesh and share a hole it takes 1.5 to 6, and twice as many of those would take 16 times as long. The screen waits meanwhile.
 
 ## What's proved
-**The inventory.** If a file is accepted, each part's count is the sum of the count cells in its rows, and only empty rows are skipped. The proof starts once the separator has been guessed and the inch marks have been quoted. Which part a row describes is only tested.
+**The inventory.** If a file is accepted, at least one part was read from it, each part's count is the sum of the count cells in its rows, and only empty rows are skipped. The proof starts once the separator has been guessed and the inch marks have been quoted. Which part a row describes is only tested.
 
 **Each arrangement.**
 - It uses no more of a part than the inventory has, and has at most three stages.

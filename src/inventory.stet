@@ -8,6 +8,7 @@ pub fn Inventory.owned(self, part: Part) -> Size { @counts.get(part) else 0 }
 
 pub table Problem | message: LogLine {
   bad_heading     | "the columns have to include kind, teeth, size, hole and count"
+  no_parts        | "the file lists no parts below its heading"
   bad_kind        | "the kind has to be gear or sprocket"
   bad_teeth       | "teeth has to be a whole number from 3 to 10000"
   bad_gear_size   | "a gear's size has to be a pitch such as 20DP, or a module such as M0.8"
@@ -77,6 +78,7 @@ fn read_table(
     fail BadLine { line: reader.line, problem: :bad_heading }
   }
 
+  heading_line = reader.line
   var inventory = Inventory { counts: Map() }
   while reader.next() {
     invariant not reader.is_exact() and reader.separator_byte() == separator
@@ -93,6 +95,8 @@ fn read_table(
     }
   }
 
+  // A part whose count is 0 has an entry too.
+  if inventory.counts.is_empty() { fail BadLine { line: heading_line, problem: :no_parts } }
   inventory
 }
 

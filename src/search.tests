@@ -23,7 +23,8 @@ test "a tie goes to fewer stages, and then to fewer teeth" {
 }
 
 test "there's nothing to list if no two parts go together" {
-  expect first_stages([], "60").is_empty()
+  empty = Catalog.new(inventory_with([]))
+  expect empty.ways_to_finish(empty.bare_motor, ratio.parse("60")).is_empty()
   expect first_stages(["gear,12,20DP,hex,1", "gear,60,32DP,hex,1", "gear,60,20DP,hex,0"], "60")
     .is_empty()
 }
