@@ -86,6 +86,17 @@ test "on 80 columns, a row is whole apart from its hole's name" (seed: u64, extr
   expect row.contains(way.stages.map(stage => stage_name(stage)).join(" "))
 }
 
+test "long holes' names are shortened on the screen's sheet, and whole on the printed one" {
+  (motor, output) = ("8 mm keyed motor shaft", "1/2 rounded hex thunderhex")
+  var screen = Screen.new(inventory_of(["gear,12,20DP,{motor},1", "gear,60,20DP,{output},1"]))
+  shown = screen.press("5\r").text()
+  expect shown.contains("20DP gears: 12T (8 mm keyed mo…) drives 60T (1/2 rounded h…), 5:1")
+
+  _ = screen.press("p")
+  expect screen.app.chosen_sheet[2]
+    == "Stage 1    20DP gears: 12T ({motor}) drives 60T ({output}), 5:1"
+}
+
 test "the sheet follows the selection, unless the screen is too short for it" {
   expect frame_after("60\r").text().contains("60:1, exactly the target")
   expect frame_after("60\r").text().contains("with a loop of 58 links")
