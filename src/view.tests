@@ -1,4 +1,5 @@
 // A Session runs the view with no terminal.
+import random
 import extra/tui { Frame }
 import ./fixtures { Workshop, inventory_of, inventory_with, small_inventory }
 import ./inventory { Inventory }
@@ -95,6 +96,49 @@ test "long holes' names are shortened on the screen's sheet, and whole on the pr
   _ = screen.press("p")
   expect screen.app.chosen_sheet[2]
     == "Stage 1    20DP gears: 12T ({motor}) drives 60T ({output}), 5:1"
+}
+
+// The lines inside the sheet's border.
+fn sheet_on(frame: Frame) -> List<Text> {
+  text = frame.text()
+  below = text.cut_text("Build sheet").1 else panic("the sheet isn't shown")
+  below.lines()
+    .filter_map(line => line.strip_prefix("│"))
+    .map(line => Text(line.trim_suffix("│").trim()))
+    .filter(line => not line.is_empty())
+}
+
+test "a stage's line loses only the ends of holes' names, and only if it doesn't fit" (seed: u64) {
+  var rng = random.new(~seed), suffixes = Map<Hole, Text>()
+  var workshop = Workshop.drawn(seed)
+  longest = each(12, 60)
+  for edit part in workshop.pile {
+    suffix = ["x", "ø", "軸", "x\u{301}", "🔩"][rng.below(5)].repeat(rng.below(longest))
+    part.hole = Hole("{part.hole}{suffixes.get_or_insert(part.hole, suffix)}")
+  }
+
+  columns = each(80, 66 + rng.below(60))
+  var screen = Screen.new(inventory_with(workshop.pile), (columns, 24))
+  shown = sheet_on(screen.press("{workshop.target}\r"))
+  _ = screen.press("p")
+
+  for at, line in screen.app.chosen_sheet {
+    if not line.starts_with("Stage") { continue }
+
+    // The border and its margins take four columns, and half of a wide letter can't be shown.
+    expect (shown[at] == line) == (tui.display_width(line) <= columns - 4)
+    expect shown[at] == line or tui.display_width(shown[at]) >= columns - 5
+
+    // Every second piece is a hole's name.
+    pieces = shown[at].split_in(ascii_set("()")).list()
+    expect pieces.size == 5
+    for index, whole in line.split_in(ascii_set("()")).list() {
+      expect pieces[index] == whole
+        or (index % 2 == 1
+          and pieces[index].strip_suffix("…") is some(start)
+          and whole.starts_with(start))
+    }
+  }
 }
 
 test "the sheet follows the selection, unless the screen is too short for it" {
