@@ -31,4 +31,5 @@
 - Tooth sizes in different units never go together, even 25.4DP and M1. Nor do #40 and #41. A size has at most three decimal places.
 - A part has 3 to 10,000 teeth, and each side of a target in lowest terms is at most 10^12, so that ranking is exact.
 - A chain's loop has an even number of links, leaves a pitch between the sprockets' teeth, and wraps at least 120° of the small one. Its spacing is where that loop is just taut. That and the wrap take a sprocket as a circle with a pitch for each tooth.
+- If a stage's line doesn't fit the sheet on screen, only its holes' names are shortened, with "…". Each gets half of the spare columns, and any that the other doesn't need. The printed sheet keeps them whole.
 - q exits with 0 and Ctrl-C with 130, and neither prints a sheet.

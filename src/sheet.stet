@@ -1,6 +1,7 @@
 // The build sheet: all that a student needs to put an arrangement together.
+import unicode
 import ./arrangement { Arrangement, Direction, Stage, turns_with_motor }
-import ./parts { Kind, Part }
+import ./parts { Kind }
 import ./ratio { Ratio }
 import ./spacing
 
@@ -24,14 +25,34 @@ pub fn lines(arrangement: Arrangement, target: Ratio) -> List<Text> {
     entry("Direction", direction_text(arrangement.direction())),
   ]
   for index, stage in arrangement.stages {
-    sheet.push(entry("Stage {index + 1}", stage_text(stage)))
+    sheet.push(stage_entry(index, stage_text(stage)))
     sheet.push(entry("", spacing_text(stage)))
   }
 
   sheet
 }
 
-fn entry(heading: Str, text: Str) -> Text { heading.pad_end(11) + text }
+// The sheet for a screen. A stage's line that's too wide has its holes' names shortened.
+pub fn lines_within(arrangement: Arrangement, target: Ratio, columns: Int) -> List<Text> {
+  spec printed = lines(arrangement, target)
+  claim result.size == printed.size
+  claim every at, line in printed {
+    result[at] == line or (at % 2 == 0 and 2 <= at <= 2 * arrangement.stages.size)
+  }
+
+  var sheet = lines(arrangement, target)
+  for index, stage in arrangement.stages {
+    sheet[2 + 2 * index] = stage_entry(index, stage_text_within(stage, columns - heading_width))
+  }
+
+  sheet
+}
+
+const heading_width = 11
+
+fn entry(heading: Str, text: Str) -> Text { heading.pad_end(heading_width) + text }
+
+fn stage_entry(index: Size, text: Str) -> Text { entry("Stage {index + 1}", text) }
 
 fn ratio_text(ratio: Ratio, target: Ratio) -> Text {
   exact = ratio.text()
@@ -52,11 +73,27 @@ table drive_text(kind: Kind) -> Str {
 }
 
 fn stage_text(stage: Stage) -> Text {
-  drive = "{stage.driver.tooth_size} {drive_text(stage.kind())}"
-  "{drive}: {part_text(stage.driver.value)} drives {part_text(stage.driven.value)}, {stage.ratio()}"
+  stage_text_with(stage, Str(stage.driver.hole), Str(stage.driven.hole))
 }
 
-fn part_text(part: Part) -> Text { "{part.teeth}T ({part.hole})" }
+// Each name gets half of the spare columns, and any that the other doesn't need.
+fn stage_text_within(stage: Stage, columns: Int) -> Text {
+  (first, second) = (Str(stage.driver.hole), Str(stage.driven.hole))
+  spare = columns - unicode.display_width(stage_text_with(stage, "", ""))
+  driver_hole = shortened(first, max(spare / 2, spare - unicode.display_width(second)))
+  driven_hole = shortened(second, spare - unicode.display_width(driver_hole))
+  stage_text_with(stage, driver_hole, driven_hole)
+}
+
+// At least the ellipsis is left.
+fn shortened(name: Str, columns: Int) -> Text { unicode.truncate(name, max(columns, 1)) }
+
+fn stage_text_with(stage: Stage, driver_hole: Str, driven_hole: Str) -> Text {
+  drive = "{stage.driver.tooth_size} {drive_text(stage.kind())}"
+  driver = "{stage.driver.teeth}T ({driver_hole})"
+  driven = "{stage.driven.teeth}T ({driven_hole})"
+  "{drive}: {driver} drives {driven}, {stage.ratio()}"
+}
 
 fn spacing_text(stage: Stage) -> Text {
   gap = spacing.for_stage(stage)

@@ -95,16 +95,18 @@ fn picker_panels(edit picker: Picker) {
     })
   }
 
-  ui.with_size((_, rows) => {
+  ui.with_size((columns, rows) => {
     way_list(edit picker)
-    if rows >= min_list_rows + sheet_rows { sheet_panel(picker) }
+    if rows >= min_list_rows + sheet_rows { sheet_panel(picker, columns) }
   })
 }
 
-fn sheet_panel(picker: Picker) {
+fn sheet_panel(picker: Picker, columns: Size) {
   selection = picker.selection() else return
+  width = columns - 4  // Each side has a border and a margin.
+  lines = sheet.lines_within(selection, picker.target, width)
   ui.panel("Build sheet", height: :fixed(sheet_rows), padding: (1, 0), () => {
-    for line in sheet.lines(selection, picker.target) { ui.label(line) }
+    for line in lines { ui.label(line) }
   })
 }
 
