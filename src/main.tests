@@ -58,6 +58,31 @@ test "a mistake in the inventory is reported by its line, before the screen open
     == ["gearbox: can't read the inventory: line 3: the kind has to be gear or sprocket"]
 }
 
+test "a file that isn't UTF-8 is reported by its line" {
+  degree_sign: [u8; 1] = [0xb0]  // in Windows-1252
+  Fs.files["bin.csv"] = concat([
+    "kind,teeth,size,hole,count,note\ngear,12,20DP,hex,1,\ngear,60,20DP,hex,1,14.5",
+    degree_sign,
+    "\n",
+  ])
+  expect main() == 1
+  expect Log.lines == [
+    "gearbox: can't read the inventory: line 3: the text isn't UTF-8, so save the file as UTF-8",
+  ]
+}
+
+test "broken CSV is reported like any other mistake" {
+  start = heading + "gear,12,20DP,hex,1\n"
+  (text, message) = each(
+    (start + "gear,60,20DP,hex\n", "line 3: the row has to have as many cells as the heading"),
+    (start + "gear,60,20DP,\"hex,1\n", "line 3: a quote isn't closed"),
+    (start + "gear,60,20DP,hex,1\r", "line 3: a line has to end in LF or CR LF, and not CR alone"),
+    ("count," + start, "line 1: two columns have the same name"),
+  )
+  Fs.files["bin.csv"] = concat([text])
+  expect main() == 1 and Log.lines == ["gearbox: can't read the inventory: {message}"]
+}
+
 test "a file with no part's row is refused" {
   Fs.files["bin.csv"] = concat([
     each("kind,teeth,size,hole,count,\"note\ngear,12,20DP,1/2\",2\n", heading, "{heading}\n,,,,\n"),
