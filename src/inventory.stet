@@ -28,7 +28,7 @@ pub BadLine is Shown {
 const columns: [Str] = ["kind", "teeth", "size", "hole", "count"]
 
 // Lines that describe the same part are added together.
-pub fn parse(text: Str) -> Inventory {
+pub fn parse(text: Str) -> Inventory fails BadLine {
   claim if succeeds {
     any read_table(_, _, _) returned counted { identical(counted, result) }
   }

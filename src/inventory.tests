@@ -157,6 +157,24 @@ test "a bad line is refused by its number, wherever it is" (seed: u64) {
     and line == lines[..at].join("").count("\n") + 1
 }
 
+test "broken CSV is refused by its line's number, wherever it is" (seed: u64) {
+  var writer = Writer.new(~seed)
+  var lines = writer.lines(Workshop.drawn(seed).pile)
+  var cells = writer.order.map(column => plain_cell(gear(12), "1", column))
+  (at, column) = (1 + writer.rng.below(lines.size), writer.rng.below(cells.size))
+  broken = each("a{writer.separator}b", "a\rb", `"a"b`, ` "a"`, `"a`)
+  cells[column] = broken
+  lines.insert(at, cells.join(writer.separator) + writer.line_end)
+
+  // A later quote would close this one, which the next test covers.
+  if broken == `"a` {
+    lines = lines[..at + 1] + lines[at + 1..].filter(line => not line.has('"'))
+  }
+
+  expect parse(lines.join("")) fails BadLine { line, .. }
+    and line == lines[..at].join("").count("\n") + 1
+}
+
 test "any two lines that a stray quote joins are refused" (seed: u64) {
   var writer = Writer.new(~seed)
   var rows: List<List<Text>> = [writer.order.map(column => Text(column))]
