@@ -25,7 +25,7 @@
 - A new target starts again from the first stage.
 - Direction is as seen from one side of the gearbox.
 - Lines of the inventory that describe the same part are added together, and a count may be 0.
-- A mistake in the inventory stops the program with the line's number and exit code 1. No part is skipped.
+- A mistake in the inventory stops the program with exit code 1 and a message of the form `line N: ...`. If the file isn't UTF-8, that's the first line that isn't, and if it lists no parts, it's the heading's. No part is skipped.
 - A quoted cell may have several lines, but it's a mistake if it takes in what looks like another part's line, or joins two lines that each have a cell for every column. That happens between two ditto marks ("), and goes for the heading too.
 - In a hole's name, a space may be left out between a number and the word or bracket after it. Other spaces count, so `hex 8` isn't `hex8`, and `1 / 2` isn't `1/2`. Invisible characters are dropped.
 - Tooth sizes in different units never go together, even 25.4DP and M1. Nor do #40 and #41. A size has at most three decimal places.

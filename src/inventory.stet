@@ -6,17 +6,23 @@ pub data Inventory { counts: Map<Part, Size> }
 
 pub fn Inventory.owned(self, part: Part) -> Size { @counts.get(part) else 0 }
 
-pub table Problem | message: LogLine {
-  bad_heading     | "the columns have to include kind, teeth, size, hole and count"
-  no_parts        | "the file lists no parts below its heading"
-  bad_kind        | "the kind has to be gear or sprocket"
-  bad_teeth       | "teeth has to be a whole number from 3 to 10000"
-  bad_gear_size   | "a gear's size has to be a pitch such as 20DP, or a module such as M0.8"
-  bad_chain_size  | "a sprocket's size has to be #25, #35, #40, #41, #50, #60, #80 or such as 8mm"
-  bad_hole        | "the hole needs a name in plain text, such as 1/2 hex"
-  bad_count       | "the count has to be a whole number, 0 or more"
-  too_many        | "the count is too large"
-  joined_lines    | "a cell begins with a quote, which joins this line to another part's"
+pub table Problem  | message: LogLine {
+  not_utf8         | "the text isn't UTF-8, so save the file as UTF-8"
+  lone_cr          | "a line has to end in LF or CR LF, and not CR alone"
+  unclosed_quote   | "a quote isn't closed"
+  misplaced_quote  | "quotes have to go around the whole cell, with any inside it doubled"
+  wrong_cell_count | "the row has to have as many cells as the heading"
+  repeated_column  | "two columns have the same name"
+  bad_heading      | "the columns have to include kind, teeth, size, hole and count"
+  no_parts         | "the file lists no parts below its heading"
+  bad_kind         | "the kind has to be gear or sprocket"
+  bad_teeth        | "teeth has to be a whole number from 3 to 10000"
+  bad_gear_size    | "a gear's size has to be a pitch such as 20DP, or a module such as M0.8"
+  bad_chain_size   | "a sprocket's size has to be #25, #35, #40, #41, #50, #60, #80 or such as 8mm"
+  bad_hole         | "the hole needs a name in plain text, such as 1/2 hex"
+  bad_count        | "the count has to be a whole number, 0 or more"
+  too_many         | "the count is too large"
+  joined_lines     | "a cell begins with a quote, which joins this line to another part's"
 }
 
 pub data BadLine { line: Size, problem: Problem }
@@ -28,7 +34,7 @@ pub BadLine is Shown {
 const columns: [Str] = ["kind", "teeth", "size", "hole", "count"]
 
 // Lines that describe the same part are added together.
-pub fn parse(text: Str) -> Inventory fails BadLine {
+pub fn parse(file: [u8]) -> Inventory fails BadLine {
   claim if succeeds {
     any read_table(_, _, _) returned counted { identical(counted, result) }
   }
@@ -36,12 +42,35 @@ pub fn parse(text: Str) -> Inventory fails BadLine {
   // Whatever became of the file's lines, it's only accepted if a part was read from it.
   claim if succeeds { not result.counts.is_empty() }
 
+  text = decode(file)
   separator = csv.guess_separator(text)
 
   // A quote inside a cell is an inch mark.
   repaired = csv.repair(text, separator, csv.Leniency { quotes: :allow_bare })
   var rows: ProofOnly<List<csv.Reader>> = proof_only([])
-  read_table(repaired, separator, edit rows)
+  read_table(repaired, separator, edit rows) catch csv.ParseError(error) {
+    fail BadLine { line: error.line, problem: csv_problem(error.kind) }
+  }
+}
+
+fn decode(file: [u8]) -> Str {
+  if file.find_invalid_utf8() is some(at) {
+    fail BadLine { line: file[..at].count(byte => byte == '\n') + 1, problem: :not_utf8 }
+  }
+
+  file.utf8() else panic("no byte is invalid")
+}
+
+fn csv_problem(kind: csv.ErrorKind) -> Problem {
+  match kind {
+    :invalid_utf8 => :not_utf8
+    :bare_cr => :lone_cr
+    :unclosed_quote => :unclosed_quote
+    :bare_quote | :text_after_quote => :misplaced_quote
+    :wrong_cell_count => :wrong_cell_count
+    :duplicate_column => :repeated_column
+    :too_many_cells | :row_too_long => panic("the reader has no limits")
+  }
 }
 
 // `rows` gets the reader as it stood at each row, so that the claims can say what was read.

@@ -45,7 +45,7 @@ test "a file needs its heading, and whole rows" {
     problem: :bad_heading,
   }
 
-  expect parse(heading + "gear,12,20DP") fails csv.ParseError { line: 2, kind: :wrong_cell_count }
+  expect parse(heading + "gear,12,20DP") fails BadLine { line: 2, problem: :wrong_cell_count }
 }
 
 test "a stray quote can't swallow another part's line" {
@@ -155,6 +155,17 @@ test "a bad line is refused by its number, wherever it is" (seed: u64) {
   lines.insert(at, writer.line(gear(12), each("", "two", "1.5")))
   expect parse(lines.join("")) fails BadLine { line, problem: :bad_count }
     and line == lines[..at].join("").count("\n") + 1
+}
+
+test "a file is refused by its first line that isn't UTF-8" (seed: u64, byte: u8) {
+  var writer = Writer.new(~seed)
+  text = writer.lines(Workshop.drawn(seed).pile).join("")
+  at = each(0, writer.rng.below(text.size), text.size)
+  stray = [byte | 0x80]
+  expect parse(concat([text[..at], stray, text[at..], "\n", stray])) fails BadLine {
+    line,
+    problem: :not_utf8,
+  } and line == text[..at].split('\n').count()
 }
 
 test "broken CSV is refused by its line's number, wherever it is" (seed: u64) {
