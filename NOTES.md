@@ -1,14 +1,7 @@
 # Notes
 
 ## Open questions
-- **Must a part clear the neighboring stage's shaft?** The spec doesn't ask for it, so it isn't checked, and such an arrangement needs shafts that stop short of the part. With examples/bin.csv, that's 7 of the 89 first rows for 60:1, one of them exact, and 29 for 7.3:1. They could be marked, or left out.
-- **Is distance a difference or a factor?** It's taken as the plain difference, so 59:1 and 61:1 are equally far from 60:1.
-- **What is a chain's shaft spacing?** It depends on the chain's length, which the spec doesn't give. The program gives the shortest loop that works, and its spacing. That leaves no slack, and a set amount could be allowed for. Chain and shafts aren't counted as parts.
-- **Must the first part fit the motor, and the last the arm?** The spec gives neither shaft, so any hole is allowed at both ends, and both are shown.
-- **Are idlers wanted?** They're left out. Each stage has two parts of its own.
-- **Should holes come from a fixed list?** Any name is a hole, so two parts whose holes are written `?` or `ditto` may share a shaft, while `1/2 hex` and `0.5 hex` may not.
-- **Should looser files be read?** One is refused if it isn't UTF-8, ends its lines with CR alone, repeats any column's name, or has a row with a cell too few, even an empty note or a line of spaces. Reading those would take guesses.
-- **How large can a bin be?** Keys, even Ctrl-C, wait for the search, which takes about 14 seconds with 170 kinds of gear that all mesh and share a hole. It could run in the background.
+None.
 
 ## Rules that must always hold
 1. No arrangement uses more of a part than we own.
@@ -16,20 +9,30 @@
 3. Parts that share a shaft have the same hole.
 4. An arrangement's ratio is exactly what its teeth give, and a closer one is never listed below one that's farther from the target.
 5. Every arrangement of one to three stages that we could build can be reached, and a stage never hides a better finish than the one shown for it.
-6. What's printed is the arrangement that I chose, with the right direction and shaft spacing.
+6. What's printed is the arrangement that I chose, with the right direction and shaft spacing, and all of its warnings.
+7. A row is marked, and its sheet names a part as tight, exactly when that part has under 0.3 in of room.
 
 ## Other rules
+- Distance from the target is the plain difference, so 59:1 and 61:1 are equally far from 60:1.
 - Of two arrangements that are equally far from the target, the one with fewer stages comes first, and then the one with fewer teeth in all.
 - A stage may be 1:1 or speed things up, and a target may be below 1.
+- There are no idlers. Each stage has two parts of its own, and chain and shafts aren't counted as parts.
+- Any hole is allowed at the motor and at the output, and both are shown.
 - An opened list includes stopping at the open stages. Opening keeps the same arrangement selected.
 - A new target starts again from the first stage.
 - Direction is as seen from one side of the gearbox.
 - Lines of the inventory that describe the same part are added together, and a count may be 0.
 - A mistake in the inventory stops the program with exit code 1 and a message of the form `line N: ...`. If the file isn't UTF-8, that's the first line that isn't, and if it lists no parts, it's the heading's. No part is skipped.
 - A quoted cell may have several lines, but it's a mistake if it takes in what looks like another part's line, or joins two lines that each have a cell for every column. That happens between two ditto marks ("), and goes for the heading too.
+- A file is refused if it ends a line with CR alone, or has a row with a cell too few, even an empty note or a line of spaces.
+- Any name is a hole, so two parts whose holes are written `?` or `ditto` may share a shaft, while `1/2 hex` and `0.5 hex` may not.
 - In a hole's name, a space may be left out between a number and the word or bracket after it. Other spaces count, so `hex 8` isn't `hex8`, and `1 / 2` isn't `1/2`. Invisible characters are dropped.
 - Tooth sizes in different units never go together, even 25.4DP and M1. Nor do #40 and #41. A size has at most three decimal places.
 - A part has 3 to 10,000 teeth, and each side of a target in lowest terms is at most 10^12, so that ranking is exact.
-- A chain's loop has an even number of links, leaves a pitch between the sprockets' teeth, and wraps at least 120° of the small one. Its spacing is where that loop is just taut. That and the wrap take a sprocket as a circle with a pitch for each tooth.
+- A chain's loop has an even number of links, leaves a pitch between the sprockets' teeth, and wraps at least 120° of the small one. Its spacing is where the shortest such loop is just taut, with no slack. That and the wrap take a sprocket as a circle with a pitch for each tooth.
+- Room is checked for both parts on each shaft that two stages share. It's the other stage's shaft spacing, less half the part's outside diameter, both unrounded. A gear's outside diameter is (teeth + 2) / DP inches, or (teeth + 2) × module millimeters. A sprocket's is pitch × (0.6 + cot(180° / teeth)).
+- A sheet ends with a line for each tight part, in order from the motor. With a room of 0 or less, it says that the part covers the far shaft's center. Otherwise the room is rounded half up, so a tight part's may read 0.000 or 0.300.
+- On 80 columns by 24 rows, the sheet on screen shows all of those lines.
 - If a stage's line doesn't fit the sheet on screen, only its holes' names are shortened, with "…". Each gets half of the spare columns, and any that the other doesn't need. The printed sheet keeps them whole.
 - q exits with 0 and Ctrl-C with 130, and neither prints a sheet.
+- Keys, even Ctrl-C, wait for the search, which takes about 14 seconds with 170 kinds of gear that all mesh and share a hole.
