@@ -17,14 +17,24 @@ pub fn for_stage(stage: Stage) -> Spacing {
     stage.kind() is :gear
   }
 
-  small = F64(min(stage.driver.teeth, stage.driven.teeth))
-  large = F64(max(stage.driver.teeth, stage.driven.teeth))
+  (small, large) = teeth_in_order(stage)
   match stage.driver.tooth_size {
     :diametral_pitch(pitch) => Spacing { inches: (small + large) / 2.0 / F64(pitch) }
     :metric_module(size) => Spacing { inches: (small + large) / 2.0 * F64(size) / mm_per_inch }
     :numbered_chain(chain) => shortest_loop(small, large, chain.pitch_inches)
     :metric_chain(pitch) => shortest_loop(small, large, F64(pitch) / mm_per_inch)
   }
+}
+
+fn teeth_in_order(stage: Stage) -> (F64, F64) {
+  (driver, driven) = (stage.driver.teeth, stage.driven.teeth)
+  (F64(min(driver, driven)), F64(max(driver, driven)))
+}
+
+// A chain's spacing, whatever its size.
+pub fn pitches_apart(stage: Stage) -> F64 {
+  (small, large) = teeth_in_order(stage)
+  shortest_loop(small, large, 1.0).inches
 }
 
 // From here down, lengths are in pitches.
@@ -68,4 +78,4 @@ fn closest_spacing(small: F64, large: F64) -> F64 {
   max(to_clear, to_wrap)
 }
 
-fn outside_diameter(teeth: F64) -> F64 { 0.6 + 1.0 / (pi / teeth).tan() }
+pub fn outside_diameter(teeth: F64) -> F64 { 0.6 + 1.0 / (pi / teeth).tan() }
