@@ -1,12 +1,15 @@
 // The build sheet: all that a student needs to put an arrangement together.
 import unicode
 import ./arrangement { Arrangement, Direction, Stage, turns_with_motor }
+import ./clearance { TightPart, tight_parts }
 import ./parts { Kind }
 import ./ratio { Ratio }
 import ./spacing
 
 pub fn lines(arrangement: Arrangement, target: Ratio) -> List<Text> {
-  claim result.size == 2 + 2 * arrangement.stages.size
+  spec warnings = tight_parts(arrangement)
+  spec first_warning = 2 + 2 * arrangement.stages.size
+  claim result.size == first_warning + warnings.size
   claim result[0] == entry("Ratio", ratio_text(arrangement.ratio(), target))
   claim result[1]
     == if turns_with_motor(arrangement.stages) {
@@ -20,6 +23,10 @@ pub fn lines(arrangement: Arrangement, target: Ratio) -> List<Text> {
       and result[3 + 2 * index].ends_with(spacing_text(stage))
   }
 
+  claim every index, tight in warnings {
+    result[first_warning + index] == entry("Tight", tight_text(tight))
+  }
+
   var sheet: List<Text> = [
     entry("Ratio", ratio_text(arrangement.ratio(), target)),
     entry("Direction", direction_text(arrangement.direction())),
@@ -29,6 +36,7 @@ pub fn lines(arrangement: Arrangement, target: Ratio) -> List<Text> {
     sheet.push(entry("", spacing_text(stage)))
   }
 
+  for tight in tight_parts(arrangement) { sheet.push(entry("Tight", tight_text(tight))) }
   sheet
 }
 
@@ -99,4 +107,14 @@ fn spacing_text(stage: Stage) -> Text {
   gap = spacing.for_stage(stage)
   chain = if gap.links is some(links) { ", with a loop of {links} links" } else { "" }
   "shafts {gap.inches.to_fixed(3)} in ({gap.mm().to_fixed(2)} mm) apart{chain}"
+}
+
+fn tight_text(tight: TightPart) -> Text {
+  reach = match tight.room {
+    :inches(room) => "is {room} in from"
+    :covers_center => "covers"
+  }
+
+  shaft = "stage {tight.neighbor + 1}'s far shaft"
+  "stage {tight.stage + 1}'s {tight.teeth}T {reach} the center of {shaft}"
 }

@@ -9,8 +9,9 @@ import ./sheet
 
 const muted = Style { dim: true }
 
-// A sheet of three stages and its border. The height is fixed so that the list doesn't jump.
-const sheet_rows = 10
+// A sheet of three stages and its border, without warnings and with all four.
+const min_sheet_rows = 10
+const max_sheet_rows = 14
 
 // On a short screen, the sheet gives way to the list.
 const min_list_rows = 6
@@ -97,15 +98,21 @@ fn picker_panels(edit picker: Picker) {
 
   ui.with_size((columns, rows) => {
     way_list(edit picker)
-    if rows >= min_list_rows + sheet_rows { sheet_panel(picker, columns) }
+
+    // The height doesn't depend on the selection, so that the list doesn't jump.
+    sheet_rows = min(rows - min_list_rows, max_sheet_rows)
+    if sheet_rows >= min_sheet_rows { sheet_panel(picker, columns, sheet_rows) }
   })
 }
 
-fn sheet_panel(picker: Picker, columns: Size) {
+fn sheet_panel(picker: Picker, columns: Size, rows: Size) {
   selection = picker.selection() else return
   width = columns - 4  // Each side has a border and a margin.
   lines = sheet.lines_within(selection, picker.target, width)
-  ui.panel("Build sheet", height: :fixed(sheet_rows), padding: (1, 0), () => {
+
+  // On 80 columns, the warning for a part with 1000 teeth or more needs the margins too.
+  margin = if lines.all(line => tui.display_width(line) <= width) { 1 } else { 0 }
+  ui.panel("Build sheet", height: :fixed(rows), padding: (margin, 0), () => {
     for line in lines { ui.label(line) }
   })
 }

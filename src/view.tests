@@ -219,3 +219,60 @@ test "p prints the row that's highlighted, after any moves" (seed: u64, moves: [
   expect printed[0].cut(',').0.words().any(word => word.trim_chars(ascii_set("()")) == cells[0])
   expect printed[1].contains("turns the {cells[2]} way")
 }
+
+// Has one of each part of a row such as "12→64 20DP, 22→48 #25", and a hole for each shaft.
+fn bin_for(row: Str) -> Inventory {
+  holes = ["a", "b", "c", "d"]
+  var file: Text = fixtures.heading
+  for index, stage in row.split(',').list() {
+    spaced = stage.replace("→", " ")
+    [driver, driven, size] = spaced.words().list() else panic("that isn't a stage's name")
+    kind = if size.starts_with("#") { "sprocket" } else { "gear" }
+    file.add("{kind},{driver},{size},{holes[index]},1\n")
+    file.add("{kind},{driven},{size},{holes[index + 1]},1\n")
+  }
+
+  inventory.parse(file)
+}
+
+fn Screen.move_to(edit self, row: Str) -> Frame {
+  for _ in 0..20 {
+    frame = @press("")
+    if selected_row(frame).contains(row.replace(",", "")) { return frame }
+    _ = @press(down)
+  }
+
+  panic("{row} isn't listed")
+}
+
+test "all four warnings show on 80 by 24, along with the selected row, and are printed" {
+  row = "10→12 48DP, 11→14 48DP, 13→17 48DP"
+  var screen = Screen.new(bin_for(row))
+  _ = screen.press("1428:715\r")
+  shown = sheet_on(screen.move_to(row))
+  _ = screen.press("p")
+
+  printed = screen.app.chosen_sheet
+  expect shown == printed.map(line => Text(line.trim()))
+  expect printed[8..].join("\n") == """
+    Tight      stage 1's 12T is 0.115 in from the center of stage 2's far shaft
+    Tight      stage 2's 11T is 0.094 in from the center of stage 1's far shaft
+    Tight      stage 2's 14T is 0.146 in from the center of stage 3's far shaft
+    Tight      stage 3's 13T is 0.104 in from the center of stage 2's far shaft
+    """
+}
+
+test "the longest warning is whole on 80 columns" {
+  var screen = Screen.new(bin_for("1000→10000 20DP, 10→10000 20DP"))
+  expect sheet_on(screen.press("10000\r")).last()
+    == "Tight      stage 1's 10000T is 0.200 in from the center of stage 2's far shaft"
+}
+
+test "on a shorter screen, a sheet that's cut off has an ellipsis in its border" {
+  row = "10→12 48DP, 11→14 48DP, 13→17 48DP"
+  rows = each(18..=22)
+  var screen = Screen.new(bin_for(row), (80, rows))
+  _ = screen.press("1428:715\r")
+  frame = screen.move_to(row)
+  expect sheet_on(frame).size == rows - 10 and frame.text().contains("…─╯") == (rows < 22)
+}
