@@ -3,6 +3,7 @@ import extra/term_ui as ui
 import extra/tui { Style }
 import ./app { App, Prompt }
 import ./arrangement { Arrangement, Stage }
+import ./clearance { is_tight, tight_parts }
 import ./picker { Picker }
 import ./ratio { Ratio }
 import ./sheet
@@ -17,14 +18,14 @@ const max_sheet_rows = 14
 const min_list_rows = 6
 
 // A hole's name may be of any length, so it gets the room that the others leave.
-table Column | title: Str   | align: ui.Align | width: ui.Length {
-  ratio      | "Ratio"      | :right          | :fit
-  miss       | "Off by"     | :right          | :fit
-  direction  | "Turns"      | :left           | :fit
-  first      | "Stage 1"    | :left           | :fit
-  second     | "Stage 2"    | :left           | :fit
-  third      | "Stage 3"    | :left           | :fit
-  motor_hole | "Motor hole" | :left           | :fill
+table Column | title: Str     | align: ui.Align | width: ui.Length {
+  ratio      | "Ratio"        | :right          | :fit
+  miss       | "Off by"       | :right          | :fit
+  direction  | "Turns"        | :left           | :fit
+  first      | "Stage 1"      | :left           | :fit
+  second     | "Stage 2"      | :left           | :fit
+  third      | "Stage 3"      | :left           | :fit
+  motor_hole | "  Motor hole" | :left           | :fill
 }
 
 pub fn show(edit app: App) {
@@ -155,7 +156,7 @@ fn cell(way: Arrangement, column: Column, picker: Picker) {
     :first => stage_cell(way, 0, picker)
     :second => stage_cell(way, 1, picker)
     :third => stage_cell(way, 2, picker)
-    :motor_hole => ui.label(Str(way.stages[0].driver.hole))
+    :motor_hole => mark_and_hole_cell(way)
   }
 }
 
@@ -168,6 +169,26 @@ fn stage_cell(way: Arrangement, index: Size, picker: Picker) {
   stage = way.stages.get(index) else return ui.label("")
   is_open = index < picker.level.opened.stages.size
   ui.label(stage_name(stage), style: Style { color: if is_open { :cyan } else { :usual } })
+}
+
+// With a column of its own, the mark would take room from a wide row's stages, and not just from
+// the hole's name.
+fn mark_and_hole_cell(way: Arrangement) {
+  ui.row(() => {
+    ui.label(tight_mark(way), style: Style { color: :yellow, bold: true })
+
+    // Unlike a bare label, this can shrink to nothing, so its ellipsis never covers the mark.
+    ui.with_size(height: :fixed(1), (_, _) => ui.label(" {way.stages[0].driver.hole}"))
+  })
+}
+
+fn tight_mark(way: Arrangement) -> Str {
+  spec count = way.stages.size
+  claim (result == "!") == any stage in 0..count {
+    any neighbor in 0..count { is_tight(way.stages, stage, neighbor) }
+  }
+
+  if tight_parts(way).is_empty() { " " } else { "!" }
 }
 
 fn stage_name(stage: Stage) -> Text {

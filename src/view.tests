@@ -38,7 +38,7 @@ test "it asks for a target, and then lists the closest arrangement first" {
 
 test "the arrows move down the ranking" {
   expect selected_row(frame_after("60\r{down}{down}"))
-    == "12:1 -80% opposite 16→48 #25 18→72 20DP hex"
+    == "12:1 -80% opposite 16→48 #25 18→72 20DP ! hex"
 }
 
 test "a target that's refused stays to be corrected" {
@@ -214,7 +214,9 @@ test "p prints the row that's highlighted, after any moves" (seed: u64, moves: [
   _ = screen.press("p")
 
   printed = screen.app.chosen_sheet
-  cells = row.words().list()  // The motor's hole is two words.
+  expect row.has('!') == printed.any(line => line.starts_with("Tight"))
+
+  cells = row.words().filter(word => word != "!")  // The motor's hole is two words.
   expect cells[3..cells.size - 2].join(" ") == stages_on(printed)
   expect printed[0].cut(',').0.words().any(word => word.trim_chars(ascii_set("()")) == cells[0])
   expect printed[1].contains("turns the {cells[2]} way")
@@ -275,4 +277,37 @@ test "on a shorter screen, a sheet that's cut off has an ellipsis in its border"
   _ = screen.press("1428:715\r")
   frame = screen.move_to(row)
   expect sheet_on(frame).size == rows - 10 and frame.text().contains("…─╯") == (rows < 22)
+}
+
+test "a row has ! if its sheet has a warning" {
+  (row, target, warnings) = each(
+    ("12→64 20DP, 18→60 20DP", "160:9", 0),
+    ("12→65 20DP, 18→60 20DP", "325:18", 1),
+    ("12→76 20DP, 18→60 20DP", "190:9", 1),
+    ("12→36 20DP, 22→48 #25", "72:11", 1),
+    ("16→48 #25, 18→36 20DP", "6", 1),
+  )
+  var screen = Screen.new(bin_for(row))
+  frame = screen.press("{target}\r" + "\r".repeat(each(0..3)))
+  expect selected_row(frame).contains(row.replace(",", ""))
+  expect selected_row(frame).count("!") == warnings
+  expect sheet_on(frame).count(line => line.starts_with("Tight")) == warnings
+}
+
+test "the row that stops before a tight pair of stages has no !" {
+  var screen = Screen.new(bin_for("16→48 #25, 18→36 20DP"))
+  expect selected_row(screen.press("6\r\r")) == "6:1 exact opposite 16→48 #25 18→36 20DP ! a"
+  expect selected_row(screen.press(down)) == "3:1 -50% same 16→48 #25 a"
+}
+
+test "a row that only just fits 80 columns has its ! too" {
+  var screen = Screen.new(inventory_of(["gear,10,125.125DP,hex,3", "gear,97,125.125DP,hex,3"]))
+  expect selected_row(screen.press("800\r"))
+    .starts_with("912.673:1 +14.084% opposite {"10→97 125.125DP ".repeat(3)}!")
+}
+
+test "a row keeps its ! even if it's too wide for the screen" {
+  bin = inventory_of(["gear,3,25.4DP,hex,3", "gear,10000,25.4DP,hex,3"])
+  var screen = Screen.new(bin, (each(20..=100), 24))
+  expect selected_row(screen.press("1000000000000\r")).has('!')
 }
