@@ -28,7 +28,15 @@ A printed arrangement looks like this:
     Stage 3    #25 chain: 16T (1/2 hex) drives 48T (1/2 hex), 3:1
                shafts 2.973 in (75.51 mm) apart, with a loop of 58 links
 
-Spacings are nominal, with nothing added for backlash or chain stretch. A chain's is for the shortest loop that works. The program doesn't judge whether the teeth can take the load, or whether a large gear clears another stage's shaft.
+Spacings are nominal, with nothing added for backlash or chain stretch. A chain's is for the shortest loop that works. The program doesn't judge whether the teeth can take the load.
+
+## Tight parts
+A `!` after a row's stages means that one of its parts may be in a shaft's way. Where two stages share a shaft, each of the two parts on it reaches toward the other stage's far shaft. A part is tight if it comes under 0.3 in from that shaft's center, which is about what a half-inch hex shaft needs. The sheet ends with a line for each:
+
+    Tight      stage 1's 72T is 0.100 in from the center of stage 2's far shaft
+    Tight      stage 2's 22T covers the center of stage 1's far shaft
+
+The arrangement keeps its place in the list, since a short shaft can save it. **No other collision is checked,** so lay the gearbox out before you drill, even if its row has no `!`.
 
 ## The inventory
 It's a CSV file in UTF-8 with these columns, in any order. Other columns are ignored, but no two may have the same name, and each row needs a cell for every column. A file with no part's row is refused, though a row whose count is 0 will do.
@@ -46,7 +54,7 @@ A stray quote (`"`) at the start of a cell joins its line to those below, as far
 With 150 kinds of part in four tooth sizes, a target typically takes 0.3 seconds. With 100 that all mesh and share a hole it takes 1.5 to 6, and twice as many of those would take 16 times as long. The screen waits meanwhile.
 
 ## What's proved
-**The inventory.** If a file is accepted, at least one part was read from it, each part's count is the sum of the count cells in its rows, and only empty rows are skipped. The proof starts once the separator has been guessed and the inch marks have been quoted. Which part a row describes is only tested.
+**The inventory.** If a file is accepted, at least one part was read from it, each part's count is the sum of the count cells in its rows, and only empty rows are skipped. The proof of the counts starts once the text has been decoded, its separator guessed and its inch marks quoted. Which part a row describes is only tested.
 
 **Each arrangement.**
 - It uses no more of a part than the inventory has, and has at most three stages.
@@ -66,15 +74,23 @@ With 150 kinds of part in four tooth sizes, a target typically takes 0.3 seconds
 - Opening a stage keeps the same arrangement selected. Neither that nor the search can panic, though the proof says nothing of time or memory.
 - Going back returns to the list and the row that were opened.
 
+**Tight parts.**
+- Both parts on each shared shaft are checked. One is found tight exactly when the other stage's spacing, less the part's outside radius, is under 0.3 in, and to cover the center exactly when that's 0 or less. Otherwise its room is right to the nearest thousandth.
+- For gears, that spacing and radius are exactly what the teeth and the size give. For a chain or a sprocket they're only tested.
+- Each tight part is found once, in order from the motor.
+- An arrangement's mark is `!` exactly when it has a tight part. Drawing it in the row is only tested.
+
 **The sheet.**
 - A sheet is only chosen for the row that's selected at that moment.
-- It has that arrangement's ratio line, the right words for its direction, and each stage's two lines, in order.
+- It has that arrangement's ratio line, the right words for its direction, each stage's two lines and a line for each tight part, in order, and nothing else.
+- The lines that are given to the screen are the same, apart from each stage's first.
 - When the screen is quit, the chosen sheet's lines are printed, all of them and in order. After an interruption, none is.
 
 ## What's only tested
 - **Shaft spacing.** A model made of tangents and arcs checks that a chain leaves a pitch between the tips of the teeth and wraps 120°, that a shorter even loop couldn't, and that it closes exactly. Another lays it roller by roller, and agrees to a thousandth of a link, or a hundredth if a sprocket has under 7 teeth. They try every pair of sprockets up to 300 teeth, and a sample of larger ones. Gear spacing is checked on drawn sizes.
+- **Room beside a chain, or for a sprocket.** It's compared with a plain model on drawn arrangements in mixed units, and tried at exactly 0.3 in and 0. The model also checks that room goes by the spacing that the sheet gives.
 - **The rest of reading the inventory:** that a good file is accepted, its separator, quotes and headings, each row's kind, teeth, size and hole, and a mistake's line number. Drawn inventories are written in many layouts and read back.
 - **That no stage has two rows.** The lists are compared with a slow model that tries everything, on up to twelve kinds of part in four tooth sizes and four holes.
 - Reading the target.
-- The wording and rounding of the sheet's ratio and stage lines.
+- The wording and rounding of the sheet's ratio and stage lines, the wording of its warnings, and the shortening of holes' names.
 - The screen and the keys, including that the highlighted row is the one that p prints.
