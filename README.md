@@ -88,7 +88,7 @@ With 150 kinds of part in four tooth sizes, a target typically takes 0.3 seconds
 
 ## What's only tested
 - **Shaft spacing.** A model made of tangents and arcs checks that a chain leaves a pitch between the tips of the teeth and wraps 120°, that a shorter even loop couldn't, and that it closes exactly. Another lays it roller by roller, and agrees to a thousandth of a link, or a hundredth if a sprocket has under 7 teeth. They try every pair of sprockets up to 300 teeth, and a sample of larger ones. Gear spacing is checked on drawn sizes.
-- **Room beside a chain, or for a sprocket.** It's compared with a plain model on drawn arrangements in mixed units, and tried at exactly 0.3 in and 0. The model also checks that room goes by the spacing that the sheet gives.
+- **Room beside a chain, or for a sprocket.** Their lengths are worked out in floats, and kept to twelve places of a pitch. The room is compared with a plain model on drawn arrangements in mixed units, and tried at exactly 0.3 in and 0. The model also checks that room goes by the spacing that the sheet gives.
 - **The rest of reading the inventory:** that a good file is accepted, its separator, quotes and headings, each row's kind, teeth, size and hole, and a mistake's line number. Drawn inventories are written in many layouts and read back.
 - **That no stage has two rows.** The lists are compared with a slow model that tries everything, on up to twelve kinds of part in four tooth sizes and four holes.
 - Reading the target.
