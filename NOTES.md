@@ -8,18 +8,22 @@ None.
 2. Gears that mesh have the same tooth size, and so do sprockets on one chain. A gear never drives a sprocket.
 3. Parts that share a shaft have the same hole.
 4. An arrangement's ratio is exactly what its teeth give, and a closer one is never listed below one that's farther from the target.
-5. Every arrangement of one to three stages that we could build can be reached, and a stage never hides a better finish than the one shown for it.
+5. Every arrangement of one to three stages that we could build, and that fits the needs, can be reached, and a row never hides a better finish that fits.
 6. What's printed is the arrangement that I chose, with the right direction and shaft spacing, and all of its warnings.
 7. A row is marked, and its sheet names a part as tight, exactly when that part has under 0.3 in of room.
+8. Whatever is listed or printed fits every need that the screen shows.
 
 ## Other rules
 - Distance from the target is the plain difference, so 59:1 and 61:1 are equally far from 60:1.
 - Of two arrangements that are equally far from the target, the one with fewer stages comes first, and then the one with fewer teeth in all.
 - A stage may be 1:1 or speed things up, and a target may be below 1.
 - There are no idlers. Each stage has two parts of its own, and chain and shafts aren't counted as parts.
-- Any hole is allowed at the motor and at the output, and both are shown.
-- An opened list includes stopping at the open stages. Opening keeps the same arrangement selected.
-- A new target starts again from the first stage.
+- Unless a need names one, any hole is allowed at the motor and at the output. Both are shown.
+- An opened list includes stopping at the open stages, if those fit the needs by themselves. Opening keeps the same arrangement selected.
+- A new target starts again from the first stage, and keeps the needs. So does Enter in the needs' form, even if nothing was changed.
+- The form offers the hole of each part whose count is above 0, even if it meshes with nothing. Names are ordered a character at a time, so `10 mm` comes before `8 mm`.
+- When nothing fits, the screen names each need that would let something fit if it alone were put back to its first choice, or says that more than one has to go. If the inventory can't make any stage, it says that instead, whatever the needs are.
+- On 80 columns by 24 rows, every need that's set shows, along with five rows of the list and the whole sheet. Only holes' names are shortened.
 - Direction is as seen from one side of the gearbox.
 - Lines of the inventory that describe the same part are added together, and a count may be 0.
 - A mistake in the inventory stops the program with exit code 1 and a message of the form `line N: ...`. If the file isn't UTF-8, that's the first line that isn't, and if it lists no parts, it's the heading's. No part is skipped.
