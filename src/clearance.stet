@@ -78,6 +78,16 @@ pub fn tight_parts(arrangement: Arrangement) -> List<TightPart> {
   found
 }
 
+pub spec fn has_no_tight_part(stages: [Stage]) -> Bool {
+  every later in 1..stages.size { leave_room(stages[later - 1], stages[later]) }
+}
+
+// Says that neither part on the shaft between these stages is tight.
+pub fn leave_room(earlier: Stage, later: Stage) -> Bool {
+  tight_room(earlier.driven.value, later) is none
+    and tight_room(later.driver.value, earlier) is none
+}
+
 // This is none if the part has enough room beside the other stage.
 fn tight_room(part: Part, other: Stage) -> Room? {
   // The room is `left / whole` inches.
