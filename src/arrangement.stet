@@ -119,6 +119,13 @@ pub fn Arrangement.ratio(self) -> Ratio {
 // How the output turns compared with the motor, when both are seen from the same side.
 pub type Direction = same | opposite
 
+pub table Direction.after(self, kind: Kind) -> Direction {
+  :same     | :gear     => :opposite
+  :opposite | :gear     => :same
+  :same     | :sprocket => :same
+  :opposite | :sprocket => :opposite
+}
+
 // Follows the motor's turn from shaft to shaft. Gears in mesh turn opposite ways, and sprockets on
 // a chain turn the same way.
 pub spec fn turns_with_motor(stages: [Stage]) -> Bool {

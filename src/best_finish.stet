@@ -1,99 +1,119 @@
 // Finds one row's best finish, without trying most of them.
 part of search
 
-// The best finish that's been found so far.
-type Best { arrangement: Arrangement, score: Score }
-  claim @score == Score.of(@arrangement)
+data Goal { target: Ratio, needs: Needs }
 
-spec fn is_no_worse(later: Score, earlier: Score, target: Ratio) -> Bool {
-  opaque
-  not earlier.beats(later, target)
+// The best finish that fits, if one's been found so far.
+type Best { arrangement: Arrangement? = none, score: Score? = none }
+  claim if @arrangement is some(way) { @score == Score.of(way) } else { @score is none }
+
+// Any score is better than having none.
+fn Score.improves_on(self, best: Score?, target: Ratio) -> Bool {
+  if best is some(other) { @beats(other, target) } else { true }
 }
 
-// Says that `start` and `last` can't be built, or don't beat this score.
-spec fn withstands(score: Score, start: Arrangement, last: Stage, target: Ratio) -> Bool {
+spec fn is_no_worse(later: Score?, earlier: Score?, goal: Goal) -> Bool {
+  opaque
+  not (earlier is some(score) and score.improves_on(later, goal.target))
+}
+
+// Says that `start` and `last` can't be built, don't fit, or don't beat this score.
+spec fn withstands(score: Score?, start: Arrangement, last: Stage, goal: Goal) -> Bool {
   opaque
   start.stages.size == max_stages
     or not start.can_take(last)
-    or not Score.of(start).plus(last).beats(score, target)
+    or not fits(start.stages + [last], goal.needs)
+    or not Score.of(start).plus(last).improves_on(score, goal.target)
 }
 
 // The same of `start`, `middle` and each of `lasts`.
 spec fn withstands_all(
-  score: Score,
+  score: Score?,
   start: Arrangement,
   middle: Stage,
   lasts: [Stage],
-  target: Ratio,
+  goal: Goal,
 ) -> Bool {
   opaque
   longer = start.followed_by(middle) else return true
-  every last in lasts { withstands(score, longer, last, target) }
+  every last in lasts { withstands(score, longer, last, goal) }
 }
 
 spec fn withstands_pairs(
-  score: Score,
+  score: Score?,
   start: Arrangement,
   middles: [Stage],
   lasts: [Stage],
-  target: Ratio,
+  goal: Goal,
 ) -> Bool {
-  every middle in middles { withstands_all(score, start, middle, lasts, target) }
+  every middle in middles { withstands_all(score, start, middle, lasts, goal) }
+}
+
+spec fn Best.finishes(self, start: Arrangement, goal: Goal) -> Bool {
+  if @arrangement is some(way) { is_fitting_finish(way, start, goal.needs) } else { true }
 }
 
 // Says that this is still `earlier`, or else a finish of `start` that's at least as good.
-spec fn Best.follows(self, earlier: Best, start: Arrangement, target: Ratio) -> Bool {
-  (identical(self, earlier) or is_finish_of(@arrangement, start))
-    and is_no_worse(@score, earlier.score, target)
+spec fn Best.follows(self, earlier: Best, start: Arrangement, goal: Goal) -> Bool {
+  (identical(self, earlier) or @finishes(start, goal)) and is_no_worse(@score, earlier.score, goal)
 }
 
-// Says that nothing that could be built from `start` is better than `way`.
-spec fn is_unbeaten(way: Arrangement, start: Arrangement, target: Ratio) -> Bool {
+// Says that no finish of `start` that fits is better than `best`, or that without one, none fits.
+spec fn is_unbeaten(best: Arrangement?, start: Arrangement, goal: Goal) -> Bool {
   every finish: Arrangement {
-    if is_finish_of(finish, start) { not is_better(finish, way, target) }
+    if is_fitting_finish(finish, start, goal.needs) {
+      best is some(way) and not is_better(finish, way, goal.target)
+    }
   }
 }
 
-// Returns the best arrangement that begins with `start`, which may be `start` itself.
-fn Catalog.best_finish(self, start: Arrangement, target: Ratio) -> Arrangement {
+// Returns the best arrangement that begins with `start` and fits, which may be `start` itself.
+fn Catalog.best_finish(self, start: Arrangement, target: Ratio) -> Arrangement? {
   require not start.stages.is_empty()
   proved require identical(start.inventory, @bare_motor.inventory)
 
   claim never panics
-  claim is_finish_of(result, start)
-  claim is_unbeaten(result, start, target)
+  claim if result is some(way) { is_fitting_finish(way, start, @needs) }
+  claim is_unbeaten(result, start, Goal { target, needs: @needs })
 
-  if start.stages.size == max_stages {
-    prove every finish: Arrangement {
-      if is_finish_of(finish, start) { finish.stages == start.stages }
-    }
+  if not @needs.allow_first(start.stages[0]) { return none }
+  goal = Goal { target, needs: @needs }
+  var best = Best {}
+  if @needs.are_met_by(start) { best = Best { arrangement: start, score: Score.of(start) } }
 
-    return start
+  shaft = start.stages[start.stages.size - 1].driven.hole
+  if start.stages.size + 1 <= @needs.most_stages {
+    best.try_last_stages(start, @lasts_on(shaft, start.direction()), goal)
   }
 
-  var best = Best { arrangement: start, score: Score.of(start) }
-  end = start.stages[start.stages.size - 1]
-  proof used_parts_are_on_hand(start)
-  proof driven_part_can_drive(self, end)
-  best.try_last_stages(start, @stages_after(end), target)
   spec after_one = best.score
-  if start.stages.size + 2 <= max_stages {
-    groups = @by_both_holes.get(end.driven.hole) else panic("a part that's driven can also drive")
+  if start.stages.size + 2 <= @needs.most_stages
+      and @middles.get(Label { hole: shaft }) is some(groups) {
     for _, middles in groups {
-      invariant is_finish_of(best.arrangement, start) and is_no_worse(best.score, after_one, target)
-      invariant every hole, group in groups {
-        _rest.has(hole) or withstands_pairs(best.score, start, group, @stages_on(hole), target)
+      invariant best.finishes(start, goal) and is_no_worse(best.score, after_one, goal)
+      invariant every label, group in groups {
+        _rest.has(label)
+          or withstands_pairs(best.score, start, group, @lasts_after(start, group[0]), goal)
       }
 
-      prove @stages.has(middles[0])
-      best.try_two_stages(start, middles, @stages_after(middles[0]), target)
+      best.try_two_stages(start, middles, @lasts_after(start, middles[0]), goal)
     }
 
-    proof groups_have_every_middle(self, end.driven.hole, groups, best.score, start, target)
+    proof groups_have_every_middle(self, shaft, groups, best.score, start, goal)
   }
 
-  proof no_finish_is_better(self, best, start, target)
+  proof no_finish_is_better(self, best, start, goal)
   best.arrangement
+}
+
+fn Catalog.lasts_after(self, start: Arrangement, middle: Stage) -> [Stage] {
+  @lasts_on(middle.driven.hole, start.direction().after(middle.kind()))
+}
+
+// Returns none if the result couldn't be built, or if it gains a tight part that isn't allowed.
+fn extended(start: Arrangement, next: Stage, needs: Needs) -> Arrangement? {
+  if start.stages.last() is some(end) and not needs.allow_neighbors(end, next) { return none }
+  start.followed_by(next)
 }
 
 // This is the hot loop, so it rules out most middle stages without building anything. As their
@@ -103,18 +123,20 @@ fn Best.try_two_stages(
   start: Arrangement,
   middles: [Stage],
   lasts: [Stage],
-  target: Ratio,
+  goal: Goal,
 ) {
   proved require start.stages.size + 2 <= max_stages and is_in_order(middles) and is_in_order(lasts)
 
   claim never panics
-  claim @follows(old self, start, target)
-  claim withstands_pairs(@score, start, middles, lasts, target)
+  claim @follows(old self, start, goal)
+  claim withstands_pairs(@score, start, middles, lasts, goal)
+
+  if lasts.is_empty() { return }
 
   // Without this, a target that's too low to reach would make every middle stage a new best.
   for middle in middles {
-    lowest = start.followed_by(middle) else continue
-    @try_last_stages(lowest, lasts, target)
+    lowest = extended(start, middle, goal.needs) else continue
+    @try_last_stages(lowest, lasts, goal)
     break
   }
 
@@ -122,9 +144,7 @@ fn Best.try_two_stages(
   var crossing = 0
   for at, middle in reverse middles {
     // No middle stage that's been passed leads to a better finish.
-    invariant every i in at..middles.size {
-      withstands_all(@score, start, middles[i], lasts, target)
-    }
+    invariant every i in at..middles.size { withstands_all(@score, start, middles[i], lasts, goal) }
 
     invariant 0 <= crossing <= lasts.size
     invariant crossing == 0
@@ -132,70 +152,72 @@ fn Best.try_two_stages(
         and start_ratio
           .times(middles[at].ratio())
           .times(lasts[crossing - 1].ratio())
-          .is_below(target))
+          .is_below(goal.target))
 
     so_far = start_ratio.times(middle.ratio())
-    while crossing < lasts.size and so_far.times(lasts[crossing].ratio()).is_below(target) {
-      invariant crossing == 0 or so_far.times(lasts[crossing - 1].ratio()).is_below(target)
+    while crossing < lasts.size and so_far.times(lasts[crossing].ratio()).is_below(goal.target) {
+      invariant crossing == 0 or so_far.times(lasts[crossing - 1].ratio()).is_below(goal.target)
 
       crossing += 1
     }
 
     nearest = lasts[max(crossing - 1, 0)..min(crossing + 1, lasts.size)]
-    if nearest.all(last => @is_closer_than(so_far.times(last.ratio()), target)) {
-      proof rule_out_middle(@score, start, middle, lasts, crossing, target)
+    if nearest.all(last => @is_closer_than(so_far.times(last.ratio()), goal.target)) {
+      proof rule_out_middle(@score, start, middle, lasts, crossing, goal)
       continue
     }
 
-    if start.followed_by(middle) is some(longer) { @try_last_stages(longer, lasts, target) }
+    if extended(start, middle, goal.needs) is some(longer) { @try_last_stages(longer, lasts, goal) }
   }
 }
 
 // The candidates are in order of ratio, so this starts where they cross the target, and works
 // outward until they're too far from it. It can't stop at the nearest, whose parts may be in use.
-fn Best.try_last_stages(edit self, start: Arrangement, candidates: [Stage], target: Ratio) {
+fn Best.try_last_stages(edit self, start: Arrangement, candidates: [Stage], goal: Goal) {
   proved require start.stages.size < max_stages and is_in_order(candidates)
 
   claim never panics
-  claim @follows(old self, start, target)
-  claim every last in candidates { withstands(@score, start, last, target) }
+  claim @follows(old self, start, goal)
+  claim every last in candidates { withstands(@score, start, last, goal) }
 
   so_far = Score.of(start)
-  crossing = candidates.partition_point(stage => so_far.plus(stage).ratio.is_below(target))
-  prove crosses_at(so_far.ratio, candidates, crossing, target)
+  crossing = candidates.partition_point(stage => so_far.plus(stage).ratio.is_below(goal.target))
+  prove crosses_at(so_far.ratio, candidates, crossing, goal.target)
   for at in crossing..candidates.size {
-    invariant @follows(old self, start, target)
-    invariant every i in crossing..at { withstands(@score, start, candidates[i], target) }
+    invariant @follows(old self, start, goal)
+    invariant every i in crossing..at { withstands(@score, start, candidates[i], goal) }
 
-    if not @offer(start, candidates[at], so_far.plus(candidates[at]), target) {
-      proof rule_out_higher(@score, start, candidates, crossing, at, target)
+    if not @offer(start, candidates[at], so_far.plus(candidates[at]), goal) {
+      proof rule_out_higher(@score, start, candidates, crossing, at, goal)
       break
     }
   }
 
   for at in reverse 0..crossing {
-    invariant @follows(old self, start, target)
-    invariant every i in at..candidates.size { withstands(@score, start, candidates[i], target) }
+    invariant @follows(old self, start, goal)
+    invariant every i in at..candidates.size { withstands(@score, start, candidates[i], goal) }
 
-    if not @offer(start, candidates[at], so_far.plus(candidates[at]), target) {
-      proof rule_out_lower(@score, start, candidates, crossing, at, target)
+    if not @offer(start, candidates[at], so_far.plus(candidates[at]), goal) {
+      proof rule_out_lower(@score, start, candidates, crossing, at, goal)
       break
     }
   }
 }
 
-// Keeps `start` and `last` if they're better and can be built. Returns false if they're farther
-// from the target than the best is.
-fn Best.offer(edit self, start: Arrangement, last: Stage, score: Score, target: Ratio) -> Bool {
+// Keeps `start` and `last` if they're better, can be built and fit. Returns false if they're
+// farther from the target than the best is.
+fn Best.offer(edit self, start: Arrangement, last: Stage, score: Score, goal: Goal) -> Bool {
   proved require start.stages.size < max_stages and score == Score.of(start).plus(last)
 
   claim never panics
-  claim @follows(old self, start, target)
-  claim withstands(@score, start, last, target)
-  claim result or is_closer(@score.ratio, score.ratio, target)
+  claim @follows(old self, start, goal)
+  claim withstands(@score, start, last, goal)
+  claim result or is_too_far(score.ratio, @score, goal)
 
-  if @is_closer_than(score.ratio, target) { return false }
-  if score.beats(@score, target) and start.followed_by(last) is some(arrangement) {
+  if @is_closer_than(score.ratio, goal.target) { return false }
+  if score.improves_on(@score, goal.target)
+      and extended(start, last, goal.needs) is some(arrangement)
+      and goal.needs.are_met_by(arrangement) {
     proof scores_add_up(arrangement, start, last)
     self = Best { arrangement, score }
   }
@@ -204,5 +226,5 @@ fn Best.offer(edit self, start: Arrangement, last: Stage, score: Score, target: 
 }
 
 fn Best.is_closer_than(self, ratio: Ratio, target: Ratio) -> Bool {
-  @score.ratio.closeness(ratio, target) is :closer
+  @score is some(score) and score.ratio.closeness(ratio, target) is :closer
 }

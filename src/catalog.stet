@@ -4,19 +4,21 @@ part of search
 // Every pair of the inventory's parts that makes a stage. Each list is in order of ratio.
 pub type Catalog {
   pub readonly bare_motor: Arrangement,
+  pub readonly needs: Needs,
   stages: List<Stage>,
-  by_driver_hole: Map<Hole, List<Stage>>,
   // By the driver's hole, and then by the driven part's.
-  by_both_holes: Map<Hole, Map<Hole, List<Stage>>>,
+  middles: Map<Label, Groups>,
+  // Those that have the right output hole, by the driver's hole.
+  lasts: Groups,
 }
-  claim every stage: Stage {
-    @stages.has(stage) == is_on_hand(stage, @bare_motor.inventory.value)
-  }
+  claim has_every_stage(@stages, @bare_motor.inventory.value)
   claim @bare_motor.stages.is_empty() and is_in_order(@stages)
-  claim is_grouped(@by_driver_hole, @stages, :driver)
-  claim every hole, group in @by_driver_hole {
-    @by_both_holes.get(hole) is some(groups) and is_grouped(groups, group, :driven)
-  }
+  claim has_every_middle(@middles, @stages, @needs)
+  claim is_grouped(@lasts, last_stages(@stages, @needs), filing_for(:driver, @needs))
+
+spec fn has_every_stage(stages: [Stage], inventory: Inventory) -> Bool {
+  every stage: Stage { stages.has(stage) == is_on_hand(stage, inventory) }
+}
 
 spec fn is_on_hand(stage: Stage, inventory: Inventory) -> Bool {
   inventory.owned(stage.driver.value) > 0 and inventory.owned(stage.driven.value) > 0
@@ -24,11 +26,23 @@ spec fn is_on_hand(stage: Stage, inventory: Inventory) -> Bool {
 
 type Side = driver | driven
 
-fn hole_at(side: Side, stage: Stage) -> Hole {
-  match side {
+// Stages are filed by their hole on one side, and perhaps by their kind too.
+data Filing { side: Side, is_by_kind: Bool = false }
+data Label { hole: Hole, kind: Kind? = none }
+type Groups = Map<Label, List<Stage>>
+
+// If the direction matters, gears are kept apart from chains, so that a group all turns one way.
+fn filing_for(side: Side, needs: Needs) -> Filing {
+  Filing { side, is_by_kind: needs.turns is not none }
+}
+
+fn Filing.label(self, stage: Stage) -> Label {
+  hole = match @side {
     :driver => stage.driver.hole
     :driven => stage.driven.hole
   }
+
+  Label { hole, kind: if @is_by_kind { stage.kind() } else { none } }
 }
 
 spec fn is_in_order(stages: [Stage]) -> Bool {
@@ -37,29 +51,41 @@ spec fn is_in_order(stages: [Stage]) -> Bool {
   }
 }
 
-// Says that each stage is filed under its hole on this side, and that each group is in order.
-spec fn is_grouped(groups: Map<Hole, List<Stage>>, stages: [Stage], side: Side) -> Bool {
-  (every stage in stages {
-    groups.get(hole_at(side, stage)) is some(group) and group.has(stage)
-  })
-    and every hole, group in groups {
-      group.size > 0
-        and is_in_order(group)
-        and every stage in group { stages.has(stage) and hole_at(side, stage) == hole }
-    }
+// Says that each stage is filed under its label, and that each group is in order.
+spec fn is_grouped(groups: Groups, stages: [Stage], filing: Filing) -> Bool {
+  is_filed(groups, filing) and every stage in stages {
+    groups.get(filing.label(stage)) is some(group) and group.has(stage)
+  }
 }
 
-pub fn Catalog.new(take inventory: Inventory) -> Catalog {
-  claim identical(result.bare_motor.inventory.value, inventory)
+spec fn is_filed(groups: Groups, filing: Filing) -> Bool {
+  every label, group in groups {
+    group.size > 0 and is_in_order(group) and every stage in group { filing.label(stage) == label }
+  }
+}
+
+spec fn has_every_middle(middles: Map<Label, Groups>, stages: [Stage], needs: Needs) -> Bool {
+  filing = filing_for(:driven, needs)
+  (every _, groups in middles { is_filed(groups, filing) }) and every stage in stages {
+    middles.get(Label { hole: stage.driver.hole }) is some(groups)
+      and groups.get(filing.label(stage)) is some(group)
+      and group.has(stage)
+  }
+}
+
+pub fn Catalog.new(take inventory: Inventory, needs: Needs = Needs {}) -> Catalog {
+  claim identical(result.bare_motor.inventory.value, inventory) and result.needs == needs
 
   var stages = stages_among(parts_on_hand(inventory))
   stages.sort_with((a, b) => a.ratio().is_below(b.ratio()))
-  by_driver_hole = group_by_hole(stages, :driver)
-  var by_both_holes = Map<Hole, Map<Hole, List<Stage>>>()
-  for hole, group in by_driver_hole { by_both_holes[hole] = group_by_hole(group, :driven) }
+  var middles = Map<Label, Groups>()
+  for label, group in grouped(stages, Filing { side: :driver }) {
+    middles[label] = grouped(group, filing_for(:driven, needs))
+  }
 
+  lasts = grouped(last_stages(stages, needs), filing_for(:driver, needs))
   bare_motor = Arrangement.bare_motor(Frozen.of(inventory))
-  Catalog { bare_motor, stages, by_driver_hole, by_both_holes }
+  Catalog { bare_motor, needs, stages, middles, lasts }
 }
 
 fn parts_on_hand(inventory: Inventory) -> List<Frozen<Part>> {
@@ -76,29 +102,27 @@ fn stages_among(on_hand: [Frozen<Part>]) -> List<Stage> {
   on_hand.flat_map(driver => on_hand.filter_map(driven => Stage.between(driver, driven)))
 }
 
-fn group_by_hole(stages: [Stage], side: Side) -> Map<Hole, List<Stage>> {
+fn last_stages(stages: [Stage], needs: Needs) -> List<Stage> {
+  stages.filter(stage => needs.allow_last(stage))
+}
+
+fn grouped(stages: [Stage], filing: Filing) -> Groups {
   proved require is_in_order(stages)
 
-  claim is_grouped(result, stages, side)
+  claim is_grouped(result, stages, filing)
 
-  groups = stages.group_by(stage => hole_at(side, stage))
-  prove every hole, group in groups { is_in_order(group) } by {
-    filtering_keeps_order(stages, side, hole)
+  groups = stages.group_by(stage => filing.label(stage))
+  prove every label, group in groups { is_in_order(group) } by {
+    filtering_keeps_order(stages, filing, label)
   }
 
   groups
 }
 
-// The stages whose driver fits this stage's output shaft.
-fn Catalog.stages_after(self, stage: Stage) -> [Stage] {
-  proved require @bare_motor.inventory.value.owned(stage.driven.value) > 0
-
+// The stages that fit a shaft that turns this way, and give the output its hole and direction.
+fn Catalog.lasts_on(self, shaft: Hole, so_far: Direction) -> [Stage] {
   claim never panics
-  claim result == @stages_on(stage.driven.hole) and is_in_order(result)
-  claim every next in @stages {
-    if next.driver.hole == stage.driven.hole { result.has(next) }
-  }
+  claim is_in_order(result)
 
-  proof driven_part_can_drive(self, stage)
-  @by_driver_hole.get(stage.driven.hole) else panic("a part that's driven can also drive")
+  @lasts.get(Label { hole: shaft, kind: @needs.last_kind(so_far) }) else []
 }

@@ -1,7 +1,8 @@
 // Helpers that several modules' tests share.
 import random
-import ./arrangement { Arrangement, Stage }
+import ./arrangement { Arrangement, Direction, Stage }
 import ./inventory { Inventory }
+import ./needs { Needs }
 import ./parts { Hole, Part, Teeth, ToothSize }
 import ./ratio { Ratio }
 
@@ -86,4 +87,14 @@ pub fn Workshop.drawn(seed: u64) -> Workshop {
 
   largest_term = if has_many_ties { 12 } else { 400 }
   Workshop { pile, target: Ratio { motor: 1 + rng.below(largest_term), output: 1 + rng.below(12) } }
+}
+
+// Each need is set about half of the time.
+pub fn Workshop.drawn_needs(self, edit rng: random.Rng) -> Needs {
+  var drawn = Needs { allows_tight_parts: rng.below(2) == 0 }
+  if rng.below(2) == 0 { drawn.motor_hole = rng.choice(@pile)?.hole }
+  if rng.below(2) == 0 { drawn.output_hole = rng.choice(@pile)?.hole }
+  if rng.below(2) == 0 { drawn.turns = Direction.all[rng.below(2)] }
+  if rng.below(2) == 0 { drawn.most_stages = 1 + rng.below(2) }
+  drawn
 }

@@ -1,7 +1,7 @@
 // What a finished gearbox has to fit.
 import ./arrangement { Arrangement, Direction, Stage, max_stages, turns_with_motor }
 import ./clearance { has_no_tight_part, leave_room }
-import ./parts { Hole }
+import ./parts { Hole, Kind }
 
 pub type StageCount = Int where 1 <= it <= max_stages
 
@@ -46,4 +46,9 @@ pub fn Needs.allow_last(self, stage: Stage) -> Bool {
 
 pub fn Needs.allow_neighbors(self, earlier: Stage, later: Stage) -> Bool {
   @allows_tight_parts or leave_room(earlier, later)
+}
+
+// The kind of last stage that would make the output turn the right way, if that matters.
+pub fn Needs.last_kind(self, so_far: Direction) -> Kind? {
+  if (try @turns) == so_far { :sprocket } else { :gear }
 }

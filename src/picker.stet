@@ -2,9 +2,11 @@
 part proofs/picker
 
 import ./arrangement { Arrangement, Stage, max_stages }
+import ./needs { Needs, fits }
 import ./ratio { Ratio }
 import ./search {
-  Catalog, is_best_of_row, is_better, is_complete, is_finish_of, is_ranked, share_a_row,
+  Catalog, is_best_of_row, is_better, is_complete, is_finish_of, is_fitting_finish, is_ranked,
+  share_a_row,
 }
 
 // The large values are Frozen because the event loop copies the state for each key.
@@ -19,17 +21,18 @@ pub type Picker {
   claim is_sound(@level, @catalog.value, @target)
   claim every level in @earlier_levels { is_sound(level, @catalog.value, @target) }
 
-// Says that the list is the right one for this inventory, this target and the open stages, and that
-// a row is selected if there is one.
+// Says that the list is the right one for this inventory, these needs, this target and the open
+// stages, and that a row is selected if there is one.
 spec fn is_sound(level: Level, catalog: Catalog, target: Ratio) -> Bool {
   ways = level.ways.value
   identical(level.opened.inventory, catalog.bare_motor.inventory)
     and level.opened.stages.size < max_stages
     and level.selected < max(ways.size, 1)
     and is_ranked(ways, target)
-    and is_complete(ways, level.opened)
+    and is_complete(ways, level.opened, catalog.needs)
     and every way in ways {
-      is_finish_of(way, level.opened) and is_best_of_row(way, level.opened, target)
+      is_fitting_finish(way, level.opened, catalog.needs)
+        and is_best_of_row(way, level.opened, target, catalog.needs)
     }
 }
 
@@ -42,7 +45,7 @@ pub fn Picker.new(catalog: Frozen<Catalog>, target: Ratio) -> Picker {
   Picker { catalog, target, level: Level { opened, ways, selected: 0 }, earlier_levels: [] }
 }
 
-// This is none if nothing can be built.
+// This is none if nothing that can be built fits.
 pub fn Picker.selection(self) -> Arrangement? {
   claim (result is none) == @level.ways.value.is_empty()
   claim if result is some(way) { identical(way, @level.ways.value[@level.selected]) }
@@ -80,7 +83,7 @@ pub fn Picker.open(edit self) {
   stage = @stage_to_open() else return
   proof search.next_stage_fits(selection, @level.opened)
   opened = @level.opened.followed_by(stage) else panic("the selection begins with these stages")
-  proof stays_best_when_opened(selection, @level.opened, opened, @target)
+  proof stays_best_when_opened(selection, @level.opened, opened, @target, @catalog.needs)
   level = Level.showing(selection, opened, @catalog.value, @target)
   @earlier_levels.push(replace(edit @level, level))
 }
@@ -94,7 +97,8 @@ fn Level.showing(
 ) -> Level {
   proved require identical(opened.inventory, catalog.bare_motor.inventory)
   proved require opened.stages.size < max_stages
-  proved require is_finish_of(selection, opened) and is_best_of_row(selection, opened, target)
+  proved require is_fitting_finish(selection, opened, catalog.needs)
+  proved require is_best_of_row(selection, opened, target, catalog.needs)
 
   claim never panics
   claim is_sound(result, catalog, target) and identical(result.opened, opened)
@@ -106,7 +110,7 @@ fn Level.showing(
     else panic("every next stage has a row")
 
   // The search is free to give any of the finishes that tie, so it may not be the selected one.
-  proof a_tie_can_stand_in(ways, selected, selection, opened, target)
+  proof a_tie_can_stand_in(ways, selected, selection, opened, target, catalog.needs)
   ways[selected] = selection
   Level { opened, ways: Frozen.of(ways), selected }
 }

@@ -1,12 +1,13 @@
 // Finds the ways to finish an arrangement, and ranks them.
 //
 // A hundred parts make billions of arrangements, so they're never all listed. A list has one for
-// each stage that could come next: the best that goes through that stage.
+// each stage that could come next: the best that goes through that stage and fits the needs.
 part best_finish, catalog, proofs/search
 
-import ./arrangement { Arrangement, Stage, fits_stages, max_stages }
+import ./arrangement { Arrangement, Direction, Stage, fits_stages, max_stages }
 import ./inventory { Inventory }
-import ./parts { Hole, Part }
+import ./needs { Needs, fits }
+import ./parts { Hole, Kind, Part }
 import ./ratio { Ratio, is_closer }
 
 // Says that `way` begins with the opened stages, and draws on the same inventory.
@@ -16,15 +17,19 @@ pub spec fn is_finish_of(way: Arrangement, opened: Arrangement) -> Bool {
     and every i in 0..opened.stages.size { way.stages[i] == opened.stages[i] }
 }
 
+pub spec fn is_fitting_finish(way: Arrangement, opened: Arrangement, needs: Needs) -> Bool {
+  is_finish_of(way, opened) and fits(way.stages, needs)
+}
+
 // Two finishes of `opened` belong to one row if they have the same next stage, or both stop there.
 pub spec fn share_a_row(a: Arrangement, b: Arrangement, opened: Arrangement) -> Bool {
   a.stages.get(opened.stages.size) == b.stages.get(opened.stages.size)
 }
 
-// Says that whatever could be built from `opened` has a row.
-pub spec fn is_complete(ways: [Arrangement], opened: Arrangement) -> Bool {
+// Says that whatever could be built from `opened`, and fits, has a row.
+pub spec fn is_complete(ways: [Arrangement], opened: Arrangement, needs: Needs) -> Bool {
   every finish: Arrangement {
-    if is_finish_of(finish, opened) {
+    if is_fitting_finish(finish, opened, needs) {
       any way in ways { share_a_row(way, finish, opened) }
     }
   }
@@ -42,10 +47,15 @@ spec fn teeth_in(stages: [Stage]) -> Int {
   stages.sum(stage => stage.driver.teeth + stage.driven.teeth)
 }
 
-// Says that this row of `opened`'s list hides no better finish than the one that it shows.
-pub spec fn is_best_of_row(way: Arrangement, opened: Arrangement, target: Ratio) -> Bool {
+// Says that this row of `opened`'s list hides no finish that fits and is better than its own.
+pub spec fn is_best_of_row(
+  way: Arrangement,
+  opened: Arrangement,
+  target: Ratio,
+  needs: Needs,
+) -> Bool {
   every finish: Arrangement {
-    if is_finish_of(finish, opened) and share_a_row(way, finish, opened) {
+    if is_fitting_finish(finish, opened, needs) and share_a_row(way, finish, opened) {
       not is_better(finish, way, target)
     }
   }
@@ -58,44 +68,41 @@ pub spec fn is_ranked(ways: [Arrangement], target: Ratio) -> Bool {
 }
 
 // Lists `opened` itself, and its best finish through each stage that can follow it, closest first.
+// Only what fits the needs counts.
 pub fn Catalog.ways_to_finish(self, opened: Arrangement, target: Ratio) -> List<Arrangement> {
   proved require identical(opened.inventory, @bare_motor.inventory)
 
   claim never panics
-  claim every way in result { is_finish_of(way, opened) }
+  claim every way in result { is_fitting_finish(way, opened, @needs) }
   claim is_ranked(result, target)
-  claim is_complete(result, opened)
-  claim every way in result { is_best_of_row(way, opened, target) }
+  claim is_complete(result, opened, @needs)
+  claim every way in result { is_best_of_row(way, opened, target, @needs) }
 
   var ways = List<Arrangement>()
-  if not opened.stages.is_empty() { ways.push(opened) }
-
-  next_stages = if opened.stages.last() is some(last) { @stages_after(last) } else { @stages[..] }
-  prove every next: Stage {
-    if opened.can_take(next) { next_stages.has(next) }
-  } by {
-    prove is_on_hand(next, opened.inventory.value)
-  }
+  if @needs.are_met_by(opened) { ways.push(opened) }
 
   prove every finish: Arrangement {
     if is_finish_of(finish, opened) and finish.stages.get(opened.stages.size) is some(next) {
-      next_stages.has(next) and opened.can_take(next)
+      @stages.has(next) and opened.can_take(next)
     }
   } by {
     next_stage_fits(finish, opened)
   }
 
-  for at, stage in next_stages {
-    invariant every way in ways { is_best_of_row(way, opened, target) }
-    invariant opened.stages.is_empty()
+  for at, stage in @stages {
+    invariant every way in ways { is_best_of_row(way, opened, target, @needs) }
+    invariant not fits(opened.stages, @needs)
       or (ways.size > 0 and ways[0].stages.size == opened.stages.size)
-    invariant every i in 0..at {
-      if opened.can_take(next_stages[i]) {
-        any way in ways { way.stages.get(opened.stages.size) == next_stages[i] }
+    invariant every finish: Arrangement {
+      if is_fitting_finish(finish, opened, @needs)
+          and finish.stages.get(opened.stages.size) is some(next)
+          and @stages[..at].has(next) {
+        any way in ways { share_a_row(way, finish, opened) }
       }
     }
 
-    if opened.followed_by(stage) is some(start) { ways.push(@best_finish(start, target)) }
+    start = extended(opened, stage, @needs) else continue
+    if @best_finish(start, target) is some(way) { ways.push(way) }
   }
 
   rank(edit ways, target)

@@ -1,4 +1,6 @@
-import ./fixtures { Workshop, gear, inventory_of, inventory_with, sprocket }
+import random
+import ./clearance { tight_parts }
+import ./fixtures { Workshop, arrangement_of, gear, inventory_of, inventory_with, sprocket }
 import ./parts { Part, Teeth }
 
 fn teeth_of(way: Arrangement) -> Text {
@@ -63,6 +65,15 @@ fn model_fits(pile: [Part], used: [Part], part: Part) -> Bool {
   } else {
     previous.hole == part.hole
   }
+}
+
+fn model_meets(used: [Part], needs: Needs) -> Bool {
+  gear_pairs = used.count(part => part.tooth_size.kind() is :gear) / 2
+  if needs.motor_hole is some(hole) and used[0].hole != hole { return false }
+  if needs.output_hole is some(hole) and used[used.size - 1].hole != hole { return false }
+  if needs.turns is some(way) and (way is :same) != (gear_pairs % 2 == 0) { return false }
+  if used.size > 2 * needs.most_stages { return false }
+  needs.allows_tight_parts or tight_parts(arrangement_of(used)).is_empty()
 }
 
 // The distance from the target, as a numerator and a denominator.
@@ -158,7 +169,38 @@ test "the lists agree when there are many tooth sizes and holes" (seed: u64) {
   check_every_list(workshop.pile, workshop.target)
 }
 
-fn check_every_list(pile: [Part], target: Ratio) {
-  catalog = Catalog.new(inventory_with(pile))
-  check_against_model(catalog, catalog.bare_motor, model_arrangements(pile), target)
+test "the lists agree whatever the needs are" (seed: u64) {
+  workshop = Workshop.drawn(seed)
+  var rng = random.new(~seed)
+  check_every_list(workshop.pile, workshop.target, workshop.drawn_needs(edit rng))
+}
+
+test "the lists agree for every mix of needs, when many finishes are tight" {
+  pile = [
+    gear(10, "keyed"),
+    gear(14),
+    gear(24),
+    gear(72),
+    gear(50, "round"),
+    sprocket(12),
+    sprocket(30),
+    sprocket(60, "round"),
+  ]
+  holes: [Hole?] = [none, Hole("hex"), Hole("round")]
+  directions: [Direction?] = [none, :same, :opposite]
+  needs = Needs {
+    motor_hole: each(holes),
+    output_hole: each(holes),
+    turns: each(directions),
+    allows_tight_parts: each(true, false),
+    most_stages: each(1..=3),
+  }
+
+  check_every_list(pile, ratio.parse(each("1:1000", "7.3", "1000")), needs)
+}
+
+fn check_every_list(pile: [Part], target: Ratio, needs: Needs = Needs {}) {
+  catalog = Catalog.new(inventory_with(pile), needs)
+  fitting = model_arrangements(pile).filter(used => model_meets(used, needs))
+  check_against_model(catalog, catalog.bare_motor, fitting, target)
 }

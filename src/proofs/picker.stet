@@ -6,13 +6,14 @@ proof fn stays_best_when_opened(
   outer: Arrangement,
   inner: Arrangement,
   target: Ratio,
+  needs: Needs,
 ) {
-  require is_finish_of(way, outer), is_best_of_row(way, outer, target)
+  require is_finish_of(way, outer), is_best_of_row(way, outer, target, needs)
   require way.stages.get(outer.stages.size) is some(stage)
     and inner.stages == outer.stages + [stage]
   require identical(inner.inventory, outer.inventory)
 
-  claim is_finish_of(way, inner) and is_best_of_row(way, inner, target)
+  claim is_finish_of(way, inner) and is_best_of_row(way, inner, target, needs)
 }
 
 proof fn a_tie_can_stand_in(
@@ -21,13 +22,14 @@ proof fn a_tie_can_stand_in(
   way: Arrangement,
   opened: Arrangement,
   target: Ratio,
+  needs: Needs,
 ) {
-  require is_ranked(ways, target), is_complete(ways, opened), 0 <= row < ways.size
+  require is_ranked(ways, target), is_complete(ways, opened, needs), 0 <= row < ways.size
   require share_a_row(ways[row], way, opened)
   require not is_better(way, ways[row], target), not is_better(ways[row], way, target)
 
   claim is_ranked(ways.with_item_at(row, way), target)
-  claim is_complete(ways.with_item_at(row, way), opened)
+  claim is_complete(ways.with_item_at(row, way), opened, needs)
 
   prove every other in ways {
     is_better(other, way, target) == is_better(other, ways[row], target)
@@ -35,11 +37,11 @@ proof fn a_tie_can_stand_in(
   }
 }
 
-// Whatever could be built can be reached, by selecting the row for each of its stages and opening
-// it. This is only here to be proved, and it's code because a claim can't edit a Picker.
+// Whatever could be built and fits can be reached, by selecting the row for each of its stages and
+// opening it. This is only here to be proved, and it's code because a claim can't edit a Picker.
 pub fn reach(catalog: Frozen<Catalog>, target: Ratio, wanted: Arrangement) -> Picker {
   proved require identical(wanted.inventory, catalog.bare_motor.inventory)
-  proved require not wanted.stages.is_empty()
+  proved require fits(wanted.stages, catalog.needs)
 
   claim never panics
   claim result.selection() is some(way) and way.stages == wanted.stages

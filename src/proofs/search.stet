@@ -1,10 +1,10 @@
 // The lemmas that the search's claims rest on.
 part of search
 
-proof fn filtering_keeps_order(stages: [Stage], side: Side, hole: Hole) {
+proof fn filtering_keeps_order(stages: [Stage], filing: Filing, label: Label) {
   require is_in_order(stages)
 
-  claim is_in_order(stages.filter(stage => hole_at(side, stage) == hole))
+  claim is_in_order(stages.filter(stage => filing.label(stage) == label))
 }
 
 pub proof fn next_stage_fits(finish: Arrangement, opened: Arrangement) {
@@ -20,41 +20,41 @@ proof fn beating_is_an_order(a: Score, b: Score, c: Score, target: Ratio) {
   claim if a.beats(c, target) { a.beats(b, target) or b.beats(c, target) }
 }
 
-proof fn no_worse_carries_on(last: Score, middle: Score, first: Score, target: Ratio) {
-  about is_no_worse(last, middle, target), is_no_worse(middle, first, target)
+proof fn no_worse_carries_on(last: Score?, middle: Score?, first: Score?, goal: Goal) {
+  about is_no_worse(last, middle, goal), is_no_worse(middle, first, goal)
 
-  claim if is_no_worse(last, middle, target) and is_no_worse(middle, first, target) {
-    is_no_worse(last, first, target)
+  claim if is_no_worse(last, middle, goal) and is_no_worse(middle, first, goal) {
+    is_no_worse(last, first, goal)
   }
 }
 
 proof fn still_withstands(
-  later: Score,
-  earlier: Score,
+  later: Score?,
+  earlier: Score?,
   start: Arrangement,
   last: Stage,
-  target: Ratio,
+  goal: Goal,
 ) {
-  about is_no_worse(later, earlier, target), withstands(earlier, start, last, target)
+  about is_no_worse(later, earlier, goal), withstands(earlier, start, last, goal)
 
-  claim if is_no_worse(later, earlier, target) and withstands(earlier, start, last, target) {
-    withstands(later, start, last, target)
+  claim if is_no_worse(later, earlier, goal) and withstands(earlier, start, last, goal) {
+    withstands(later, start, last, goal)
   }
 }
 
 proof fn still_withstands_all(
-  later: Score,
-  earlier: Score,
+  later: Score?,
+  earlier: Score?,
   start: Arrangement,
   middle: Stage,
   lasts: [Stage],
-  target: Ratio,
+  goal: Goal,
 ) {
-  about is_no_worse(later, earlier, target), withstands_all(earlier, start, middle, lasts, target)
+  about is_no_worse(later, earlier, goal), withstands_all(earlier, start, middle, lasts, goal)
 
-  claim if is_no_worse(later, earlier, target)
-      and withstands_all(earlier, start, middle, lasts, target) {
-    withstands_all(later, start, middle, lasts, target)
+  claim if is_no_worse(later, earlier, goal)
+      and withstands_all(earlier, start, middle, lasts, goal) {
+    withstands_all(later, start, middle, lasts, goal)
   }
 }
 
@@ -101,128 +101,120 @@ spec fn crosses_at(so_far: Ratio, lasts: [Stage], crossing: Int, target: Ratio) 
     and (crossing == lasts.size or not so_far.times(lasts[crossing].ratio()).is_below(target))
 }
 
+spec fn is_too_far(ratio: Ratio, best: Score?, goal: Goal) -> Bool {
+  best is some(score) and is_closer(score.ratio, ratio, goal.target)
+}
+
 proof fn rule_out_higher(
-  best: Score,
+  best: Score?,
   start: Arrangement,
   lasts: [Stage],
   crossing: Int,
   at: Int,
-  target: Ratio,
+  goal: Goal,
 ) {
-  require start.stages.size < max_stages, crosses_at(start.ratio(), lasts, crossing, target)
+  require start.stages.size < max_stages, crosses_at(start.ratio(), lasts, crossing, goal.target)
   require crossing <= at < lasts.size
-  require is_closer(best.ratio, start.ratio().times(lasts[at].ratio()), target)
+  require is_too_far(start.ratio().times(lasts[at].ratio()), best, goal)
 
-  claim every i in at..lasts.size { withstands(best, start, lasts[i], target) }
+  claim every i in at..lasts.size { withstands(best, start, lasts[i], goal) }
 
   so_far = start.ratio()
   near = so_far.times(lasts[at].ratio())
-  below_is_an_order(near, so_far.times(lasts[crossing].ratio()), target)
-  prove every i in at..lasts.size { withstands(best, start, lasts[i], target) } by {
+  below_is_an_order(near, so_far.times(lasts[crossing].ratio()), goal.target)
+  prove every i in at..lasts.size { withstands(best, start, lasts[i], goal) } by {
     spec far = so_far.times(lasts[i].ratio())
-    outer_is_no_closer(near, far, target)
-    closer_is_an_order(best.ratio, far, near, target)
+    outer_is_no_closer(near, far, goal.target)
+    if best is some(score) { closer_is_an_order(score.ratio, far, near, goal.target) }
   }
 }
 
 proof fn rule_out_lower(
-  best: Score,
+  best: Score?,
   start: Arrangement,
   lasts: [Stage],
   crossing: Int,
   at: Int,
-  target: Ratio,
+  goal: Goal,
 ) {
-  require start.stages.size < max_stages, crosses_at(start.ratio(), lasts, crossing, target)
+  require start.stages.size < max_stages, crosses_at(start.ratio(), lasts, crossing, goal.target)
   require 0 <= at < crossing
-  require is_closer(best.ratio, start.ratio().times(lasts[at].ratio()), target)
+  require is_too_far(start.ratio().times(lasts[at].ratio()), best, goal)
 
-  claim every i in 0..=at { withstands(best, start, lasts[i], target) }
+  claim every i in 0..=at { withstands(best, start, lasts[i], goal) }
 
   so_far = start.ratio()
   near = so_far.times(lasts[at].ratio())
   times_keeps_order(so_far, lasts[at], lasts[crossing - 1])
-  below_is_an_order(so_far.times(lasts[crossing - 1].ratio()), near, target)
-  prove every i in 0..=at { withstands(best, start, lasts[i], target) } by {
+  below_is_an_order(so_far.times(lasts[crossing - 1].ratio()), near, goal.target)
+  prove every i in 0..=at { withstands(best, start, lasts[i], goal) } by {
     spec far = so_far.times(lasts[i].ratio())
-    outer_is_no_closer(far, near, target)
-    closer_is_an_order(best.ratio, far, near, target)
+    outer_is_no_closer(far, near, goal.target)
+    if best is some(score) { closer_is_an_order(score.ratio, far, near, goal.target) }
   }
 }
 
 // If the last stages on both sides of the crossing are too far from the target, they all are.
 proof fn rule_out_middle(
-  best: Score,
+  best: Score?,
   start: Arrangement,
   middle: Stage,
   lasts: [Stage],
   crossing: Int,
-  target: Ratio,
+  goal: Goal,
 ) {
   require start.stages.size + 2 <= max_stages
 
   spec so_far = start.ratio().times(middle.ratio())
 
-  require crosses_at(so_far, lasts, crossing, target)
-  require crossing == 0 or is_closer(best.ratio, so_far.times(lasts[crossing - 1].ratio()), target)
-  require crossing == lasts.size
-    or is_closer(best.ratio, so_far.times(lasts[crossing].ratio()), target)
+  require crosses_at(so_far, lasts, crossing, goal.target)
+  require crossing == 0 or is_too_far(so_far.times(lasts[crossing - 1].ratio()), best, goal)
+  require crossing == lasts.size or is_too_far(so_far.times(lasts[crossing].ratio()), best, goal)
 
-  claim withstands_all(best, start, middle, lasts, target)
+  claim withstands_all(best, start, middle, lasts, goal)
 
   if start.followed_by(middle) is some(longer) {
     scores_add_up(longer, start, middle)
     if crossing > 0 {
-      rule_out_lower(best, longer, lasts, crossing, crossing - 1, target)
+      rule_out_lower(best, longer, lasts, crossing, crossing - 1, goal)
     }
 
     if crossing < lasts.size {
-      rule_out_higher(best, longer, lasts, crossing, crossing, target)
+      rule_out_higher(best, longer, lasts, crossing, crossing, goal)
     }
   }
-}
-
-spec fn Catalog.stages_on(self, hole: Hole) -> [Stage] { @by_driver_hole.get(hole) else [] }
-
-proof fn used_parts_are_on_hand(arrangement: Arrangement) {
-  claim every stage in arrangement.stages { is_on_hand(stage, arrangement.inventory.value) }
-}
-
-// The catalog pairs each part with itself, even if there's only one.
-proof fn driven_part_can_drive(catalog: Catalog, stage: Stage) {
-  require catalog.bare_motor.inventory.value.owned(stage.driven.value) > 0
-
-  claim catalog.by_driver_hole.has(stage.driven.hole)
-    and catalog.by_both_holes.has(stage.driven.hole)
-
-  prove Stage.between(stage.driven, stage.driven) is some(pair) and catalog.stages.has(pair)
 }
 
 proof fn next_stage_is_listed(catalog: Catalog, start: Arrangement, next: Stage) {
   require identical(start.inventory, catalog.bare_motor.inventory), start.can_take(next)
 
   claim catalog.stages.has(next)
-  claim if start.stages.last() is some(end) { catalog.stages_on(end.driven.hole).has(next) }
+  claim if start.stages.last() is some(end) { next.driver.hole == end.driven.hole }
+}
+
+proof fn last_stage_is_listed(catalog: Catalog, start: Arrangement, last: Stage) {
+  require catalog.stages.has(last), fits(start.stages + [last], catalog.needs)
+
+  claim catalog.lasts_on(last.driver.hole, start.direction()).has(last)
 }
 
 proof fn groups_have_every_middle(
   catalog: Catalog,
   shaft: Hole,
-  groups: Map<Hole, List<Stage>>,
-  score: Score,
+  groups: Groups,
+  score: Score?,
   start: Arrangement,
-  target: Ratio,
+  goal: Goal,
 ) {
-  require catalog.by_both_holes.get(shaft) is some(found) and identical(found, groups)
-  require every hole, group in groups {
-    withstands_pairs(score, start, group, catalog.stages_on(hole), target)
+  require catalog.middles.get(Label { hole: shaft }) is some(found) and identical(found, groups)
+  require every _, group in groups {
+    withstands_pairs(score, start, group, catalog.lasts_after(start, group[0]), goal)
   }
 
-  claim every middle in catalog.stages_on(shaft) {
-    withstands_all(score, start, middle, catalog.stages_on(middle.driven.hole), target)
-  } by {
-    prove is_grouped(groups, catalog.stages_on(shaft), :driven)
-    prove groups.get(middle.driven.hole) is some(group) and group.has(middle)
+  claim every middle in catalog.stages {
+    if middle.driver.hole == shaft {
+      withstands_all(score, start, middle, catalog.lasts_after(start, middle), goal)
+    }
   }
 }
 
@@ -231,35 +223,46 @@ proof fn better_is_beating(a: Arrangement, b: Arrangement, target: Ratio) {
 }
 
 // Each finish adds no stage, one or two, and the search has covered all three.
-proof fn no_finish_is_better(catalog: Catalog, best: Best, start: Arrangement, target: Ratio) {
+proof fn no_finish_is_better(catalog: Catalog, best: Best, start: Arrangement, goal: Goal) {
   require start.stages.size > 0, identical(start.inventory, catalog.bare_motor.inventory)
+  require goal.needs == catalog.needs
 
-  spec next_stages = catalog.stages_on(start.stages[start.stages.size - 1].driven.hole)
+  spec size = start.stages.size
+  spec shaft = start.stages[size - 1].driven.hole
 
-  require is_no_worse(best.score, Score.of(start), target)
-  require every last in next_stages { withstands(best.score, start, last, target) }
-  require start.stages.size + 2 > max_stages or every middle in next_stages {
-    withstands_all(best.score, start, middle, catalog.stages_on(middle.driven.hole), target)
+  require not fits(start.stages, goal.needs) or is_no_worse(best.score, Score.of(start), goal)
+  require size + 1 > goal.needs.most_stages
+    or every last in catalog.lasts_on(shaft, start.direction()) {
+      withstands(best.score, start, last, goal)
+    }
+
+  require size + 2 > goal.needs.most_stages or every middle in catalog.stages {
+    if middle.driver.hole == shaft {
+      withstands_all(best.score, start, middle, catalog.lasts_after(start, middle), goal)
+    }
   }
 
-  claim is_unbeaten(best.arrangement, start, target)
+  claim is_unbeaten(best.arrangement, start, goal)
 
-  size = start.stages.size
   prove every finish: Arrangement {
-    if is_finish_of(finish, start) { not is_better(finish, best.arrangement, target) }
+    if is_fitting_finish(finish, start, goal.needs) {
+      best.arrangement is some(way) and not is_better(finish, way, goal.target)
+    }
   } by {
-    better_is_beating(finish, best.arrangement, target)
+    if best.arrangement is some(found) { better_is_beating(finish, found, goal.target) }
     if finish.stages.size > size {
       spec next = finish.stages[size]
       next_stage_fits(finish, start)
       next_stage_is_listed(catalog, start, next)
       if finish.stages.size == size + 1 {
         scores_add_up(finish, start, next)
+        last_stage_is_listed(catalog, start, next)
       } else if start.followed_by(next) is some(longer) {
         spec last = finish.stages[size + 1]
         next_stage_is_listed(catalog, longer, last)
         scores_add_up(finish, longer, last)
-        prove withstands_all(best.score, start, next, catalog.stages_on(next.driven.hole), target)
+        last_stage_is_listed(catalog, longer, last)
+        prove withstands_all(best.score, start, next, catalog.lasts_after(start, next), goal)
       }
     }
   }
