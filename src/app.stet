@@ -1,4 +1,5 @@
 // The program's state, and what the user can do to it. It knows nothing about the screen.
+import ./form { Form }
 import ./inventory { Inventory }
 import ./picker { Picker }
 import ./ratio
@@ -11,13 +12,15 @@ pub data Prompt { typed: Text = "", problem: ratio.Problem? = none }
 pub type App {
   pub readonly catalog: Frozen<Catalog>,
   pub prompt: Prompt? = Prompt {},
+  pub form: Form? = none,
   // There's none until the first target is entered.
   pub picker: Picker? = none,
   // This is printed once the screen has closed.
   pub readonly chosen_sheet: List<Text> = [],
 }
   claim every method except [choose] { @chosen_sheet == old @chosen_sheet }
-  claim every method { identical(@catalog, old @catalog) }
+  claim every method except [apply_needs] { identical(@catalog, old @catalog) }
+  claim every method { identical(@catalog.bare_motor, old @catalog.bare_motor) }
 
 pub fn App.new(take inventory: Inventory) -> App {
   claim identical(result.catalog.bare_motor.inventory.value, inventory)
@@ -27,10 +30,11 @@ pub fn App.new(take inventory: Inventory) -> App {
 }
 
 pub fn App.enter_target(edit self) {
-  // The list is for the target that was typed and the parts on hand, and has no stage open.
+  // The list is for the target that was typed, the needs and the parts on hand. No stage is open.
   claim if old @prompt is some(asked) and ratio.parse(asked.typed) returns wanted {
     @picker is some(picker)
       and picker.target == wanted
+      and picker.needs() == @catalog.needs
       and identical(picker.level.opened, (old self).catalog.bare_motor)
   } else {
     identical(@picker, old @picker)
@@ -44,6 +48,29 @@ pub fn App.enter_target(edit self) {
 
   @picker = Picker.new(@catalog, target)
   @prompt = none
+}
+
+pub fn App.open_form(edit self) {
+  claim identical(@picker, old @picker)
+
+  @form = Form.new(@catalog.bare_motor.inventory.value, @catalog.needs)
+}
+
+pub fn App.apply_needs(edit self) {
+  // The list is for the form's needs and the same target. No stage is open, and it's at the top.
+  claim if old @form is some(form) and old @picker is some(earlier) {
+    @picker is some(picker)
+      and picker.needs() == form.draft
+      and @catalog.needs == form.draft
+      and picker.target == earlier.target
+      and identical(picker.level.opened, @catalog.bare_motor)
+      and picker.level.selected == 0
+  }
+
+  form = @form.take() else return
+  target = @picker?.target else return
+  @catalog = Frozen.of(@catalog.with_needs(form.draft))
+  @picker = Picker.new(@catalog, target)
 }
 
 // Says that the chosen sheet is the one for the selected row, and for the list's target.

@@ -1,4 +1,5 @@
-// The stages that an inventory offers, filed so that the search can find what fits a shaft.
+// The stages that an inventory offers, filed so that the search can find what fits a shaft and
+// the needs.
 part of search
 
 // Every pair of the inventory's parts that makes a stage. Each list is in order of ratio.
@@ -73,18 +74,32 @@ spec fn has_every_middle(middles: Map<Label, Groups>, stages: [Stage], needs: Ne
   }
 }
 
-pub fn Catalog.new(take inventory: Inventory, needs: Needs = Needs {}) -> Catalog {
-  claim identical(result.bare_motor.inventory.value, inventory) and result.needs == needs
+pub fn Catalog.new(take inventory: Inventory) -> Catalog {
+  claim identical(result.bare_motor.inventory.value, inventory) and result.needs == Needs {}
 
   var stages = stages_among(parts_on_hand(inventory))
   stages.sort_with((a, b) => a.ratio().is_below(b.ratio()))
+  Catalog.filed(Arrangement.bare_motor(Frozen.of(inventory)), stages, Needs {})
+}
+
+pub fn Catalog.with_needs(self, needs: Needs) -> Catalog {
+  claim identical(result.bare_motor, @bare_motor) and result.needs == needs
+
+  Catalog.filed(copy @bare_motor, copy @stages, needs)
+}
+
+fn Catalog.filed(take bare_motor: Arrangement, take stages: List<Stage>, needs: Needs) -> Catalog {
+  proved require has_every_stage(stages, bare_motor.inventory.value)
+  proved require bare_motor.stages.is_empty() and is_in_order(stages)
+
+  claim identical(result.bare_motor, bare_motor) and result.needs == needs
+
   var middles = Map<Label, Groups>()
   for label, group in grouped(stages, Filing { side: :driver }) {
     middles[label] = grouped(group, filing_for(:driven, needs))
   }
 
   lasts = grouped(last_stages(stages, needs), filing_for(:driver, needs))
-  bare_motor = Arrangement.bare_motor(Frozen.of(inventory))
   Catalog { bare_motor, needs, stages, middles, lasts }
 }
 

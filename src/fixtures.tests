@@ -50,6 +50,31 @@ pub fn small_inventory() -> Inventory {
   ])
 }
 
+// The parts in examples/bin.csv.
+pub fn example_inventory() -> Inventory {
+  inventory_of([
+    "gear,12,20DP,8mm keyed,2",
+    "gear,14,20DP,8mm keyed,1",
+    "gear,14,20DP,3/8 hex,1",
+    "gear,18,20DP,1/2 hex,2",
+    "gear,24,20DP,1/2 hex,1",
+    "gear,36,20DP,1/2 hex,2",
+    "gear,50,20DP,3/8 hex,1",
+    "gear,60,20DP,1/2 hex,1",
+    "gear,64,20DP,1/2 hex,0",
+    "gear,72,20DP,1/2 hex,1",
+    "gear,20,32DP,3/8 hex,2",
+    "gear,80,32DP,1/2 hex,1",
+    "gear,20,M0.8,6mm D,1",
+    "gear,100,M0.8,3/8 hex,1",
+    "sprocket,16,#25,1/2 hex,2",
+    "sprocket,22,#25,1/2 hex,1",
+    "sprocket,48,#25,1/2 hex,1",
+    "sprocket,12,#35,1/2 hex,1",
+    "sprocket,42,#35,1 1/8 round,1",
+  ])
+}
+
 // Several of these have the same pitch or the same number, and yet no two go together.
 pub const tooth_sizes: [ToothSize] = [
   :diametral_pitch(20),

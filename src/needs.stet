@@ -14,6 +14,25 @@ pub data Needs {
   most_stages: StageCount = max_stages,
 }
 
+pub table Need | title: Str {
+  motor_hole   | "Motor hole"
+  output_hole  | "Output hole"
+  turns        | "Turns"
+  tight_parts  | "Tight parts"
+  most_stages  | "Most stages"
+}
+
+// Puts one need back to its first choice.
+pub fn Needs.without(self, need: Need) -> Needs {
+  match need {
+    :motor_hole => Needs { ..self, motor_hole: none }
+    :output_hole => Needs { ..self, output_hole: none }
+    :turns => Needs { ..self, turns: none }
+    :tight_parts => Needs { ..self, allows_tight_parts: true }
+    :most_stages => Needs { ..self, most_stages: max_stages }
+  }
+}
+
 pub spec fn fits(stages: [Stage], needs: Needs) -> Bool {
   1 <= stages.size <= needs.most_stages
     and (needs.motor_hole is none or needs.motor_hole == stages[0].driver.hole)

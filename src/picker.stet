@@ -38,12 +38,14 @@ spec fn is_sound(level: Level, catalog: Catalog, target: Ratio) -> Bool {
 
 pub fn Picker.new(catalog: Frozen<Catalog>, target: Ratio) -> Picker {
   claim identical(result.level.opened, catalog.bare_motor) and result.target == target
-  claim result.level.selected == 0
+  claim result.level.selected == 0 and result.needs() == catalog.needs
 
   opened = catalog.bare_motor
   ways = Frozen.of(catalog.ways_to_finish(opened, target))
   Picker { catalog, target, level: Level { opened, ways, selected: 0 }, earlier_levels: [] }
 }
+
+pub fn Picker.needs(self) -> Needs { @catalog.needs }
 
 // This is none if nothing that can be built fits.
 pub fn Picker.selection(self) -> Arrangement? {

@@ -200,7 +200,7 @@ test "the lists agree for every mix of needs, when many finishes are tight" {
 }
 
 fn check_every_list(pile: [Part], target: Ratio, needs: Needs = Needs {}) {
-  catalog = Catalog.new(inventory_with(pile), needs)
+  catalog = Catalog.new(inventory_with(pile)).with_needs(needs)
   fitting = model_arrangements(pile).filter(used => model_meets(used, needs))
   check_against_model(catalog, catalog.bare_motor, fitting, target)
 }

@@ -4,6 +4,7 @@ import extra/tui { Style }
 import ./app { App, Prompt }
 import ./arrangement { Arrangement, Stage }
 import ./clearance { is_tight, tight_parts }
+import ./needs_view
 import ./picker { Picker }
 import ./ratio { Ratio }
 import ./sheet
@@ -35,10 +36,12 @@ pub fn show(edit app: App) {
   if edit app.picker is some(picker) { picker_panels(edit picker) } else { ui.spacer() }
 
   picker_keys(edit app)
+  if app.picker is not none and ui.is_pressed(:char('f'), help: "needs") { app.open_form() }
   if ui.is_pressed(:char('t'), help: "target") { app.prompt = Prompt {} }
   if ui.is_pressed(:char('q'), help: "quit") { ui.quit() }
   ui.key_help()
   if app.prompt is not none { target_dialog(edit app) }
+  if app.form is not none { needs_view.dialog(edit app) }
 }
 
 fn picker_keys(edit app: App) {

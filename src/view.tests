@@ -1,32 +1,14 @@
-// A Session runs the view with no terminal.
 import random
 import extra/tui { Frame }
 import ./fixtures { Workshop, inventory_of, inventory_with, small_inventory }
 import ./inventory { Inventory }
 import ./parts { Hole, Part }
-
-const down = "\x1b[B"
-const right = "\x1b[C"
-const left = "\x1b[D"
-const escape = "\x1b"
-
-type Screen { app: App, session: ui.Session }
-
-fn Screen.new(inventory: Inventory, size: (Int, Int) = (80, 24)) -> Screen {
-  Screen { app: App.new(inventory), session: ui.Session.new(size) }
-}
-
-fn Screen.press(edit self, keys: Str) -> Frame {
-  @session.send_keys(keys, uses_alt: false)
-  @session.render((edit provider) => with ui.View = edit provider { show(edit @app) })
-}
+import ./screens { Screen, down, escape, left, right, selected_row, sheet_on }
 
 fn frame_after(keys: Str) -> Frame {
   var screen = Screen.new(small_inventory())
   screen.press(keys)
 }
-
-fn selected_row(frame: Frame) -> Text { ui.highlighted_text(frame).words().list().join(" ") }
 
 test "it asks for a target, and then lists the closest arrangement first" {
   expect frame_after("").text().contains("How many times slower")
@@ -96,16 +78,6 @@ test "long holes' names are shortened on the screen's sheet, and whole on the pr
   _ = screen.press("p")
   expect screen.app.chosen_sheet[2]
     == "Stage 1    20DP gears: 12T ({motor}) drives 60T ({output}), 5:1"
-}
-
-// The lines inside the sheet's border.
-fn sheet_on(frame: Frame) -> List<Text> {
-  text = frame.text()
-  below = text.cut_text("Build sheet").1 else panic("the sheet isn't shown")
-  below.lines()
-    .filter_map(line => line.strip_prefix("│"))
-    .map(line => Text(line.trim_suffix("│").trim()))
-    .filter(line => not line.is_empty())
 }
 
 test "a stage's line loses only the ends of holes' names, and only if it doesn't fit" (seed: u64) {
