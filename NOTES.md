@@ -23,7 +23,7 @@ None.
 - A new target starts again from the first stage, and keeps the needs. So does Enter in the needs' form, even if nothing was changed.
 - The form offers the hole of each part whose count is above 0, even if it meshes with nothing. Names are ordered a character at a time, so `10 mm` comes before `8 mm`.
 - When nothing fits, the screen names each need that would let something fit if it alone were put back to its first choice, or says that more than one has to go. If the inventory can't make any stage, it says that instead, whatever the needs are.
-- On 80 columns by 24 rows, every need that's set shows, along with five rows of the list and the whole sheet. Only holes' names are shortened.
+- On 80 columns by 24 rows, every need that's set shows, along with five rows of the list and the whole sheet. Only holes' names are shortened. The needs take their one or two rows from the sheet, which goes without its border if its lines wouldn't fit inside.
 - Direction is as seen from one side of the gearbox.
 - Lines of the inventory that describe the same part are added together, and a count may be 0.
 - A mistake in the inventory stops the program with exit code 1 and a message of the form `line N: ...`. If the file isn't UTF-8, that's the first line that isn't, and if it lists no parts, it's the heading's. No part is skipped.
@@ -36,7 +36,7 @@ None.
 - A chain's loop has an even number of links, leaves a pitch between the sprockets' teeth, and wraps at least 120° of the small one. Its spacing is where the shortest such loop is just taut, with no slack. That and the wrap take a sprocket as a circle with a pitch for each tooth.
 - Room is checked for both parts on each shaft that two stages share. It's the other stage's shaft spacing, less half the part's outside diameter, both unrounded. A gear's outside diameter is (teeth + 2) / DP inches, or (teeth + 2) × module millimeters. A sprocket's is pitch × (0.6 + cot(180° / teeth)).
 - A sheet ends with a line for each tight part, in order from the motor. With a room of 0 or less, it says that the part covers the far shaft's center. Otherwise the room is rounded half up, so a tight part's may read 0.000 or 0.300.
-- On 80 columns by 24 rows, the sheet on screen shows all of those lines. On 18 to 21 rows the last ones may not fit, and the sheet's border then has "…".
+- On 80 columns by 24 rows, the sheet on screen shows all of those lines. On 18 to 21 rows the last ones may not fit, and the sheet or its border then ends with "…".
 - If a stage's line doesn't fit the sheet on screen, only its holes' names are shortened, with "…". Each gets half of the spare columns, and any that the other doesn't need. The printed sheet keeps them whole.
 - q exits with 0 and Ctrl-C with 130, and neither prints a sheet.
 - Keys, even Ctrl-C, wait for the search, which takes about 14 seconds with 170 kinds of gear that all mesh and share a hole.

@@ -38,6 +38,21 @@ pub fn arrangement_of(used: [Part]) -> Arrangement {
   built
 }
 
+// Has one of each part of a row such as "12→64 20DP, 22→48 #25", and a hole for each shaft.
+pub fn bin_for(row: Str) -> Inventory {
+  holes = ["a", "b", "c", "d"]
+  var file: Text = heading
+  for index, stage in row.split(',').list() {
+    spaced = stage.replace("→", " ")
+    [driver, driven, size] = spaced.words().list() else panic("that isn't a stage's name")
+    kind = if size.starts_with("#") { "sprocket" } else { "gear" }
+    file.add("{kind},{driver},{size},{holes[index]},1\n")
+    file.add("{kind},{driven},{size},{holes[index + 1]},1\n")
+  }
+
+  inventory.parse(file)
+}
+
 // Exactly 60:1 takes all six parts.
 pub fn small_inventory() -> Inventory {
   inventory_of([

@@ -33,6 +33,8 @@ pub fn Needs.without(self, need: Need) -> Needs {
   }
 }
 
+pub fn Needs.has(self, need: Need) -> Bool { @without(need) != self }
+
 pub spec fn fits(stages: [Stage], needs: Needs) -> Bool {
   1 <= stages.size <= needs.most_stages
     and (needs.motor_hole is none or needs.motor_hole == stages[0].driver.hole)

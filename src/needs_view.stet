@@ -5,6 +5,40 @@ import ./app { App }
 import ./form { Form }
 import ./needs { Need, Needs }
 import ./parts { Hole }
+import ./sheet
+
+const gap = "   "
+
+// The needs that are set, on at most two lines. Only those that make every sheet shorter ever go on
+// a second line, since a small screen has no room for it otherwise.
+pub fn summary(needs: Needs, columns: Int) -> List<Text> {
+  first = holes_and_turns(needs, columns)
+  second = entries(needs, [chosen(needs, :tight_parts), chosen(needs, :most_stages)])
+  lines = [first, second].filter(line => not line.is_empty())
+  joined = lines.join(gap)
+  if lines.size == 2 and tui.display_width(joined) <= columns { [joined] } else { lines }
+}
+
+fn holes_and_turns(needs: Needs, columns: Int) -> Text {
+  motor = if needs.has(:motor_hole) { choice_text(needs, :motor_hole) } else { "" }
+  output = if needs.has(:output_hole) { choice_text(needs, :output_hole) } else { "" }
+  spare = columns - tui.display_width(holes_and_turns_with(needs, "", ""))
+  (short_motor, short_output) = sheet.names_within(motor, output, spare)
+  holes_and_turns_with(needs, short_motor, short_output)
+}
+
+fn holes_and_turns_with(needs: Needs, motor: Str, output: Str) -> Text {
+  entries(needs, [(:motor_hole, motor), (:output_hole, output), chosen(needs, :turns)])
+}
+
+fn chosen(needs: Needs, need: Need) -> (Need, Text) { (need, choice_text(needs, need)) }
+
+fn entries(needs: Needs, choices: [(Need, Text)]) -> Text {
+  choices
+    .filter(((need, _)) => needs.has(need))
+    .map(((need, choice)) => "{need.title}: {choice}")
+    .join(gap)
+}
 
 pub fn dialog(edit app: App) {
   ui.dialog("form", "What the gearbox has to fit", width: :fixed(66), gap: 1, () => {

@@ -1,6 +1,7 @@
 import extra/tui { Frame }
-import ./fixtures { example_inventory, inventory_of }
-import ./screens { Screen, down, escape, left, right, selected_row, up }
+import ./fixtures { bin_for, example_inventory, inventory_of }
+import ./inventory
+import ./screens { Screen, down, escape, left, right, selected_row, sheet_on, up }
 
 const home = "\x1b[H"
 
@@ -82,7 +83,7 @@ test "a hole named any isn't the first choice, and one that we have none of isn'
   bin = inventory_of(["gear,12,20DP,Any,1", "gear,60,20DP,hex,1", "gear,30,20DP,a,0"])
   var screen = Screen.new(bin)
   expect selected_row(screen.press("5\rf{right}")) == `Motor hole "any" 2 of 3`
-  _ = screen.press("\r")
+  expect screen.press("\r").text().contains(`Motor hole: "any"`)
   expect screen.rows() == ["5:1 exact opposite 12→60 20DP any"]
 }
 
@@ -172,6 +173,69 @@ test "the needs stay when the target changes" {
 
   top = "21:1 +5% opposite 12→72 20DP 12→42 #35 8 mm keyed"
   expect selected_row(screen.press("t20\r")) == top
-  _ = screen.press("\r")
+  for keys in ["", "\r"] {
+    expect screen.press(keys).text().lines()[1].trim()
+      == "Motor hole: 8 mm keyed   Output hole: 1 1/8 round   Most stages: 2"
+  }
+
   expect screen.rows() == [top]
+}
+
+fn shown_row_count(frame: Frame) -> Int {
+  frame.text().lines().count(line => line.starts_with("│") and line.contains("→"))
+}
+
+test "on 80 by 24, all five needs show with five rows and the whole sheet, at every level" {
+  (hole, shown) = each(
+    ("1/2 hex", "1/2 hex"),
+    ("1/2 in thunderhex with set screw", "1/2 in thunderh…"),
+    ("x軸軸軸軸軸軸軸軸軸軸", "x軸軸軸軸軸軸軸…"),
+  )
+  var file: Text = fixtures.heading
+  for teeth in 30..33 {
+    file.add("gear,{teeth},20DP,{hole},1\nsprocket,{teeth - 18},#25,{hole},1\n")
+  }
+
+  var screen = Screen.new(inventory.parse(file))
+  first = screen.press("1.2\rf{right}{down}{right}{down}{left}{down}{right}{down}{right}\r")
+  second = screen.press("\r")
+  for frame in [first, second, screen.press("\r")] {
+    expect frame.text().lines()[1..3].map(line => Text(line.trim())) == [
+      "Motor hole: {shown}   Output hole: {shown}   Turns: opposite",
+      "Tight parts: none   Most stages: 2",
+    ]
+    expect sheet_on(frame).size == 6
+  }
+
+  expect shown_row_count(first) == 5 and shown_row_count(second) == 5
+}
+
+test "with needs set, four warnings still show on 80 by 24, along with five rows" {
+  row = "10→12 48DP, 11→14 48DP, 13→17 48DP"
+  var screen = Screen.new(bin_for(row))
+  _ = screen.press("1428:715\r")
+  _ = screen.ask_for(["Turns opposite"])
+  frame = screen.move_to(row)
+  expect frame.text().contains("Turns: opposite") and shown_row_count(frame) == 5
+
+  _ = screen.press("p")
+  printed = screen.app.chosen_sheet
+  expect printed.size == 12 and printed.all(line => frame.text().contains(line))
+}
+
+test "with needs set on a shorter screen, a sheet that's cut off ends in an ellipsis" {
+  row = "10→12 48DP, 11→14 48DP, 13→17 48DP"
+  rows = each(19..=22)
+  var screen = Screen.new(bin_for(row), (80, rows))
+  _ = screen.press("1428:715\r")
+  _ = screen.ask_for(["Turns opposite"])
+  text = screen.move_to(row).text()
+  expect text.count("Tight  ") == rows - 18 and text.contains("…") == (rows < 22)
+}
+
+test "the form and the needs can be drawn on a screen of any size" (columns: u8, rows: u8) {
+  var screen = Screen.new(example_inventory(), (Int(columns), Int(rows)))
+  for keys in ["60\rf", "{left}\r", "f" + "{down}{right}".repeat(4), "\r"] {
+    _ = screen.press(keys)
+  }
 }

@@ -33,3 +33,13 @@ pub fn sheet_on(frame: Frame) -> List<Text> {
     .map(line => Text(line.trim_suffix("│").trim()))
     .filter(line => not line.is_empty())
 }
+
+pub fn Screen.move_to(edit self, row: Str) -> Frame {
+  for _ in 0..20 {
+    frame = @press("")
+    if selected_row(frame).contains(row.replace(",", "")) { return frame }
+    _ = @press(down)
+  }
+
+  panic("{row} isn't listed")
+}

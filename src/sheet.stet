@@ -84,13 +84,16 @@ fn stage_text(stage: Stage) -> Text {
   stage_text_with(stage, Str(stage.driver.hole), Str(stage.driven.hole))
 }
 
-// Each name gets half of the spare columns, and any that the other doesn't need.
 fn stage_text_within(stage: Stage, columns: Int) -> Text {
-  (first, second) = (Str(stage.driver.hole), Str(stage.driven.hole))
   spare = columns - unicode.display_width(stage_text_with(stage, "", ""))
-  driver_hole = shortened(first, max(spare / 2, spare - unicode.display_width(second)))
-  driven_hole = shortened(second, spare - unicode.display_width(driver_hole))
+  (driver_hole, driven_hole) = names_within(Str(stage.driver.hole), Str(stage.driven.hole), spare)
   stage_text_with(stage, driver_hole, driven_hole)
+}
+
+// Each name gets half of the columns, and any that the other doesn't need.
+pub fn names_within(first: Str, second: Str, columns: Int) -> (Text, Text) {
+  shown_first = shortened(first, max(columns / 2, columns - unicode.display_width(second)))
+  (shown_first, shortened(second, columns - unicode.display_width(shown_first)))
 }
 
 // At least the ellipsis is left.

@@ -4,6 +4,7 @@ import extra/tui { Style }
 import ./app { App, Prompt }
 import ./arrangement { Arrangement, Stage }
 import ./clearance { is_tight, tight_parts }
+import ./needs { Needs }
 import ./needs_view
 import ./picker { Picker }
 import ./ratio { Ratio }
@@ -92,20 +93,22 @@ fn target_dialog(edit app: App) {
 }
 
 fn picker_panels(edit picker: Picker) {
-  if picker.level.ways.value.is_empty() {
-    return ui.panel("No arrangements", height: :fill, () => {
-      ui.text(
-        "A stage needs two parts with the same tooth size, and the inventory has no such pair."
-      )
-    })
-  }
-
   ui.with_size((columns, rows) => {
+    summary = needs_view.summary(picker.needs(), columns - 2)
+    for line in summary { ui.label(" {line}", style: Style { color: :cyan }) }
+    if picker.level.ways.value.is_empty() { return empty_panel() }
+
     way_list(edit picker)
 
     // The height doesn't depend on the selection, so that the list doesn't jump.
-    sheet_rows = min(rows - min_list_rows, max_sheet_rows)
+    sheet_rows = min(rows - min_list_rows, max_sheet_rows) - summary.size
     if sheet_rows >= min_sheet_rows { sheet_panel(picker, columns, sheet_rows) }
+  })
+}
+
+fn empty_panel() {
+  ui.panel("No arrangements", height: :fill, () => {
+    ui.text("A stage needs two parts with the same tooth size, and the inventory has no such pair.")
   })
 }
 
@@ -113,6 +116,14 @@ fn sheet_panel(picker: Picker, columns: Size, rows: Size) {
   selection = picker.selection() else return
   width = columns - 4  // Each side has a border and a margin.
   lines = sheet.lines_within(selection, picker.target, width)
+
+  // The needs take their rows from the sheet, so its border goes before any of its lines do.
+  if picker.needs() != Needs {} and lines.size + 2 > rows {
+    return ui.column(height: :fixed(rows), padding: (1, 0), () => {
+      ui.label("Build sheet", style: Style { bold: true })
+      for line in lines { ui.label(line) }
+    })
+  }
 
   // On 80 columns, the warning for a part with 1000 teeth or more needs the margins too.
   margin = if lines.all(line => tui.display_width(line) <= width) { 1 } else { 0 }

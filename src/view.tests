@@ -1,7 +1,6 @@
 import random
 import extra/tui { Frame }
-import ./fixtures { Workshop, inventory_of, inventory_with, small_inventory }
-import ./inventory { Inventory }
+import ./fixtures { Workshop, bin_for, inventory_of, inventory_with, small_inventory }
 import ./parts { Hole, Part }
 import ./screens { Screen, down, escape, left, right, selected_row, sheet_on }
 
@@ -192,31 +191,6 @@ test "p prints the row that's highlighted, after any moves" (seed: u64, moves: [
   expect cells[3..cells.size - 2].join(" ") == stages_on(printed)
   expect printed[0].cut(',').0.words().any(word => word.trim_chars(ascii_set("()")) == cells[0])
   expect printed[1].contains("turns the {cells[2]} way")
-}
-
-// Has one of each part of a row such as "12→64 20DP, 22→48 #25", and a hole for each shaft.
-fn bin_for(row: Str) -> Inventory {
-  holes = ["a", "b", "c", "d"]
-  var file: Text = fixtures.heading
-  for index, stage in row.split(',').list() {
-    spaced = stage.replace("→", " ")
-    [driver, driven, size] = spaced.words().list() else panic("that isn't a stage's name")
-    kind = if size.starts_with("#") { "sprocket" } else { "gear" }
-    file.add("{kind},{driver},{size},{holes[index]},1\n")
-    file.add("{kind},{driven},{size},{holes[index + 1]},1\n")
-  }
-
-  inventory.parse(file)
-}
-
-fn Screen.move_to(edit self, row: Str) -> Frame {
-  for _ in 0..20 {
-    frame = @press("")
-    if selected_row(frame).contains(row.replace(",", "")) { return frame }
-    _ = @press(down)
-  }
-
-  panic("{row} isn't listed")
 }
 
 test "all four warnings show on 80 by 24, along with the selected row, and are printed" {
