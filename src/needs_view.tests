@@ -1,3 +1,4 @@
+import random
 import extra/tui { Frame }
 import ./fixtures { bin_for, example_inventory, inventory_of }
 import ./inventory
@@ -238,4 +239,83 @@ test "the form and the needs can be drawn on a screen of any size" (columns: u8,
   for keys in ["60\rf", "{left}\r", "f" + "{down}{right}".repeat(4), "\r"] {
     _ = screen.press(keys)
   }
+}
+
+// The words inside the only panel.
+fn message_on(frame: Frame) -> Text {
+  inside = frame.text().lines().filter(line => line.starts_with("│")).join(" ").replace("│", " ")
+  inside.words().list().join(" ")
+}
+
+test "when nothing fits, it names each need that's enough to give up" {
+  var screen = arm_screen(["Turns same", "Tight parts none", "Most stages 2"])
+  frame = screen.press("")
+  expect message_on(frame)
+    == "Nothing fits. Something would without any one of these needs:"
+      + " - Motor hole - Output hole - Turns - Most stages"
+  expect frame.text().lines()[1..3].map(line => Text(line.trim())) == [
+    "Motor hole: 8 mm keyed   Output hole: 1 1/8 round   Turns: same",
+    "Tight parts: none   Most stages: 2",
+  ]
+
+  expect frame.text().lines()[23].trim() == "f needs  t target  q quit"
+  expect screen.press("p\r{right}").text() == frame.text()
+  expect screen.app.chosen_sheet.is_empty() and not screen.session.has_quit()
+  expect selected_row(screen.press("f")) == "Motor hole 8 mm keyed 6 of 6"
+
+  // Turns goes back to either, and the arrows work the list again.
+  _ = screen.press("{down}{down}{left}\r")
+  expect selected_row(screen.press(down)) == screen.rows()[1]
+}
+
+test "it says so if one need alone is in the way" {
+  var screen = Screen.new(inventory_of(["gear,12,20DP,a,1", "gear,60,20DP,b,1"]))
+  _ = screen.press("5\r")
+  expect message_on(screen.ask_for(["Motor hole a", "Turns same"]))
+    == "Nothing fits. Something would without this need: - Turns"
+}
+
+test "it says so if more than one need has to go" {
+  var screen = example_screen()
+  frame = screen.ask_for(["Motor hole 6 mm d", "Output hole 6 mm d", "Turns same", "Most stages 1"])
+  expect message_on(frame) == "Nothing fits, and more than one need has to go."
+}
+
+test "the needs aren't blamed if the inventory can't make a stage" {
+  var screen = Screen.new(inventory_of(["gear,12,20DP,hex,{each(0, 1)}"]))
+  before = message_on(screen.press("60\r"))
+  after = screen.press("f{right}{up}{right}\r")
+  expect after.text().contains("Most stages: 2")
+  expect message_on(after) == before and before.starts_with("A stage needs two parts")
+}
+
+test "whatever is pressed or clicked, the sheet fits the needs on the screen" (seed: u64) {
+  var rng = random.new(seed), screen = example_screen()
+  for _ in 0..60 {
+    events = screen.session.active_events()
+    event = events[rng.below(events.size)]
+    if event is :key(:char('p' | 'q'), _) { continue }
+    screen.session.send_event(event)
+    frame = screen.press("")
+    if screen.app.form is none and screen.app.prompt is none { check_sheet_fits(screen.app, frame) }
+  }
+}
+
+fn check_sheet_fits(take app: App, frame: Frame) {
+  shown = frame.text()
+  app.choose()
+  printed = app.chosen_sheet
+  expect printed.is_empty() == shown.contains("Nothing fits")
+  if printed.is_empty() { return }
+
+  // Every second piece is a hole's name.
+  stages = printed.filter(line => line.starts_with("Stage"))
+  joined = stages.join("")
+  pieces = joined.split_in(ascii_set("()")).list()
+  expect not shown.contains("Motor hole:") or shown.contains("Motor hole: {pieces[1]}")
+  expect not shown.contains("Output hole:")
+    or shown.contains("Output hole: {pieces[pieces.size - 2]}")
+  expect not shown.contains("Turns:") or shown.contains("Turns: {printed[1].words().list()[5]}")
+  expect not (shown.contains("Tight parts:") and printed.any(line => line.starts_with("Tight")))
+  for fewer in 1..stages.size { expect not shown.contains("Most stages: {fewer}") }
 }

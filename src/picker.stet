@@ -5,8 +5,8 @@ import ./arrangement { Arrangement, Stage, max_stages }
 import ./needs { Needs, fits }
 import ./ratio { Ratio }
 import ./search {
-  Catalog, is_best_of_row, is_better, is_complete, is_finish_of, is_fitting_finish, is_ranked,
-  share_a_row,
+  Catalog, Obstacle, is_best_of_row, is_better, is_complete, is_finish_of, is_fitting_finish,
+  is_ranked, share_a_row,
 }
 
 // The large values are Frozen because the event loop copies the state for each key.
@@ -17,6 +17,8 @@ pub type Picker {
   pub readonly target: Ratio,
   pub readonly level: Level,
   earlier_levels: List<Level>,
+  // Why there are no rows, if there aren't.
+  pub readonly obstacle: Obstacle?,
 }
   claim is_sound(@level, @catalog.value, @target)
   claim every level in @earlier_levels { is_sound(level, @catalog.value, @target) }
@@ -39,10 +41,14 @@ spec fn is_sound(level: Level, catalog: Catalog, target: Ratio) -> Bool {
 pub fn Picker.new(catalog: Frozen<Catalog>, target: Ratio) -> Picker {
   claim identical(result.level.opened, catalog.bare_motor) and result.target == target
   claim result.level.selected == 0 and result.needs() == catalog.needs
+  claim (result.obstacle is not none) == result.level.ways.value.is_empty()
+  claim if result.obstacle is some(reason) { catalog.is_explained_by(reason) }
 
   opened = catalog.bare_motor
   ways = Frozen.of(catalog.ways_to_finish(opened, target))
-  Picker { catalog, target, level: Level { opened, ways, selected: 0 }, earlier_levels: [] }
+  obstacle = if ways.value.is_empty() { some(catalog.obstacle(target)) } else { none }
+  level = Level { opened, ways, selected: 0 }
+  Picker { catalog, target, level, earlier_levels: [], obstacle }
 }
 
 pub fn Picker.needs(self) -> Needs { @catalog.needs }

@@ -2,11 +2,11 @@
 //
 // A hundred parts make billions of arrangements, so they're never all listed. A list has one for
 // each stage that could come next: the best that goes through that stage and fits the needs.
-part best_finish, catalog, proofs/search
+part best_finish, catalog, obstacle, proofs/search
 
 import ./arrangement { Arrangement, Direction, Stage, fits_stages, max_stages }
 import ./inventory { Inventory }
-import ./needs { Needs, fits }
+import ./needs { Need, Needs, fits }
 import ./parts { Hole, Kind, Part }
 import ./ratio { Ratio, is_closer }
 
@@ -101,12 +101,18 @@ pub fn Catalog.ways_to_finish(self, opened: Arrangement, target: Ratio) -> List<
       }
     }
 
-    start = extended(opened, stage, @needs) else continue
-    if @best_finish(start, target) is some(way) { ways.push(way) }
+    if @best_through(opened, stage, target) is some(way) { ways.push(way) }
   }
 
   rank(edit ways, target)
   ways
+}
+
+// What the row for this next stage shows, if it has one.
+fn Catalog.best_through(self, opened: Arrangement, next: Stage, target: Ratio) -> Arrangement? {
+  proved require identical(opened.inventory, @bare_motor.inventory)
+
+  @best_finish(try extended(opened, next, @needs), target)
 }
 
 fn rank(edit ways: [Arrangement], target: Ratio) {

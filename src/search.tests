@@ -201,6 +201,11 @@ test "the lists agree for every mix of needs, when many finishes are tight" {
 
 fn check_every_list(pile: [Part], target: Ratio, needs: Needs = Needs {}) {
   catalog = Catalog.new(inventory_with(pile)).with_needs(needs)
-  fitting = model_arrangements(pile).filter(used => model_meets(used, needs))
+  buildable = model_arrangements(pile)
+  fitting = buildable.filter(used => model_meets(used, needs))
   check_against_model(catalog, catalog.bare_motor, fitting, target)
+  if not fitting.is_empty() { return }
+
+  named = Need.all.filter(need => buildable.any(used => model_meets(used, needs.without(need))))
+  expect catalog.obstacle(target) == if buildable.is_empty() { :no_stage } else { :needs(named) }
 }

@@ -8,6 +8,7 @@ import ./needs { Needs }
 import ./needs_view
 import ./picker { Picker }
 import ./ratio { Ratio }
+import ./search { Obstacle }
 import ./sheet
 
 const muted = Style { dim: true }
@@ -96,7 +97,9 @@ fn picker_panels(edit picker: Picker) {
   ui.with_size((columns, rows) => {
     summary = needs_view.summary(picker.needs(), columns - 2)
     for line in summary { ui.label(" {line}", style: Style { color: :cyan }) }
-    if picker.level.ways.value.is_empty() { return empty_panel() }
+    if picker.obstacle is some(obstacle) {
+      return ui.panel("No arrangements", height: :fill, () => ui.text(obstacle_text(obstacle)))
+    }
 
     way_list(edit picker)
 
@@ -106,10 +109,14 @@ fn picker_panels(edit picker: Picker) {
   })
 }
 
-fn empty_panel() {
-  ui.panel("No arrangements", height: :fill, () => {
-    ui.text("A stage needs two parts with the same tooth size, and the inventory has no such pair.")
-  })
+fn obstacle_text(obstacle: Obstacle) -> Text {
+  :needs(named) = obstacle
+    else return "A stage needs two parts with the same tooth size, and the inventory has no such pair."
+
+  if named.is_empty() { return "Nothing fits, and more than one need has to go." }
+  which = if named.size == 1 { "this need" } else { "any one of these needs" }
+  titles = named.map(need => "\n- {need.title}").join("")
+  "Nothing fits. Something would without {which}:{titles}"
 }
 
 fn sheet_panel(picker: Picker, columns: Size, rows: Size) {

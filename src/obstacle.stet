@@ -1,0 +1,48 @@
+// Works out why a list has no rows.
+part of search
+
+pub type Obstacle =
+  | no_stage
+  // Each of these would let something fit, if it alone were put back to its first choice.
+  | needs(List<Need>)
+
+// Says that nothing that could be built from `opened` fits.
+pub spec fn nothing_fits(opened: Arrangement, needs: Needs) -> Bool {
+  every finish: Arrangement { not is_fitting_finish(finish, opened, needs) }
+}
+
+pub spec fn Catalog.is_explained_by(self, obstacle: Obstacle) -> Bool {
+  match obstacle {
+    :no_stage => nothing_fits(@bare_motor, Needs {})
+    :needs(named) => not nothing_fits(@bare_motor, Needs {}) and every need: Need {
+      named.has(need) != nothing_fits(@bare_motor, @needs.without(need))
+    }
+  }
+}
+
+pub fn Catalog.obstacle(self, target: Ratio) -> Obstacle {
+  proved require nothing_fits(@bare_motor, @needs)
+
+  claim @is_explained_by(result)
+
+  if not @with_needs(Needs {}).has_any_fit(target) { return :no_stage }
+  var named = List<Need>()
+  for need in Need.all {
+    if @needs.has(need) and @with_needs(@needs.without(need)).has_any_fit(target) {
+      named.push(need)
+    }
+  }
+
+  :needs(named)
+}
+
+// The target only steers the search, which stops at the first row.
+fn Catalog.has_any_fit(self, target: Ratio) -> Bool {
+  claim result != nothing_fits(@bare_motor, @needs)
+
+  for stage in @stages {
+    if @best_through(@bare_motor, stage, target) is not none { return true }
+  }
+
+  false
+}
