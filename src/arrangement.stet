@@ -1,5 +1,6 @@
 // Stages, and arrangements of them. Their rules are claims on their types, so no other module can
 // make one that the team couldn't build.
+import ./clearance { Outline }
 import ./inventory { Inventory }
 import ./parts { Kind, Part }
 import ./ratio { Ratio }
@@ -7,7 +8,12 @@ import ./ratio { Ratio }
 pub const max_stages = 3
 
 // Two gears in mesh, or two sprockets on a chain. The driver is on the motor's side.
-pub type Stage { pub readonly driver: Frozen<Part>, pub readonly driven: Frozen<Part> }
+pub type Stage {
+  pub readonly driver: Frozen<Part>,
+  pub readonly driven: Frozen<Part>,
+  pub readonly outline: Frozen<Outline>,
+}
+  claim @outline.value == Outline.of(@driver.value, @driven.value)
   claim @driver.tooth_size == @driven.tooth_size
   claim @driver.tooth_size.kind() == @driven.tooth_size.kind()
 
@@ -15,7 +21,8 @@ pub fn Stage.between(driver: Frozen<Part>, driven: Frozen<Part>) -> Stage? {
   claim (result is not none) == (driver.tooth_size == driven.tooth_size)
   claim if result is some(stage) { stage.driver == driver and stage.driven == driven }
 
-  if driver.tooth_size == driven.tooth_size { Stage { driver, driven } } else { none }
+  if driver.tooth_size != driven.tooth_size { return none }
+  Stage { driver, driven, outline: Frozen.of(Outline.of(driver.value, driven.value)) }
 }
 
 pub fn Stage.kind(self) -> Kind { @driver.tooth_size.kind() }

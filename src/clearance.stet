@@ -2,6 +2,8 @@
 //
 // Lengths are fractions, because common gears have exactly 0.3 in of room, or exactly none, and a
 // float could land on either side of that.
+part outline
+
 import big { Integer }
 import ./arrangement { Arrangement, Stage }
 import ./parts { Part, Teeth, Thousandths, ToothSize }
@@ -78,20 +80,10 @@ pub fn tight_parts(arrangement: Arrangement) -> List<TightPart> {
   found
 }
 
-pub spec fn has_no_tight_part(stages: [Stage]) -> Bool {
-  every later in 1..stages.size { leave_room(stages[later - 1], stages[later]) }
-}
-
-// Says that neither part on the shaft between these stages is tight.
-pub fn leave_room(earlier: Stage, later: Stage) -> Bool {
-  tight_room(earlier.driven.value, later) is none
-    and tight_room(later.driver.value, earlier) is none
-}
-
 // This is none if the part has enough room beside the other stage.
 fn tight_room(part: Part, other: Stage) -> Room? {
   // The room is `left / whole` inches.
-  spec span = shaft_spacing(other)
+  spec span = shaft_spacing(other.driver.value, other.driven.value)
   spec reach = outside_radius(part)
   spec left = span.numerator * reach.denominator - reach.numerator * span.denominator
   spec whole = span.denominator * reach.denominator
@@ -101,7 +93,7 @@ fn tight_room(part: Part, other: Stage) -> Room? {
     -whole < 2 * (shown.units * whole - 1000 * left) <= whole
   }
 
-  (apart, radius) = (shaft_spacing(other), outside_radius(part))
+  (apart, radius) = (shaft_spacing(other.driver.value, other.driven.value), outside_radius(part))
   divisor = product(apart.denominator, radius.denominator)
   thousandths = product(apart.numerator, radius.denominator)
     .sub(product(radius.numerator, apart.denominator))
@@ -129,17 +121,19 @@ spec fn is_pitch_radius(length: Fraction, teeth: Int, size: ToothSize) -> Bool {
   }
 }
 
-fn shaft_spacing(stage: Stage) -> Fraction {
-  claim if stage.kind() is :gear {
-    is_pitch_radius(result, stage.driver.teeth + stage.driven.teeth, stage.driven.tooth_size)
+fn shaft_spacing(driver: Part, driven: Part) -> Fraction {
+  require driver.tooth_size == driven.tooth_size
+
+  claim if driver.tooth_size.kind() is :gear {
+    is_pitch_radius(result, driver.teeth + driven.teeth, driven.tooth_size)
   }
 
-  length = match stage.kind() {
-    :gear => half(stage.driver.teeth + stage.driven.teeth)
-    :sprocket => to_twelve_places(spacing.pitches_apart(stage))
+  length = match driver.tooth_size.kind() {
+    :gear => half(driver.teeth + driven.teeth)
+    :sprocket => to_twelve_places(spacing.pitches_apart(driver.teeth, driven.teeth))
   }
 
-  in_inches(length, stage.driver.tooth_size)
+  in_inches(length, driver.tooth_size)
 }
 
 fn outside_radius(part: Part) -> Fraction {

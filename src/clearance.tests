@@ -39,7 +39,7 @@ test "any two equal sprockets are exactly as far apart as a straight run is long
     part = part_of(teeth, :numbered_chain(:number_80))
     stage = stage_of(part, part)
     links = spacing.for_stage(stage).links else panic("a chain has links")
-    apart = shaft_spacing(stage)
+    apart = shaft_spacing(part, part)
     expect 2 * apart.numerator == (links - teeth) * apart.denominator
   }
 }
@@ -107,5 +107,27 @@ test "the tight parts are those that a plain model finds" (seed: u64) {
     }
 
     expect found.is_empty()
+  }
+}
+
+test "outlines agree with the tight parts, at exactly 0.3 in and at the extremes of size" {
+  largest: Measure = Thousandths.units(Int.max_value())
+  sizes: [ToothSize] = [
+    :diametral_pitch(20),
+    :diametral_pitch(20.001),
+    :metric_module(1.27),
+    :metric_chain(6.35),
+    :numbered_chain(:number_25),
+    :diametral_pitch(30),
+    :diametral_pitch(largest),
+    :metric_chain(largest),
+  ]
+  (size, other_size) = (each(sizes), each(sizes))
+  other = part_of(each(16, 36), other_size)
+  for teeth in 3..=70 {
+    used: List<Part> = [part_of(10_000, size), part_of(teeth, size), other, other]
+    for built in [arrangement_of(used), arrangement_of(used.reversed())] {
+      expect leave_room(built.stages[0], built.stages[1]) == tight_parts(built).is_empty()
+    }
   }
 }

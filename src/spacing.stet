@@ -1,6 +1,7 @@
 // How far apart a stage's two shafts go, from center to center.
 import math { pi }
 import ./arrangement { Stage }
+import ./parts { Teeth }
 
 const mm_per_inch = 25.4
 
@@ -17,7 +18,7 @@ pub fn for_stage(stage: Stage) -> Spacing {
     stage.kind() is :gear
   }
 
-  (small, large) = teeth_in_order(stage)
+  (small, large) = teeth_in_order(stage.driver.teeth, stage.driven.teeth)
   match stage.driver.tooth_size {
     :diametral_pitch(pitch) => Spacing { inches: (small + large) / 2.0 / F64(pitch) }
     :metric_module(size) => Spacing { inches: (small + large) / 2.0 * F64(size) / mm_per_inch }
@@ -26,14 +27,13 @@ pub fn for_stage(stage: Stage) -> Spacing {
   }
 }
 
-fn teeth_in_order(stage: Stage) -> (F64, F64) {
-  (driver, driven) = (stage.driver.teeth, stage.driven.teeth)
+fn teeth_in_order(driver: Teeth, driven: Teeth) -> (F64, F64) {
   (F64(min(driver, driven)), F64(max(driver, driven)))
 }
 
 // A chain's spacing, whatever its size.
-pub fn pitches_apart(stage: Stage) -> F64 {
-  (small, large) = teeth_in_order(stage)
+pub fn pitches_apart(driver: Teeth, driven: Teeth) -> F64 {
+  (small, large) = teeth_in_order(driver, driven)
   shortest_loop(small, large, 1.0).inches
 }
 
