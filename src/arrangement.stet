@@ -13,7 +13,7 @@ pub type Stage {
   pub readonly driven: Frozen<Part>,
   pub readonly outline: Frozen<Outline>,
 }
-  claim @outline.value == Outline.of(@driver.value, @driven.value)
+  claim @outline.value.is_of(@driver.value, @driven.value)
   claim @driver.tooth_size == @driven.tooth_size
   claim @driver.tooth_size.kind() == @driven.tooth_size.kind()
 
@@ -67,10 +67,17 @@ pub fn Arrangement.followed_by(self, stage: Stage) -> Arrangement? {
 
   if @stages.size == max_stages { return none }
   if @stages.last() is some(last) and last.driven.hole != stage.driver.hole { return none }
-  stages = @stages + [stage]
+  var stages = List<Stage>()
+  stages.reserve(max_stages)  // The search builds millions of these, so each allocates just once.
+  stages.extend(@stages)
+  stages.push(stage)
   if count_uses(stages, stage.driver.value) > @inventory.owned(stage.driver.value) { return none }
   if count_uses(stages, stage.driven.value) > @inventory.owned(stage.driven.value) { return none }
   Arrangement { inventory: @inventory, stages }
+}
+
+pub fn Arrangement.has_spare(self, part: Part) -> Bool {
+  count_uses(@stages, part) < @inventory.owned(part)
 }
 
 fn count_uses(stages: [Stage], part: Part) -> Int {

@@ -131,7 +131,8 @@ fn Best.try_two_stages(
   claim @follows(old self, start, goal)
   claim withstands_pairs(@score, start, middles, lasts, goal)
 
-  if lasts.is_empty() { return }
+  // If `start` has taken the only part with the output's hole, there'd be no best to rule any out.
+  if not lasts.any(last => start.has_spare(last.driven.value)) { return }
 
   // Without this, a target that's too low to reach would make every middle stage a new best.
   for middle in middles {

@@ -94,11 +94,7 @@ fn Catalog.filed(take bare_motor: Arrangement, take stages: List<Stage>, needs: 
 
   claim identical(result.bare_motor, bare_motor) and result.needs == needs
 
-  var middles = Map<Label, Groups>()
-  for label, group in grouped(stages, Filing { side: :driver }) {
-    middles[label] = grouped(group, filing_for(:driven, needs))
-  }
-
+  middles = middle_groups(stages, needs)
   lasts = grouped(last_stages(stages, needs), filing_for(:driver, needs))
   Catalog { bare_motor, needs, stages, middles, lasts }
 }
@@ -114,7 +110,45 @@ fn stages_among(on_hand: [Frozen<Part>]) -> List<Stage> {
     result.has(stage) == (on_hand.has(stage.driver) and on_hand.has(stage.driven))
   }
 
-  on_hand.flat_map(driver => on_hand.filter_map(driven => Stage.between(driver, driven)))
+  var stages = List<Stage>()
+  for at, driver in on_hand {
+    invariant every stage: Stage {
+      stages.has(stage) == (on_hand[..at].has(stage.driver) and on_hand.has(stage.driven))
+    }
+
+    stages.append(on_hand.filter_map(driven => Stage.between(driver, driven)))
+  }
+
+  stages
+}
+
+fn middle_groups(stages: [Stage], needs: Needs) -> Map<Label, Groups> {
+  proved require is_in_order(stages)
+
+  claim has_every_middle(result, stages, needs)
+
+  filing = filing_for(:driven, needs)
+  by_driver = grouped(stages, Filing { side: :driver })
+  var middles = Map<Label, Groups>()
+  for label, group in by_driver {
+    invariant every _, groups in middles { is_filed(groups, filing) }
+    invariant every shaft, on_shaft in by_driver {
+      _rest.has(shaft)
+        or (middles.get(shaft) is some(groups) and is_grouped(groups, on_shaft, filing))
+    }
+
+    middles[label] = grouped(group, filing)
+  }
+
+  prove every stage in stages {
+    middles.get(Label { hole: stage.driver.hole }) is some(groups)
+      and groups.get(filing.label(stage)) is some(group)
+      and group.has(stage)
+  } by {
+    prove by_driver.get(Label { hole: stage.driver.hole }) is some(on_shaft) and on_shaft.has(stage)
+  }
+
+  middles
 }
 
 fn last_stages(stages: [Stage], needs: Needs) -> List<Stage> {

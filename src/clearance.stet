@@ -2,7 +2,7 @@
 //
 // Lengths are fractions, because common gears have exactly 0.3 in of room, or exactly none, and a
 // float could land on either side of that.
-part outline
+part outline, proofs/outline
 
 import big { Integer }
 import ./arrangement { Arrangement, Stage }

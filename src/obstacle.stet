@@ -40,7 +40,12 @@ pub fn Catalog.obstacle(self, target: Ratio) -> Obstacle {
 fn Catalog.has_any_fit(self, target: Ratio) -> Bool {
   claim result != nothing_fits(@bare_motor, @needs)
 
-  for stage in @stages {
+  proof every_next_stage_is_listed(self, @bare_motor)
+  for at, stage in @stages {
+    invariant every finish: Arrangement {
+      if is_fitting_finish(finish, @bare_motor, @needs) { not @stages[..at].has(finish.stages[0]) }
+    }
+
     if @best_through(@bare_motor, stage, target) is not none { return true }
   }
 

@@ -4,7 +4,7 @@
 // each stage that could come next: the best that goes through that stage and fits the needs.
 part best_finish, catalog, obstacle, proofs/search
 
-import ./arrangement { Arrangement, Direction, Stage, fits_stages, max_stages }
+import ./arrangement { Arrangement, Direction, Stage, fits_stages, max_stages, turns_with_motor }
 import ./inventory { Inventory }
 import ./needs { Need, Needs, fits }
 import ./parts { Hole, Kind, Part }
@@ -81,14 +81,7 @@ pub fn Catalog.ways_to_finish(self, opened: Arrangement, target: Ratio) -> List<
   var ways = List<Arrangement>()
   if @needs.are_met_by(opened) { ways.push(opened) }
 
-  prove every finish: Arrangement {
-    if is_finish_of(finish, opened) and finish.stages.get(opened.stages.size) is some(next) {
-      @stages.has(next) and opened.can_take(next)
-    }
-  } by {
-    next_stage_fits(finish, opened)
-  }
-
+  proof every_next_stage_is_listed(self, opened)
   for at, stage in @stages {
     invariant every way in ways { is_best_of_row(way, opened, target, @needs) }
     invariant not fits(opened.stages, @needs)
@@ -112,6 +105,18 @@ pub fn Catalog.ways_to_finish(self, opened: Arrangement, target: Ratio) -> List<
 fn Catalog.best_through(self, opened: Arrangement, next: Stage, target: Ratio) -> Arrangement? {
   proved require identical(opened.inventory, @bare_motor.inventory)
 
+  claim never panics
+  claim if result is some(way) {
+    is_fitting_finish(way, opened, @needs)
+      and way.stages.get(opened.stages.size) == next
+      and is_best_of_row(way, opened, target, @needs)
+  } else {
+    every finish: Arrangement {
+      if is_fitting_finish(finish, opened, @needs) { finish.stages.get(opened.stages.size) != next }
+    }
+  }
+
+  proof every_next_stage_is_listed(self, opened)
   @best_finish(try extended(opened, next, @needs), target)
 }
 

@@ -192,10 +192,29 @@ proof fn next_stage_is_listed(catalog: Catalog, start: Arrangement, next: Stage)
   claim if start.stages.last() is some(end) { next.driver.hole == end.driven.hole }
 }
 
+proof fn every_next_stage_is_listed(catalog: Catalog, opened: Arrangement) {
+  require identical(opened.inventory, catalog.bare_motor.inventory)
+
+  claim every finish: Arrangement {
+    if is_finish_of(finish, opened) and finish.stages.get(opened.stages.size) is some(next) {
+      catalog.stages.has(next) and opened.can_take(next)
+    }
+  } by {
+    next_stage_fits(finish, opened)
+  }
+}
+
 proof fn last_stage_is_listed(catalog: Catalog, start: Arrangement, last: Stage) {
   require catalog.stages.has(last), fits(start.stages + [last], catalog.needs)
 
   claim catalog.lasts_on(last.driver.hole, start.direction()).has(last)
+
+  spec stages = start.stages + [last]
+  spec label = filing_for(:driver, catalog.needs).label(last)
+  prove stages[..stages.size - 1] == start.stages
+  prove turns_with_motor(stages) == (turns_with_motor(start.stages) == (last.kind() is :sprocket))
+  prove catalog.needs.last_kind(start.direction()) == label.kind
+  prove last_stages(catalog.stages, catalog.needs).has(last)
 }
 
 proof fn groups_have_every_middle(
@@ -214,6 +233,14 @@ proof fn groups_have_every_middle(
   claim every middle in catalog.stages {
     if middle.driver.hole == shaft {
       withstands_all(score, start, middle, catalog.lasts_after(start, middle), goal)
+    }
+  } by {
+    spec filing = filing_for(:driven, catalog.needs)
+    prove is_filed(groups, filing)
+    if groups.get(filing.label(middle)) is some(group) {
+      prove group.has(middle) and filing.label(group[0]) == filing.label(middle)
+      prove catalog.lasts_after(start, group[0]) == catalog.lasts_after(start, middle)
+      prove withstands_all(score, start, middle, catalog.lasts_after(start, group[0]), goal)
     }
   }
 }
