@@ -41,11 +41,7 @@ fn Catalog.has_any_fit(self, target: Ratio) -> Bool {
   claim result != nothing_fits(@bare_motor, @needs)
 
   proof every_next_stage_is_listed(self, @bare_motor)
-  for at, stage in @stages {
-    invariant every finish: Arrangement {
-      if is_fitting_finish(finish, @bare_motor, @needs) { not @stages[..at].has(finish.stages[0]) }
-    }
-
+  for stage in @stages {
     if @best_through(@bare_motor, stage, target) is not none { return true }
   }
 

@@ -83,9 +83,6 @@ pub fn Catalog.ways_to_finish(self, opened: Arrangement, target: Ratio) -> List<
 
   proof every_next_stage_is_listed(self, opened)
   for at, stage in @stages {
-    invariant every way in ways { is_best_of_row(way, opened, target, @needs) }
-    invariant not fits(opened.stages, @needs)
-      or (ways.size > 0 and ways[0].stages.size == opened.stages.size)
     invariant every finish: Arrangement {
       if is_fitting_finish(finish, opened, @needs)
           and finish.stages.get(opened.stages.size) is some(next)

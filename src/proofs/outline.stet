@@ -41,15 +41,6 @@ proof fn reaches_give_the_room(own: Stage, other: Stage) {
   spec own_outline = Outline.of(own.driver.value, own.driven.value)
   spec other_outline = Outline.of(other.driver.value, other.driven.value)
   prove own.outline.value == own_outline and other.outline.value == other_outline
-  prove is_rounded_down(other_outline.spacing.value(), span)
-  prove apart == other_outline.spacing.value()
-  prove driver_reach == own_outline.driver_reach.value()
-  prove driven_reach == own_outline.driven_reach.value()
-  spec least_room = 300 * i128.max_value() * i128.max_value()
-  prove is_rounded_down(driver_reach - least_room, outside_radius(own.driver.value))
-  prove is_rounded_down(driven_reach - least_room, outside_radius(own.driven.value))
-  prove outside_radius(own.driver.value) returns _
-  prove shaft_spacing(other.driver.value, other.driven.value) returns _
   rounding_keeps_order(
     span,
     outside_radius(own.driver.value),
@@ -82,9 +73,5 @@ proof fn rounding_keeps_order(
 
   // Rounding moves the difference by less than one unit, and any true shortfall is at least one.
   prove 0 < whole <= thousandth
-  prove 0 <= 1000 * thousandth * span.numerator * radius.denominator - apart * whole < whole
-  prove 0
-    <= 1000 * thousandth * radius.numerator * span.denominator - (reach - 300 * thousandth) * whole
-    < whole
   prove -whole < (apart - reach) * whole - 100 * thousandth * (10 * left - 3 * whole) < whole
 }

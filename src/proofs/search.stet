@@ -69,6 +69,7 @@ proof fn scores_add_up(longer: Arrangement, start: Arrangement, last: Stage) {
 // Says that one more stage can't take this ratio's terms out of range.
 spec fn has_room(ratio: Ratio) -> Bool { max(ratio.motor, ratio.output) <= 100_000_000 }
 
+// This is why last stages that are in order give whole ratios that are in order.
 proof fn times_keeps_order(so_far: Ratio, low: Stage, high: Stage) {
   require has_room(so_far), not high.ratio().is_below(low.ratio())
 
@@ -124,6 +125,7 @@ proof fn rule_out_higher(
   below_is_an_order(near, so_far.times(lasts[crossing].ratio()), goal.target)
   prove every i in at..lasts.size { withstands(best, start, lasts[i], goal) } by {
     spec far = so_far.times(lasts[i].ratio())
+    times_keeps_order(so_far, lasts[at], lasts[i])
     outer_is_no_closer(near, far, goal.target)
     if best is some(score) { closer_is_an_order(score.ratio, far, near, goal.target) }
   }
@@ -236,11 +238,9 @@ proof fn groups_have_every_middle(
     }
   } by {
     spec filing = filing_for(:driven, catalog.needs)
-    prove is_filed(groups, filing)
     if groups.get(filing.label(middle)) is some(group) {
       prove group.has(middle) and filing.label(group[0]) == filing.label(middle)
       prove catalog.lasts_after(start, group[0]) == catalog.lasts_after(start, middle)
-      prove withstands_all(score, start, middle, catalog.lasts_after(start, group[0]), goal)
     }
   }
 }
