@@ -1,6 +1,7 @@
 // The program's state, and what the user can do to it. It knows nothing about the screen.
 import ./form { Form }
 import ./inventory { Inventory }
+import ./needs { fits }
 import ./picker { Picker }
 import ./ratio
 import ./search { Catalog }
@@ -73,10 +74,12 @@ pub fn App.apply_needs(edit self) {
   @picker = Picker.new(@catalog, target)
 }
 
-// Says that the chosen sheet is the one for the selected row, and for the list's target.
+// Says that the chosen sheet is the one for the selected row and the list's target, and that the
+// row fits the needs.
 pub spec fn App.has_chosen_selection(self) -> Bool {
   @picker is some(picker)
     and picker.level.ways.value.get(picker.level.selected) is some(way)
+    and fits(way.stages, picker.needs())
     and @chosen_sheet == sheet.lines(way, picker.target)
 }
 

@@ -22,6 +22,9 @@ pub type Picker {
 }
   claim is_sound(@level, @catalog.value, @target)
   claim every level in @earlier_levels { is_sound(level, @catalog.value, @target) }
+  claim every method {
+    @catalog.needs == old @catalog.needs and @obstacle == old @obstacle
+  }
 
 // Says that the list is the right one for this inventory, these needs, this target and the open
 // stages, and that a row is selected if there is one.
@@ -57,6 +60,7 @@ pub fn Picker.needs(self) -> Needs { @catalog.needs }
 pub fn Picker.selection(self) -> Arrangement? {
   claim (result is none) == @level.ways.value.is_empty()
   claim if result is some(way) { identical(way, @level.ways.value[@level.selected]) }
+  claim if result is some(way) { fits(way.stages, @needs()) }
 
   @level.ways.value.get(@level.selected)
 }
