@@ -131,8 +131,15 @@ fn Best.try_two_stages(
   claim @follows(old self, start, goal)
   claim withstands_pairs(@score, start, middles, lasts, goal)
 
-  // If `start` has taken the only part with the output's hole, there'd be no best to rule any out.
-  if not lasts.any(last => start.has_spare(last.driven.value)) { return }
+  // Nothing here could beat a shorter finish that's exact.
+  if @score is some(score)
+      and score.stage_count < start.stages.size + 2
+      and goal.target.closeness(score.ratio, goal.target) is :tied {
+    return
+  }
+
+  // If `start` has taken the only part with the output's hole, no best would ever rule any out.
+  if @score is none and not lasts.any(last => start.has_spare(last.driven.value)) { return }
 
   // Without this, a target that's too low to reach would make every middle stage a new best.
   for middle in middles {
@@ -142,18 +149,21 @@ fn Best.try_two_stages(
   }
 
   start_ratio = start.ratio()
-  var crossing = 0
+  highest = middles.last() else return
+  var crossing = lasts.partition_point(last => {
+    start_ratio.times(highest.ratio()).times(last.ratio()).is_below(goal.target)
+  })
+
   for at, middle in reverse middles {
     // No middle stage that's been passed leads to a better finish.
     invariant every i in at..middles.size { withstands_all(@score, start, middles[i], lasts, goal) }
 
     invariant 0 <= crossing <= lasts.size
     invariant crossing == 0
-      or (at < middles.size
-        and start_ratio
-          .times(middles[at].ratio())
-          .times(lasts[crossing - 1].ratio())
-          .is_below(goal.target))
+      or start_ratio
+        .times(middles[min(at, middles.size - 1)].ratio())
+        .times(lasts[crossing - 1].ratio())
+        .is_below(goal.target)
 
     so_far = start_ratio.times(middle.ratio())
     while crossing < lasts.size and so_far.times(lasts[crossing].ratio()).is_below(goal.target) {
