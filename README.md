@@ -13,6 +13,7 @@ Type how many times slower than the motor the output should turn, as `60`, `62.5
 | Up, Down, Page Up, Page Down, Home, End | Moves through the list |
 | Enter or Right | Opens the row's next stage |
 | Escape or Left | Goes back a stage |
+| f | Sets what the gearbox has to fit |
 | t | Asks for a new target |
 | p | Prints the selected arrangement and quits |
 | q | Quits |
@@ -30,13 +31,30 @@ A printed arrangement looks like this:
 
 Spacings are nominal, with nothing added for backlash or chain stretch. A chain's is for the shortest loop that works. The program doesn't judge whether the teeth can take the load.
 
+## What it has to fit
+Once there's a target, `f` opens a form with five needs. Each starts at its first choice, which asks for nothing.
+
+| Need | Choices | An arrangement fits if |
+|-|-|-|
+| Motor hole | any, or a hole | its first stage's driving part has that hole |
+| Output hole | any, or a hole | its last stage's driven part has that hole |
+| Turns | either, same, opposite | its output turns that way, compared with the motor |
+| Tight parts | allowed, none | it has no tight part |
+| Most stages | 3, 2, 1 | it has no more stages than that |
+
+Up and Down pick a need, and Left and Right change it. The holes are those of the parts on hand, and one that's really named `any` is shown in quotes. Enter applies all five and starts again from the first stage, while Escape discards your changes. The needs that are set show above the list, and stay when the target changes.
+
+Every list then has only arrangements that fit, and each row shows the best of them. Needs are about the finished gearbox, so a first stage with the wrong output hole or direction keeps its row if a later stage can put that right.
+
+If nothing fits, the screen names each need that it would be enough to give up, or says that more than one has to go.
+
 ## Tight parts
 A `!` after a row's stages means that one of its parts may be in a shaft's way. Where two stages share a shaft, each of the two parts on it reaches toward the other stage's far shaft. A part is tight if it comes under 0.3 in from that shaft's center, which is about what a half-inch hex shaft needs. The sheet ends with a line for each:
 
     Tight      stage 1's 72T is 0.100 in from the center of stage 2's far shaft
     Tight      stage 2's 22T covers the center of stage 1's far shaft
 
-The arrangement keeps its place in the list, since a short shaft can save it. **No other collision is checked,** so lay the gearbox out before you drill, even if its row has no `!`.
+Unless you ask for no tight parts, the arrangement keeps its place in the list, since a short shaft can save it. **No other collision is checked,** so lay the gearbox out before you drill, even if its row has no `!`.
 
 ## The inventory
 It's a CSV file in UTF-8 with these columns, in any order. Other columns are ignored, but no two may have the same name, and each row needs a cell for every column. A file with no part's row is refused, though a row whose count is 0 will do.
@@ -51,7 +69,7 @@ It's a CSV file in UTF-8 with these columns, in any order. Other columns are ign
 
 A stray quote (`"`) at the start of a cell joins its line to those below, as far as the next quote. The program refuses what looks like that, but it can miss one, and lose a part. So check the number of kinds at the top of the screen.
 
-With 150 kinds of part in four tooth sizes, a target typically takes 0.3 seconds. With 100 that all mesh and share a hole it takes 1.5 to 6, and twice as many of those would take 16 times as long. The screen waits meanwhile.
+With 150 kinds of part in four tooth sizes, a target typically takes 0.3 seconds. With 100 that all mesh and share a hole it takes 1.5 to 3, and twice as many of those would take 16 times as long. Needs usually make little difference, though those 100 can take 10 seconds if every way to the output hole is tight and that isn't allowed. The screen waits meanwhile.
 
 ## What's proved
 **The inventory.** If a file is accepted, at least one part was read from it, each part's count is the sum of the count cells in its rows, and only empty rows are skipped. The proof of the counts starts once the text has been decoded, its separator guessed and its inch marks quoted. Which part a row describes is only tested.
@@ -63,25 +81,28 @@ With 150 kinds of part in four tooth sizes, a target typically takes 0.3 seconds
 - Its direction is the motor's, reversed by each pair of gears and by no chain.
 - Each of its chains has a loop with an even number of links.
 
-**The lists,** for any inventory and target.
-- Entering a target starts a new list for the ratio that was read and the parts on hand. One that's refused leaves the list alone.
-- Every arrangement in a list begins with the stages that are open.
-- Every stage that could come next has a row, and so does stopping at the open stages.
-- Nothing that could be built through a row's stage is better than what the row shows. Better means closer to the target, or as close with fewer stages, or failing that, with fewer teeth.
+**The lists,** for any inventory, target and needs.
+- Entering a target starts a new list for the ratio that was read, the parts on hand and the needs that were last applied. One that's refused leaves the list alone.
+- Applying the form starts a new list for its needs and the same target, with no stage open and the top row selected. Nothing else changes the needs.
+- Every arrangement in a list begins with the stages that are open, and fits all five needs.
+- A next stage has a row exactly when something that could be built through it fits. So does stopping at the open stages, exactly when they fit.
+- Nothing that fits and could be built through a row's stage is better than what the row shows. Better means closer to the target, or as close with fewer stages, or failing that, with fewer teeth.
 - No row is below a worse one.
-- Every arrangement that could be built can be reached by selecting rows and opening them.
+- Every arrangement that fits and could be built can be reached by selecting rows and opening them.
 - The selected row exists, unless the list is empty.
 - Opening a stage keeps the same arrangement selected. Neither that nor the search can panic, though the proof says nothing of time or memory.
 - Going back returns to the list and the row that were opened.
+- If the first list is empty, the inventory is blamed exactly when it can't make a stage. Otherwise a need is named exactly when something would fit without it. Putting one need back to its first choice is only tested.
 
 **Tight parts.**
 - Both parts on each shared shaft are checked. One is found tight exactly when the other stage's spacing, less the part's outside radius, is under 0.3 in, and to cover the center exactly when that's 0 or less. Otherwise its room is right to the nearest thousandth.
 - For gears, that spacing and radius are exactly what the teeth and the size give. For a chain or a sprocket they're only tested.
+- Asking for no tight parts rules out just the arrangements in which a part has under 0.3 in of room by those lengths.
 - Each tight part is found once, in order from the motor.
 - An arrangement's mark is `!` exactly when it has a tight part. Drawing it in the row is only tested.
 
 **The sheet.**
-- A sheet is only chosen for the row that's selected at that moment.
+- A sheet is only chosen for the row that's selected at that moment, which fits the list's needs.
 - It has that arrangement's ratio line, the right words for its direction, each stage's two lines and a line for each tight part, in order, and nothing else.
 - The lines that are given to the screen are the same, apart from each stage's first.
 - When the screen is quit, the chosen sheet's lines are printed, all of them and in order. After an interruption, none is.
@@ -90,7 +111,8 @@ With 150 kinds of part in four tooth sizes, a target typically takes 0.3 seconds
 - **Shaft spacing.** A model made of tangents and arcs checks that a chain leaves a pitch between the tips of the teeth and wraps 120°, that a shorter even loop couldn't, and that it closes exactly. Another lays it roller by roller, and agrees to a thousandth of a link, or a hundredth if a sprocket has under 7 teeth. They try every pair of sprockets up to 300 teeth, and a sample of larger ones. Gear spacing is checked on drawn sizes.
 - **Room beside a chain, or for a sprocket.** Their lengths are worked out in floats, and kept to twelve places of a pitch. The room is compared with a plain model on drawn arrangements in mixed units, and tried at exactly 0.3 in and 0. The model also checks that room goes by the spacing that the sheet gives.
 - **The rest of reading the inventory:** that a good file is accepted, its separator, quotes and headings, each row's kind, teeth, size and hole, and a mistake's line number. Drawn inventories are written in many layouts and read back.
-- **That no stage has two rows.** The lists are compared with a slow model that tries everything, on up to twelve kinds of part in four tooth sizes and four holes.
+- **That no stage has two rows.** The lists are compared with a slow model that tries everything, on up to twelve kinds of part in four tooth sizes and four holes, with and without needs.
 - Reading the target.
 - The wording and rounding of the sheet's ratio and stage lines, the wording of its warnings, and the shortening of holes' names.
-- The screen and the keys, including that the highlighted row is the one that p prints.
+- The form's choices and keys, and the wording when nothing fits.
+- The screen and the keys, including that the needs it shows are the list's, and that the highlighted row is the one that p prints.
