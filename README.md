@@ -83,7 +83,7 @@ With 150 kinds of part in four tooth sizes, a target typically takes 0.3 seconds
 
 **The lists,** for any inventory, target and needs.
 - Entering a target starts a new list for the ratio that was read, the parts on hand and the needs that were last applied. One that's refused leaves the list alone.
-- Applying the form starts a new list for its needs and the same target, with no stage open and the top row selected. Nothing else changes the needs.
+- Applying the form starts a new list for its needs and the same target, with no stage open and the top row selected. Selecting, opening and going back leave the needs alone.
 - Every arrangement in a list begins with the stages that are open, and fits all five needs.
 - A next stage has a row exactly when something that could be built through it fits. So does stopping at the open stages, exactly when they fit.
 - Nothing that fits and could be built through a row's stage is better than what the row shows. Better means closer to the target, or as close with fewer stages, or failing that, with fewer teeth.
