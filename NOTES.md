@@ -1,10 +1,10 @@
 # Notes
 
 ## Open questions
-None.
+- Should an arrangement be listed if we own the parts for one gearbox, but not for all that are being built? The ticket for Gearboxes doesn't say. Its parts list would send a student for parts that aren't in the bin, against rule 1, so it isn't listed. The other way would be to list it, and print what's short.
 
 ## Rules that must always hold
-1. No arrangement uses more of a part than we own.
+1. No arrangement uses more of a part than we own, counting all of the gearboxes that are being built.
 2. Gears that mesh have the same tooth size, and so do sprockets on one chain. A gear never drives a sprocket.
 3. Parts that share a shaft have the same hole.
 4. An arrangement's ratio is exactly what its teeth give, and a closer one is never listed below one that's farther from the target.
@@ -12,6 +12,7 @@ None.
 6. What's printed is the arrangement that I chose, with the right direction and shaft spacing, and all of its warnings.
 7. A row is marked, and its sheet names a part as tight, exactly when that part has under 0.3 in of room.
 8. Whatever is listed or printed fits every need that the screen shows.
+9. The parts list has exactly the parts of the printed arrangement, times the number of gearboxes that the screen shows.
 
 ## Other rules
 - Distance from the target is the plain difference, so 59:1 and 61:1 are equally far from 60:1.
@@ -22,8 +23,8 @@ None.
 - An opened list includes stopping at the open stages, if those fit the needs by themselves. Opening keeps the same arrangement selected.
 - A new target starts again from the first stage, and keeps the needs. So does Enter in the needs' form, even if nothing was changed.
 - The form offers the hole of each part whose count is above 0, even if it meshes with nothing. Names are ordered a character at a time, so `10 mm` comes before `8 mm`.
-- When nothing fits, the screen names each need that would let something fit if it alone were put back to its first choice, or says that more than one has to go. If the inventory can't make any stage, it says that instead, whatever the needs are.
-- On 80 columns by 24 rows, every need that's set shows, along with five rows of the list and the whole sheet. Only holes' names are shortened. The needs take their one or two rows from the sheet, which goes without its border if its lines wouldn't fit inside.
+- When nothing fits, the screen names each need that would let something fit if it alone were put back to its first choice, or says that more than one has to go. If the inventory can't make any stage, it says that instead, whatever the needs are. Gearboxes counts as a need, so it's named if there are only parts enough for fewer.
+- On 80 columns by 24 rows, every need that's set shows, and then Gearboxes if it's above 1, along with five rows of the list and the whole sheet. Only holes' names are shortened. The needs take their one or two rows from the sheet, which goes without its border if its lines wouldn't fit inside. Below two rows of needs, its title goes too if its lines need that row.
 - Direction is as seen from one side of the gearbox.
 - Lines of the inventory that describe the same part are added together, and a count may be 0.
 - A mistake in the inventory stops the program with exit code 1 and a message of the form `line N: ...`. If the file isn't UTF-8, that's the first line that isn't, and if it lists no parts, it's the heading's. No part is skipped.
