@@ -21,10 +21,10 @@ pub type App {
 }
   claim every method except [choose] { @chosen_sheet == old @chosen_sheet }
   claim every method except [apply_needs] { identical(@catalog, old @catalog) }
-  claim every method { identical(@catalog.bare_motor, old @catalog.bare_motor) }
+  claim every method { identical(@catalog.inventory, old @catalog.inventory) }
 
 pub fn App.new(take inventory: Inventory) -> App {
-  claim identical(result.catalog.bare_motor.inventory.value, inventory)
+  claim identical(result.catalog.inventory.value, inventory)
   claim result.chosen_sheet.is_empty()
 
   App { catalog: Frozen.of(Catalog.new(inventory)) }
@@ -54,7 +54,7 @@ pub fn App.enter_target(edit self) {
 pub fn App.open_form(edit self) {
   claim identical(@picker, old @picker)
 
-  @form = Form.new(@catalog.bare_motor.inventory.value, @catalog.needs)
+  @form = Form.new(@catalog.inventory.value, @catalog.needs)
 }
 
 pub fn App.apply_needs(edit self) {

@@ -2,8 +2,10 @@
 // the needs.
 part of search
 
-// Every pair of the inventory's parts that makes a stage. Each list is in order of ratio.
+// Every pair of parts in one gearbox's share that makes a stage. Each list is in order of ratio.
 pub type Catalog {
+  // All that the team owns. Arrangements draw on one gearbox's share of it.
+  pub readonly inventory: Frozen<Inventory>,
   pub readonly bare_motor: Arrangement,
   pub readonly needs: Needs,
   stages: List<Stage>,
@@ -12,6 +14,7 @@ pub type Catalog {
   // Those that have the right output hole, by the driver's hole.
   lasts: Groups,
 }
+  claim identical(@bare_motor.inventory.value, @inventory.share(@needs.gearboxes))
   claim has_every_stage(@stages, @bare_motor.inventory.value)
   claim @bare_motor.stages.is_empty() and is_in_order(@stages)
   claim has_every_middle(@middles, @stages, @needs)
@@ -74,29 +77,37 @@ spec fn has_every_middle(middles: Map<Label, Groups>, stages: [Stage], needs: Ne
   }
 }
 
-pub fn Catalog.new(take inventory: Inventory) -> Catalog {
-  claim identical(result.bare_motor.inventory.value, inventory) and result.needs == Needs {}
+pub fn Catalog.new(take inventory: Inventory, needs: Needs = Needs {}) -> Catalog {
+  claim identical(result.inventory.value, inventory) and result.needs == needs
 
-  var stages = stages_among(parts_on_hand(inventory))
+  share = inventory.share(needs.gearboxes)
+  var stages = stages_among(parts_on_hand(share))
   stages.sort_with((a, b) => a.ratio().is_below(b.ratio()))
-  Catalog.filed(Arrangement.bare_motor(Frozen.of(inventory)), stages, Needs {})
+  Catalog.filed(Frozen.of(inventory), Arrangement.bare_motor(Frozen.of(share)), stages, needs)
 }
 
 pub fn Catalog.with_needs(self, needs: Needs) -> Catalog {
-  claim identical(result.bare_motor, @bare_motor) and result.needs == needs
+  claim identical(result.inventory, @inventory) and result.needs == needs
 
-  Catalog.filed(copy @bare_motor, copy @stages, needs)
+  if needs.gearboxes != @needs.gearboxes { return Catalog.new(copy @inventory.value, needs) }
+  Catalog.filed(@inventory, copy @bare_motor, copy @stages, needs)
 }
 
-fn Catalog.filed(take bare_motor: Arrangement, take stages: List<Stage>, needs: Needs) -> Catalog {
+fn Catalog.filed(
+  inventory: Frozen<Inventory>,
+  take bare_motor: Arrangement,
+  take stages: List<Stage>,
+  needs: Needs,
+) -> Catalog {
+  proved require identical(bare_motor.inventory.value, inventory.share(needs.gearboxes))
   proved require has_every_stage(stages, bare_motor.inventory.value)
   proved require bare_motor.stages.is_empty() and is_in_order(stages)
 
-  claim identical(result.bare_motor, bare_motor) and result.needs == needs
+  claim identical(result.inventory, inventory) and result.needs == needs
 
   middles = middle_groups(stages, needs)
   lasts = grouped(last_stages(stages, needs), filing_for(:driver, needs))
-  Catalog { bare_motor, needs, stages, middles, lasts }
+  Catalog { inventory, bare_motor, needs, stages, middles, lasts }
 }
 
 fn parts_on_hand(inventory: Inventory) -> List<Frozen<Part>> {

@@ -1,10 +1,21 @@
 // What the team owns, and the CSV file that it's read from.
 import csv
+import ./needs { GearboxCount }
 import ./parts { Kind, Part, Teeth }
 
 pub data Inventory { counts: Map<Part, Size> }
 
 pub fn Inventory.owned(self, part: Part) -> Size { @counts.get(part) else 0 }
+
+// What each of several gearboxes may use, if they're all alike.
+pub fn Inventory.share(self, gearboxes: GearboxCount) -> Inventory {
+  claim never panics
+  claim every part: Part { result.owned(part) == @owned(part) / gearboxes }
+
+  var counts = Map<Part, Size>()
+  for part, count in @counts { counts[part] = count / gearboxes }
+  Inventory { counts }
+}
 
 pub table Problem  | message: LogLine {
   not_utf8         | "the text isn't UTF-8, so save the file as UTF-8"

@@ -4,6 +4,7 @@ import ./clearance { has_no_tight_part, leave_room }
 import ./parts { Hole, Kind }
 
 pub type StageCount = Int where 1 <= it <= max_stages
+pub type GearboxCount = Int where 1 <= it <= 4
 
 // Each default asks for nothing.
 pub data Needs {
@@ -12,6 +13,9 @@ pub data Needs {
   turns: Direction? = none,
   allows_tight_parts: Bool = true,
   most_stages: StageCount = max_stages,
+  // This limits the parts that each one may use, so it's the Catalog that goes by it, and not
+  // `fits`.
+  gearboxes: GearboxCount = 1,
 }
 
 pub table Need | title: Str {

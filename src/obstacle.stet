@@ -6,22 +6,25 @@ pub type Obstacle =
   // Each of these would let something fit, if it alone were put back to its first choice.
   | needs(List<Need>)
 
-// Says that nothing that could be built from `opened` fits.
-pub spec fn nothing_fits(opened: Arrangement, needs: Needs) -> Bool {
-  every finish: Arrangement { not is_fitting_finish(finish, opened, needs) }
+// Says that nothing that could be built from one gearbox's share of the inventory fits.
+pub spec fn nothing_fits(inventory: Frozen<Inventory>, needs: Needs) -> Bool {
+  share = inventory.share(needs.gearboxes)
+  every way: Arrangement {
+    not (identical(way.inventory.value, share) and fits(way.stages, needs))
+  }
 }
 
 pub spec fn Catalog.is_explained_by(self, obstacle: Obstacle) -> Bool {
   match obstacle {
-    :no_stage => nothing_fits(@bare_motor, Needs {})
-    :needs(named) => not nothing_fits(@bare_motor, Needs {}) and every need: Need {
-      named.has(need) != nothing_fits(@bare_motor, @needs.without(need))
+    :no_stage => nothing_fits(@inventory, Needs {})
+    :needs(named) => not nothing_fits(@inventory, Needs {}) and every need: Need {
+      named.has(need) != nothing_fits(@inventory, @needs.without(need))
     }
   }
 }
 
 pub fn Catalog.obstacle(self, target: Ratio) -> Obstacle {
-  proved require nothing_fits(@bare_motor, @needs)
+  proved require nothing_fits(@inventory, @needs)
 
   claim @is_explained_by(result)
 
@@ -38,7 +41,7 @@ pub fn Catalog.obstacle(self, target: Ratio) -> Obstacle {
 
 // The target only steers the search, which stops at the first row.
 fn Catalog.has_any_fit(self, target: Ratio) -> Bool {
-  claim result != nothing_fits(@bare_motor, @needs)
+  claim result != nothing_fits(@inventory, @needs)
 
   proof every_next_stage_is_listed(self, @bare_motor)
   for stage in @stages {

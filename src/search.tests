@@ -7,8 +7,8 @@ fn teeth_of(way: Arrangement) -> Text {
   way.stages.map(stage => "{stage.driver.teeth}>{stage.driven.teeth}").join(" ")
 }
 
-fn first_stages(lines: [Str], target: Str) -> List<Text> {
-  catalog = Catalog.new(inventory_of(lines))
+fn first_stages(lines: [Str], target: Str, needs: Needs = Needs {}) -> List<Text> {
+  catalog = Catalog.new(inventory_of(lines), needs)
   catalog.ways_to_finish(catalog.bare_motor, ratio.parse(target)).map(way => teeth_of(way))
 }
 
@@ -29,6 +29,12 @@ test "there's nothing to list if no two parts go together" {
   expect empty.ways_to_finish(empty.bare_motor, ratio.parse("60")).is_empty()
   expect first_stages(["gear,12,20DP,hex,1", "gear,60,32DP,hex,1", "gear,60,20DP,hex,0"], "60")
     .is_empty()
+}
+
+test "several gearboxes need enough parts for them all" {
+  (owned, best) = each((2, "10>10"), (3, "10>40"), (5, "10>40"), (6, "10>40 10>40"))
+  large = "gear,40,20DP,hex,{owned}"
+  expect first_stages(["gear,10,20DP,hex,6", large], "16", Needs { gearboxes: 3 })[0] == best
 }
 
 test "the largest parts and the most extreme targets are handled exactly" {
@@ -67,12 +73,19 @@ fn model_fits(pile: [Part], used: [Part], part: Part) -> Bool {
   }
 }
 
-fn model_meets(used: [Part], needs: Needs) -> Bool {
+fn model_has_enough(pile: [Part], used: [Part], gearboxes: Int) -> Bool {
+  used.all(
+    part => gearboxes * used.count(other => other == part) <= pile.count(other => other == part)
+  )
+}
+
+fn model_meets(pile: [Part], used: [Part], needs: Needs) -> Bool {
   gear_pairs = used.count(part => part.tooth_size.kind() is :gear) / 2
   if needs.motor_hole is some(hole) and used[0].hole != hole { return false }
   if needs.output_hole is some(hole) and used[used.size - 1].hole != hole { return false }
   if needs.turns is some(way) and (way is :same) != (gear_pairs % 2 == 0) { return false }
   if used.size > 2 * needs.most_stages { return false }
+  if not model_has_enough(pile, used, needs.gearboxes) { return false }
   needs.allows_tight_parts or tight_parts(arrangement_of(used)).is_empty()
 }
 
@@ -202,10 +215,11 @@ test "the lists agree for every mix of needs, when many finishes are tight" {
 fn check_every_list(pile: [Part], target: Ratio, needs: Needs = Needs {}) {
   catalog = Catalog.new(inventory_with(pile)).with_needs(needs)
   buildable = model_arrangements(pile)
-  fitting = buildable.filter(used => model_meets(used, needs))
+  fitting = buildable.filter(used => model_meets(pile, used, needs))
   check_against_model(catalog, catalog.bare_motor, fitting, target)
   if not fitting.is_empty() { return }
 
-  named = Need.all.filter(need => buildable.any(used => model_meets(used, needs.without(need))))
+  named =
+    Need.all.filter(need => buildable.any(used => model_meets(pile, used, needs.without(need))))
   expect catalog.obstacle(target) == if buildable.is_empty() { :no_stage } else { :needs(named) }
 }

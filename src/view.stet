@@ -67,7 +67,7 @@ fn picker_keys(edit app: App) {
 }
 
 fn title_bar(app: App) {
-  kinds = app.catalog.bare_motor.inventory.counts.count((_, count) => count > 0)
+  kinds = app.catalog.inventory.counts.count((_, count) => count > 0)
   ui.row(gap: 3, padding: (1, 0), () => {
     ui.label("Gearbox From the Bin", style: Style { bold: true })
     if app.picker is some(picker) { ui.label("Target {picker.target}") }
