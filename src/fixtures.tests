@@ -38,16 +38,16 @@ pub fn arrangement_of(used: [Part]) -> Arrangement {
   built
 }
 
-// Has one of each part of a row such as "12→64 20DP, 22→48 #25", and a hole for each shaft.
-pub fn bin_for(row: Str) -> Inventory {
+// Has each part of a row such as "12→64 20DP, 22→48 #25", and a hole for each shaft.
+pub fn bin_for(row: Str, copies: Int = 1) -> Inventory {
   holes = ["a", "b", "c", "d"]
   var file: Text = heading
   for index, stage in row.split(',').list() {
     spaced = stage.replace("→", " ")
     [driver, driven, size] = spaced.words().list() else panic("that isn't a stage's name")
     kind = if size.starts_with("#") { "sprocket" } else { "gear" }
-    file.add("{kind},{driver},{size},{holes[index]},1\n")
-    file.add("{kind},{driven},{size},{holes[index + 1]},1\n")
+    file.add("{kind},{driver},{size},{holes[index]},{copies}\n")
+    file.add("{kind},{driven},{size},{holes[index + 1]},{copies}\n")
   }
 
   inventory.parse(file)
@@ -87,6 +87,17 @@ pub fn example_inventory() -> Inventory {
     "sprocket,48,#25,1/2 hex,1",
     "sprocket,12,#35,1/2 hex,1",
     "sprocket,42,#35,1 1/8 round,1",
+  ])
+}
+
+// There are enough of these for four of any gearbox.
+pub fn plentiful_inventory() -> Inventory {
+  inventory_of([
+    "gear,12,20DP,8 mm keyed,24",
+    "gear,12,20DP,1/2 hex,24",
+    "gear,60,20DP,1/2 hex,24",
+    "sprocket,16,#25,1/2 hex,24",
+    "sprocket,48,#25,1/2 hex,24",
   ])
 }
 

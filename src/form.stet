@@ -38,6 +38,7 @@ pub fn Form.choices(self) -> List<Needs> {
     :turns => [Needs { ..@draft, turns: :same }, Needs { ..@draft, turns: :opposite }]
     :tight_parts => [Needs { ..@draft, allows_tight_parts: false }]
     :most_stages => [Needs { ..@draft, most_stages: 2 }, Needs { ..@draft, most_stages: 1 }]
+    :gearboxes => [2, 3, 4].map(count => Needs { ..@draft, gearboxes: count })
   }
 
   [@draft.without(@selected)] + others

@@ -24,6 +24,7 @@ pub table Need | title: Str {
   turns        | "Turns"
   tight_parts  | "Tight parts"
   most_stages  | "Most stages"
+  gearboxes    | "Gearboxes"
 }
 
 // Puts one need back to its first choice.
@@ -34,6 +35,7 @@ pub fn Needs.without(self, need: Need) -> Needs {
     :turns => Needs { ..self, turns: none }
     :tight_parts => Needs { ..self, allows_tight_parts: true }
     :most_stages => Needs { ..self, most_stages: max_stages }
+    :gearboxes => Needs { ..self, gearboxes: 1 }
   }
 }
 

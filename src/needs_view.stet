@@ -9,11 +9,14 @@ import ./sheet
 
 const gap = "   "
 
-// The needs that are set, on at most two lines. Only those that make every sheet shorter ever go on
-// a second line, since a small screen has no room for it otherwise.
+// The needs that are set, on at most two lines, since a small screen has no room for more.
 pub fn summary(needs: Needs, columns: Int) -> List<Text> {
   first = holes_and_turns(needs, columns)
-  second = entries(needs, [chosen(needs, :tight_parts), chosen(needs, :most_stages)])
+  second = entries(needs, [
+    chosen(needs, :tight_parts),
+    chosen(needs, :most_stages),
+    chosen(needs, :gearboxes),
+  ])
   lines = [first, second].filter(line => not line.is_empty())
   joined = lines.join(gap)
   if lines.size == 2 and tui.display_width(joined) <= columns { [joined] } else { lines }
@@ -77,6 +80,7 @@ fn choice_text(needs: Needs, need: Need) -> Text {
     :turns => needs.turns?.name else "either"
     :tight_parts => if needs.allows_tight_parts { "allowed" } else { "none" }
     :most_stages => "{needs.most_stages}"
+    :gearboxes => "{needs.gearboxes}"
   }
 }
 

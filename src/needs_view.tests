@@ -1,6 +1,6 @@
 import random
 import extra/tui { Frame }
-import ./fixtures { bin_for, example_inventory, inventory_of }
+import ./fixtures { bin_for, example_inventory, inventory_of, plentiful_inventory }
 import ./inventory
 import ./screens { Screen, down, escape, left, right, selected_row, sheet_on, up }
 
@@ -63,9 +63,15 @@ test "f opens the form once there's a target, with its keys and each need's firs
     "Turns either 1 of 3",
     "Tight parts allowed 1 of 2",
     "Most stages 3 1 of 3",
+    "Gearboxes 1 1 of 4",
     "Motor hole any 1 of 6",
   ] {
     expect selected_row(screen.press(down)) == row
+  }
+
+  expect selected_row(screen.press(up + left)) == "Gearboxes 4 4 of 4"
+  for count in 1..=4 {
+    expect selected_row(screen.press(right)) == "Gearboxes {count} {count} of 4"
   }
 
   expect selected_row(screen.press(up + left)) == "Most stages 1 3 of 3"
@@ -236,7 +242,7 @@ test "with needs set on a shorter screen, a sheet that's cut off ends in an elli
 
 test "the form and the needs can be drawn on a screen of any size" (columns: u8, rows: u8) {
   var screen = Screen.new(example_inventory(), (Int(columns), Int(rows)))
-  for keys in ["60\rf", "{left}\r", "f" + "{down}{right}".repeat(4), "\r"] {
+  for keys in ["60\rf", "{left}\r", "f" + "{down}{right}".repeat(5), "\r"] {
     _ = screen.press(keys)
   }
 }
@@ -284,9 +290,84 @@ test "it says so if more than one need has to go" {
 test "the needs aren't blamed if the inventory can't make a stage" {
   var screen = Screen.new(inventory_of(["gear,12,20DP,hex,{each(0, 1)}"]))
   before = message_on(screen.press("60\r"))
-  after = screen.press("f{right}{up}{right}\r")
-  expect after.text().contains("Most stages: 2")
+  after = screen.press("f{right}{up}{right}{up}{right}\r")
+  expect after.text().contains("Most stages: 2   Gearboxes: 2")
   expect message_on(after) == before and before.starts_with("A stage needs two parts")
+}
+
+fn drivetrain_screen(target: Str, more: [Str]) -> Screen {
+  var screen = Screen.new(plentiful_inventory())
+  _ = screen.press("{target}\r")
+  _ = screen.ask_for(["Motor hole 8 mm keyed"] + more)
+  screen
+}
+
+test "Gearboxes stays when the target changes, and shows at every level" {
+  var screen = drivetrain_screen("15", ["Gearboxes 4"])
+  for keys in ["t45\r", "\r", "\r"] {
+    expect screen.press(keys).text().lines()[1].trim() == "Motor hole: 8 mm keyed   Gearboxes: 4"
+  }
+}
+
+test "nothing is said of Gearboxes once it's discarded, or put back to 1" {
+  var screen = drivetrain_screen("15", [])
+  before = screen.press("").text()
+  if each(true, false) {
+    expect selected_row(screen.press("f{up}{right}{right}")) == "Gearboxes 3 3 of 4"
+    _ = screen.press(escape)
+  } else {
+    _ = screen.ask_for(["Gearboxes 2"])
+    _ = screen.ask_for(["Gearboxes 1"])
+  }
+
+  expect screen.press("").text() == before and not before.contains("Gearboxes")
+}
+
+const other_needs: [Str] = [
+  "Output hole 1/2 hex",
+  "Turns opposite",
+  "Tight parts none",
+  "Most stages 2",
+]
+
+test "on 80 by 24, Gearboxes shows after all five needs, with five rows and the whole sheet" {
+  var screen = drivetrain_screen("15", other_needs + ["Gearboxes 2"])
+  expect screen.press("").text().lines()[1..3].map(line => Text(line.trim())) == [
+    "Motor hole: 8 mm keyed   Output hole: 1/2 hex   Turns: opposite",
+    "Tight parts: none   Most stages: 2   Gearboxes: 2",
+  ]
+
+  // This hole has more than five first stages.
+  frame = screen.ask_for(["Motor hole 1/2 hex"])
+  expect shown_row_count(frame) == 5 and sheet_on(frame).size == 6
+}
+
+test "if Gearboxes takes a second row, four warnings still show, along with five rows" {
+  hole = "1/2 thunderhex"
+  gears = [10, 11, 13].map(teeth => "gear,{teeth},48DP,{hole},6\n")
+  var screen = Screen.new(inventory.parse(fixtures.heading + gears.join("")))
+  _ = screen.press("2.197\r")
+  frame = screen.ask_for(["Motor hole 1/2", "Output hole 1/2", "Turns opposite", "Gearboxes 2"])
+  expect frame.text().lines()[1..3].map(line => Text(line.trim()))
+    == ["Motor hole: {hole}   Output hole: {hole}   Turns: opposite", "Gearboxes: 2"]
+  expect shown_row_count(frame) == 5 and frame.text().count("Tight  ") == 4
+
+  _ = screen.press("p")
+  expect screen.app.chosen_sheet[..12].all(line => frame.text().contains(line.cut('(').0))
+}
+
+test "it names Gearboxes if there are only parts enough for fewer" {
+  var screen = Screen.new(bin_for("12→60 20DP", copies: 3))
+  _ = screen.press("5\r")
+  frame = screen.ask_for(["Motor hole a", "Gearboxes 4"])
+  expect message_on(frame)
+    == "Nothing fits. Something would without this need:"
+      + " - Gearboxes (there aren't enough parts for that many)"
+
+  // The parts are still on hand, and their holes are still offered.
+  expect frame.text().contains("2 kinds of part on hand")
+  expect selected_row(screen.press("f")) == "Motor hole a 2 of 3"
+  expect selected_row(screen.press("{up}{left}\r")) == "5:1 exact opposite 12→60 20DP a"
 }
 
 test "whatever is pressed or clicked, the sheet fits the needs on the screen" (seed: u64) {

@@ -188,6 +188,15 @@ test "the lists agree whatever the needs are" (seed: u64) {
   check_every_list(workshop.pile, workshop.target, workshop.drawn_needs(edit rng))
 }
 
+test "the lists agree for several gearboxes" (seed: u64) {
+  workshop = Workshop.drawn(seed)
+  var rng = random.new(~seed), pile = List<Part>()
+  for part in workshop.pile { pile.grow_by(1 + rng.below(3), part) }
+
+  others = each(Needs {}, workshop.drawn_needs(edit rng))
+  check_every_list(pile, workshop.target, Needs { ..others, gearboxes: 2 + rng.below(3) })
+}
+
 test "the lists agree for every mix of needs, when many finishes are tight" {
   pile = [
     gear(10, "keyed"),

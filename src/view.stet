@@ -4,7 +4,7 @@ import extra/tui { Style }
 import ./app { App, Prompt }
 import ./arrangement { Arrangement, Stage }
 import ./clearance { is_tight, tight_parts }
-import ./needs { Needs }
+import ./needs { Need, Needs }
 import ./needs_view
 import ./picker { Picker }
 import ./ratio { Ratio }
@@ -105,7 +105,7 @@ fn picker_panels(edit picker: Picker) {
 
     // The height doesn't depend on the selection, so that the list doesn't jump.
     sheet_rows = min(rows - min_list_rows, max_sheet_rows) - summary.size
-    if sheet_rows >= min_sheet_rows { sheet_panel(picker, columns, sheet_rows) }
+    if sheet_rows >= min_sheet_rows { sheet_panel(picker, columns, sheet_rows, summary.size) }
   })
 }
 
@@ -115,19 +115,31 @@ fn obstacle_text(obstacle: Obstacle) -> Text {
 
   if named.is_empty() { return "Nothing fits, and more than one need has to go." }
   which = if named.size == 1 { "this need" } else { "any one of these needs" }
-  titles = named.map(need => "\n- {need.title}").join("")
+  titles = named.map(need => "\n- {obstacle_title(need)}").join("")
   "Nothing fits. Something would without {which}:{titles}"
 }
 
-fn sheet_panel(picker: Picker, columns: Size, rows: Size) {
+fn obstacle_title(need: Need) -> Text {
+  if need is :gearboxes {
+    "{need.title} (there aren't enough parts for that many)"
+  } else {
+    need.title
+  }
+}
+
+fn sheet_panel(picker: Picker, columns: Size, rows: Size, needs_rows: Size) {
   selection = picker.selection() else return
   width = columns - 4  // Each side has a border and a margin.
   lines = sheet.lines_within(selection, picker.target, width)
 
-  // The needs take their rows from the sheet, so its border goes before any of its lines do.
+  // The needs take their rows from the sheet, so its border goes before any of its lines do. For
+  // their second row, so does its title.
   if picker.needs() != Needs {} and lines.size + 2 > rows {
     return ui.column(height: :fixed(rows), padding: (1, 0), () => {
-      ui.label("Build sheet", style: Style { bold: true })
+      if needs_rows < 2 or lines.size < rows {
+        ui.label("Build sheet", style: Style { bold: true })
+      }
+
       for line in lines { ui.label(line) }
     })
   }
