@@ -2,6 +2,7 @@
 import ./form { Form }
 import ./inventory { Inventory }
 import ./needs { fits }
+import ./parts_list
 import ./picker { Picker }
 import ./ratio
 import ./search { Catalog }
@@ -16,7 +17,7 @@ pub type App {
   pub form: Form? = none,
   // There's none until the first target is entered.
   pub picker: Picker? = none,
-  // This is printed once the screen has closed.
+  // This is printed once the screen has closed. It ends with the parts list, if there is one.
   pub readonly chosen_sheet: List<Text> = [],
 }
   claim every method except [choose] { @chosen_sheet == old @chosen_sheet }
@@ -74,13 +75,14 @@ pub fn App.apply_needs(edit self) {
   @picker = Picker.new(@catalog, target)
 }
 
-// Says that the chosen sheet is the one for the selected row and the list's target, and that the
-// row fits the needs.
+// Says that the chosen sheet is the one for the selected row, the list's target and its number of
+// gearboxes, and that the row fits the needs.
 pub spec fn App.has_chosen_selection(self) -> Bool {
   @picker is some(picker)
     and picker.level.ways.value.get(picker.level.selected) is some(way)
     and fits(way.stages, picker.needs())
-    and @chosen_sheet == sheet.lines(way, picker.target)
+    and @chosen_sheet
+      == sheet.lines(way, picker.target) + parts_list.lines(way, picker.needs().gearboxes)
 }
 
 pub fn App.choose(edit self) {
@@ -91,5 +93,6 @@ pub fn App.choose(edit self) {
 
   picker = @picker else return
   selection = picker.selection() else return
-  @chosen_sheet = sheet.lines(selection, picker.target)
+  @chosen_sheet =
+    sheet.lines(selection, picker.target) + parts_list.lines(selection, picker.needs().gearboxes)
 }

@@ -41,7 +41,7 @@ spec fn is_buildable(stages: [Stage], inventory: Inventory) -> Bool {
     }
 }
 
-spec fn times_used(stages: [Stage], part: Part) -> Int {
+pub spec fn times_used(stages: [Stage], part: Part) -> Int {
   stages.count(stage => stage.driver.value == part)
     + stages.count(stage => stage.driven.value == part)
 }
@@ -80,7 +80,7 @@ pub fn Arrangement.has_spare(self, part: Part) -> Bool {
   count_uses(@stages, part) < @inventory.owned(part)
 }
 
-fn count_uses(stages: [Stage], part: Part) -> Int {
+pub fn count_uses(stages: [Stage], part: Part) -> Int {
   claim result == times_used(stages, part)
 
   var uses_so_far = 0

@@ -1,6 +1,8 @@
 import random
 import extra/tui { Frame }
-import ./fixtures { bin_for, example_inventory, inventory_of, plentiful_inventory }
+import ./fixtures {
+  Workshop, bin_for, example_inventory, inventory_of, inventory_with, plentiful_inventory,
+}
 import ./inventory
 import ./screens { Screen, down, escape, left, right, selected_row, sheet_on, up }
 
@@ -302,11 +304,81 @@ fn drivetrain_screen(target: Str, more: [Str]) -> Screen {
   screen
 }
 
+fn Screen.print(edit self) -> Text {
+  _ = @press("p")
+  @app.chosen_sheet.join("\n")
+}
+
+const sheet_for_15 = """
+  Ratio      15:1, exactly the target
+  Direction  the output turns the opposite way to the motor
+  Stage 1    20DP gears: 12T (8 mm keyed) drives 60T (1/2 hex), 5:1
+             shafts 1.800 in (45.72 mm) apart
+  Stage 2    #25 chain: 16T (1/2 hex) drives 48T (1/2 hex), 3:1
+             shafts 2.973 in (75.51 mm) apart, with a loop of 58 links
+  """
+
+const parts_for_15 = """
+  Parts for 2 gearboxes
+  2 x 12T 20DP gear (8 mm keyed)
+  2 x 60T 20DP gear (1/2 hex)
+  2 x 16T #25 sprocket (1/2 hex)
+  2 x 48T #25 sprocket (1/2 hex)
+  """
+
+test "a parts list is printed below the sheet, and isn't on the screen" {
+  var screen = drivetrain_screen("15", ["Gearboxes 2"])
+  expect sheet_on(screen.press("")) == sheet_for_15.lines().map(line => Text(line.trim()))
+  expect screen.print() == "{sheet_for_15}\n\n{parts_for_15}"
+}
+
+test "the parts list follows the warnings, with each kind where it first appears" {
+  var screen = drivetrain_screen("25", ["Gearboxes 3"])
+  expect screen.rows()[0].contains("12→60 20DP 12→60 20DP")
+
+  ending = """
+    Tight      stage 1's 60T is 0.250 in from the center of stage 2's far shaft
+
+    Parts for 3 gearboxes
+    3 x 12T 20DP gear (8 mm keyed)
+    6 x 60T 20DP gear (1/2 hex)
+    3 x 12T 20DP gear (1/2 hex)
+    """
+  expect screen.print().ends_with(ending)
+}
+
+test "a stage of two parts that are alike has one line in the parts list" {
+  var screen = drivetrain_screen("1", ["Output hole 8 mm keyed", "Gearboxes 2"])
+  expect screen.print().ends_with("\n\nParts for 2 gearboxes\n4 x 12T 20DP gear (8 mm keyed)")
+}
+
+test "nothing is listed or printed that we only have the parts to build once" {
+  var screen = example_screen()
+  _ = screen.ask_for(["Gearboxes 2"])
+  expect not screen.rows().any(row => row.contains("→60"))
+
+  ending = """
+    Parts for 2 gearboxes
+    2 x 12T 20DP gear (8 mm keyed)
+    2 x 36T 20DP gear (1/2 hex)
+    """
+  expect screen.print().ends_with(ending)
+}
+
 test "Gearboxes stays when the target changes, and shows at every level" {
   var screen = drivetrain_screen("15", ["Gearboxes 4"])
   for keys in ["t45\r", "\r", "\r"] {
     expect screen.press(keys).text().lines()[1].trim() == "Motor hole: 8 mm keyed   Gearboxes: 4"
   }
+
+  ending = """
+    Parts for 4 gearboxes
+    4 x 12T 20DP gear (8 mm keyed)
+    4 x 60T 20DP gear (1/2 hex)
+    8 x 16T #25 sprocket (1/2 hex)
+    8 x 48T #25 sprocket (1/2 hex)
+    """
+  expect screen.print().ends_with(ending)
 }
 
 test "nothing is said of Gearboxes once it's discarded, or put back to 1" {
@@ -321,6 +393,7 @@ test "nothing is said of Gearboxes once it's discarded, or put back to 1" {
   }
 
   expect screen.press("").text() == before and not before.contains("Gearboxes")
+  expect screen.print() == sheet_for_15
 }
 
 const other_needs: [Str] = [
@@ -340,6 +413,9 @@ test "on 80 by 24, Gearboxes shows after all five needs, with five rows and the 
   // This hole has more than five first stages.
   frame = screen.ask_for(["Motor hole 1/2 hex"])
   expect shown_row_count(frame) == 5 and sheet_on(frame).size == 6
+
+  expect sheet_on(screen.ask_for(["Motor hole 8 mm keyed"])).size == 6
+  expect screen.print() == "{sheet_for_15}\n\n{parts_for_15}"
 }
 
 test "if Gearboxes takes a second row, four warnings still show, along with five rows" {
@@ -399,4 +475,54 @@ fn check_sheet_fits(take app: App, frame: Frame) {
   expect not shown.contains("Turns:") or shown.contains("Turns: {printed[1].words().list()[5]}")
   expect not (shown.contains("Tight parts:") and printed.any(line => line.starts_with("Tight")))
   for fewer in 1..stages.size { expect not shown.contains("Most stages: {fewer}") }
+  check_parts_list(app, shown)
+}
+
+// A slow model, which works the parts list out from the words on the screen and the sheet.
+fn check_parts_list(app: App, shown: Str) {
+  printed = app.chosen_sheet
+  below = printed[(printed.find("") else printed.size)..]
+  after_title = shown.cut_text("Gearboxes: ").1 else {
+    expect below.is_empty()
+    return
+  }
+
+  gearboxes = after_title[..1].to_int() else panic("that isn't a number")
+  var wanted = Map<(Text, Text, Text, Text), Int>()
+  for line in printed.filter(line => line.starts_with("Stage")) {
+    words = line.words().list()
+    kind = if words[3] == "gears:" { "gear" } else { "sprocket" }
+    pieces = line.split_in(ascii_set("()")).list()
+    for at, teeth in words.filter_map(word => word.strip_suffix("T")) {
+      wanted.get_or_insert((kind, teeth, words[2], pieces[2 * at + 1]), 0) += gearboxes
+    }
+  }
+
+  var expected: List<Text> = ["", "Parts for {gearboxes} gearboxes"]
+  for (kind, teeth, size, hole), count in wanted {
+    expected.push("{count} x {teeth}T {size} {kind} ({hole})")
+    part = inventory_of(["{kind},{teeth},{size},{hole},1"]).counts.keys()[0]
+    expect count <= app.catalog.inventory.owned(part)
+  }
+
+  expect below == expected
+}
+
+test "after any moves, the parts list is for the gearboxes shown, and we own it all" (seed: u64) {
+  workshop = Workshop.drawn(seed)
+  var rng = random.new(~seed), screen = Screen.new(inventory_with(workshop.pile + workshop.pile))
+  moves: List<Text> = [
+    down,
+    "\r",
+    left,
+    "t7\r",
+    "f{up}{left}\r",
+    "f{up}{right}\r",
+    "f{up}{right}{escape}",
+  ]
+  _ = screen.press("{workshop.target}\r")
+  for _ in 0..8 {
+    frame = screen.press(moves[rng.below(moves.size)])
+    check_sheet_fits(screen.app, frame)
+  }
 }

@@ -60,7 +60,7 @@ teeth = teeth_on(sheet)
 assert sorted(teeth[0::2]) == [19, 29, 31] and sorted(teeth[1::2]) == [97, 101, 103], sheet
 
 # Turns same, and Tight parts none.
-down, right, left = "\x1b[B", "\x1b[C", "\x1b[D"
+up, down, right, left = "\x1b[A", "\x1b[B", "\x1b[C", "\x1b[D"
 sheet = pick(2, [("slower", f"60\rf{down}{down}{right}{down}{right}\r"), ("9,990 first", "p")])
 assert sheet.startswith("Ratio      60:1, exactly the target\n"), sheet
 assert teeth_on(sheet) == [10, 75, 10, 80] and "Tight" not in sheet, sheet
@@ -69,3 +69,10 @@ assert teeth_on(sheet) == [10, 75, 10, 80] and "Tight" not in sheet, sheet
 sheet = pick(2, [("slower", f"60\rf{right}{down}{right}{down}{left}{down}{right}\rp")])
 assert sheet.startswith("Ratio      60:1, exactly the target\n"), sheet
 assert len(teeth_on(sheet)) == 6 and "Tight" not in sheet, sheet
+
+# Seven of each gear leave one for each of four gearboxes.
+sheet = pick(7, [("slower", f"1000\rf{up}{left}\rp")])
+built, fetched = sheet.split("\n\nParts for 4 gearboxes\n")
+teeth = teeth_on(built.partition("Tight")[0])
+assert len(set(teeth)) == 6, sheet
+assert fetched == "".join(f"4 x {count}T 20DP gear (1/2 hex)\n" for count in teeth), sheet

@@ -1,0 +1,58 @@
+// What to fetch from the bin for several gearboxes that are all alike.
+import ./arrangement { Arrangement, count_uses, times_used }
+import ./needs { GearboxCount }
+import ./parts { Part }
+
+// What's printed below the sheet.
+pub fn lines(way: Arrangement, gearboxes: GearboxCount) -> List<Text> {
+  spec kinds = kinds_in(way)
+  claim if gearboxes == 1 {
+    result.is_empty()
+  } else {
+    result.size == 2 + kinds.size
+      and result[0] == ""
+      and result[1] == "Parts for {gearboxes} gearboxes"
+  }
+
+  claim gearboxes == 1 or every at, part in kinds {
+    result[2 + at] == line(part, gearboxes * times_used(way.stages, part))
+  }
+
+  if gearboxes == 1 { return [] }
+  var list: List<Text> = ["", "Parts for {gearboxes} gearboxes"]
+  for part in kinds_in(way) {
+    list.push(line(part, gearboxes * count_uses(way.stages, part)))
+  }
+
+  list
+}
+
+fn kinds_in(way: Arrangement) -> List<Part> {
+  claim every part: Part { result.has(part) == (times_used(way.stages, part) > 0) }
+
+  // Each is there once, in the order that it first appears.
+  claim every later in 0..result.size {
+    every earlier in 0..later {
+      first_place(way, result[earlier]) < first_place(way, result[later])
+    }
+  }
+
+  var kinds = List<Part>()
+  for stage in way.stages {
+    kinds.push_unique(stage.driver.value)
+    kinds.push_unique(stage.driven.value)
+  }
+
+  kinds
+}
+
+// How many parts come before the first of this kind, from the motor on.
+spec fn first_place(way: Arrangement, part: Part) -> Int {
+  at = way.stages.find_where(stage => stage.driver.value == part or stage.driven.value == part)
+    else return 2 * way.stages.size
+  if way.stages[at].driver.value == part { 2 * at } else { 2 * at + 1 }
+}
+
+fn line(part: Part, count: Int) -> Text {
+  "{count} x {part.teeth}T {part.tooth_size} {part.tooth_size.kind().name} ({part.hole})"
+}
