@@ -1,4 +1,5 @@
 // The program's state, and what the user can do to it. It knows nothing about the screen.
+import ./arrangement { has_enough }
 import ./form { Form }
 import ./inventory { Inventory }
 import ./needs { fits }
@@ -37,6 +38,7 @@ pub fn App.enter_target(edit self) {
     @picker is some(picker)
       and picker.target == wanted
       and picker.needs() == @catalog.needs
+      and identical(picker.inventory(), @catalog.inventory)
       and identical(picker.level.opened, (old self).catalog.bare_motor)
   } else {
     identical(@picker, old @picker)
@@ -65,6 +67,7 @@ pub fn App.apply_needs(edit self) {
       and picker.needs() == form.draft
       and @catalog.needs == form.draft
       and picker.target == earlier.target
+      and identical(picker.inventory(), @catalog.inventory)
       and identical(picker.level.opened, @catalog.bare_motor)
       and picker.level.selected == 0
   }
@@ -76,11 +79,12 @@ pub fn App.apply_needs(edit self) {
 }
 
 // Says that the chosen sheet is the one for the selected row, the list's target and its number of
-// gearboxes, and that the row fits the needs.
+// gearboxes, that the row fits the needs, and that we own the parts for them all.
 pub spec fn App.has_chosen_selection(self) -> Bool {
   @picker is some(picker)
     and picker.level.ways.value.get(picker.level.selected) is some(way)
     and fits(way.stages, picker.needs())
+    and has_enough(picker.inventory().value, way.stages, picker.needs().gearboxes)
     and @chosen_sheet
       == sheet.lines(way, picker.target) + parts_list.lines(way, picker.needs().gearboxes)
 }

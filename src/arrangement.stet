@@ -33,7 +33,7 @@ pub fn Stage.ratio(self) -> Ratio { Ratio { motor: @driven.teeth, output: @drive
 pub type Arrangement { pub readonly inventory: Frozen<Inventory>, pub readonly stages: List<Stage> }
   claim is_buildable(@stages, @inventory.value)
 
-spec fn is_buildable(stages: [Stage], inventory: Inventory) -> Bool {
+pub spec fn is_buildable(stages: [Stage], inventory: Inventory) -> Bool {
   stages.size <= 3
     and (every i in 1..stages.size { stages[i - 1].driven.hole == stages[i].driver.hole })
     and every part: Part {
@@ -44,6 +44,13 @@ spec fn is_buildable(stages: [Stage], inventory: Inventory) -> Bool {
 pub spec fn times_used(stages: [Stage], part: Part) -> Int {
   stages.count(stage => stage.driver.value == part)
     + stages.count(stage => stage.driven.value == part)
+}
+
+// Says that nobody who builds this many would find the bin short of a part.
+pub spec fn has_enough(inventory: Inventory, stages: [Stage], gearboxes: Int) -> Bool {
+  every part: Part {
+    gearboxes * times_used(stages, part) <= (inventory.counts.get(part) else 0)
+  }
 }
 
 // The motor by itself, which every arrangement starts from.

@@ -2,10 +2,11 @@
 // the needs.
 part of search
 
-// Every pair of parts in one gearbox's share that makes a stage. Each list is in order of ratio.
+// Every pair of the inventory's parts that makes a stage. Each list is in order of ratio.
 pub type Catalog {
-  // All that the team owns. Arrangements draw on one gearbox's share of it.
   pub readonly inventory: Frozen<Inventory>,
+  all_stages: Frozen<List<Stage>>,
+  // This and the lists below draw only on one gearbox's share of the inventory.
   pub readonly bare_motor: Arrangement,
   pub readonly needs: Needs,
   stages: List<Stage>,
@@ -14,7 +15,9 @@ pub type Catalog {
   // Those that have the right output hole, by the driver's hole.
   lasts: Groups,
 }
+  claim has_every_stage(@all_stages.value, @inventory.value) and is_in_order(@all_stages.value)
   claim identical(@bare_motor.inventory.value, @inventory.share(@needs.gearboxes))
+  claim @bare_motor.inventory.is_share_of(@inventory.value, @needs.gearboxes)
   claim has_every_stage(@stages, @bare_motor.inventory.value)
   claim @bare_motor.stages.is_empty() and is_in_order(@stages)
   claim has_every_middle(@middles, @stages, @needs)
@@ -77,37 +80,49 @@ spec fn has_every_middle(middles: Map<Label, Groups>, stages: [Stage], needs: Ne
   }
 }
 
-pub fn Catalog.new(take inventory: Inventory, needs: Needs = Needs {}) -> Catalog {
-  claim identical(result.inventory.value, inventory) and result.needs == needs
+pub fn Catalog.new(take inventory: Inventory) -> Catalog {
+  claim identical(result.inventory.value, inventory) and result.needs == Needs {}
 
-  share = inventory.share(needs.gearboxes)
-  var stages = stages_among(parts_on_hand(share))
+  var stages = stages_among(parts_on_hand(inventory))
   stages.sort_with((a, b) => a.ratio().is_below(b.ratio()))
-  Catalog.filed(Frozen.of(inventory), Arrangement.bare_motor(Frozen.of(share)), stages, needs)
+  Catalog.filed(Frozen.of(inventory), Frozen.of(stages), Needs {})
 }
 
 pub fn Catalog.with_needs(self, needs: Needs) -> Catalog {
   claim identical(result.inventory, @inventory) and result.needs == needs
 
-  if needs.gearboxes != @needs.gearboxes { return Catalog.new(copy @inventory.value, needs) }
-  Catalog.filed(@inventory, copy @bare_motor, copy @stages, needs)
+  Catalog.filed(@inventory, @all_stages, needs)
 }
 
 fn Catalog.filed(
   inventory: Frozen<Inventory>,
-  take bare_motor: Arrangement,
-  take stages: List<Stage>,
+  all_stages: Frozen<List<Stage>>,
   needs: Needs,
 ) -> Catalog {
-  proved require identical(bare_motor.inventory.value, inventory.share(needs.gearboxes))
-  proved require has_every_stage(stages, bare_motor.inventory.value)
-  proved require bare_motor.stages.is_empty() and is_in_order(stages)
+  proved require has_every_stage(all_stages.value, inventory.value)
+    and is_in_order(all_stages.value)
 
   claim identical(result.inventory, inventory) and result.needs == needs
 
+  share = Frozen.of(inventory.share(needs.gearboxes))
+  stages = stages_within(all_stages.value, share.value)
   middles = middle_groups(stages, needs)
   lasts = grouped(last_stages(stages, needs), filing_for(:driver, needs))
-  Catalog { inventory, bare_motor, needs, stages, middles, lasts }
+  bare_motor = Arrangement.bare_motor(share)
+  Catalog { inventory, all_stages, bare_motor, needs, stages, middles, lasts }
+}
+
+fn stages_within(stages: [Stage], share: Inventory) -> List<Stage> {
+  proved require is_in_order(stages)
+
+  claim is_in_order(result)
+  claim every stage: Stage {
+    result.has(stage) == (stages.has(stage) and is_on_hand(stage, share))
+  }
+
+  stages.filter(
+    stage => share.owned(stage.driver.value) > 0 and share.owned(stage.driven.value) > 0
+  )
 }
 
 fn parts_on_hand(inventory: Inventory) -> List<Frozen<Part>> {

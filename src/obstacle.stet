@@ -8,6 +8,7 @@ pub type Obstacle =
 
 // Says that nothing that could be built from one gearbox's share of the inventory fits.
 pub spec fn nothing_fits(inventory: Frozen<Inventory>, needs: Needs) -> Bool {
+  opaque
   share = inventory.share(needs.gearboxes)
   every way: Arrangement {
     not (identical(way.inventory.value, share) and fits(way.stages, needs))

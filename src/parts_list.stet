@@ -29,21 +29,27 @@ pub fn lines(way: Arrangement, gearboxes: GearboxCount) -> List<Text> {
 
 fn kinds_in(way: Arrangement) -> List<Part> {
   claim every part: Part { result.has(part) == (times_used(way.stages, part) > 0) }
-
-  // Each is there once, in the order that it first appears.
-  claim every later in 0..result.size {
-    every earlier in 0..later {
-      first_place(way, result[earlier]) < first_place(way, result[later])
-    }
-  }
+  claim is_in_order(result, way)
 
   var kinds = List<Part>()
-  for stage in way.stages {
+  for at, stage in way.stages {
+    invariant every part: Part { kinds.has(part) == (first_place(way, part) < 2 * at) }
+    invariant is_in_order(kinds, way)
+
     kinds.push_unique(stage.driver.value)
     kinds.push_unique(stage.driven.value)
   }
 
   kinds
+}
+
+// Says that no kind is there twice, and that they're in the order that they first appear.
+spec fn is_in_order(kinds: [Part], way: Arrangement) -> Bool {
+  every later in 0..kinds.size {
+    every earlier in 0..later {
+      first_place(way, kinds[earlier]) < first_place(way, kinds[later])
+    }
+  }
 }
 
 // How many parts come before the first of this kind, from the motor on.

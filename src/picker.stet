@@ -1,7 +1,8 @@
 // Narrowing stage by stage: which stages are open, and which arrangement is selected.
 part proofs/picker
 
-import ./arrangement { Arrangement, Stage, max_stages }
+import ./arrangement { Arrangement, Stage, has_enough, max_stages }
+import ./inventory { Inventory }
 import ./needs { Needs, fits }
 import ./ratio { Ratio }
 import ./search {
@@ -23,7 +24,7 @@ pub type Picker {
   claim is_sound(@level, @catalog.value, @target)
   claim every level in @earlier_levels { is_sound(level, @catalog.value, @target) }
   claim every method {
-    @catalog.needs == old @catalog.needs and @obstacle == old @obstacle
+    identical(@catalog, old @catalog) and @obstacle == old @obstacle
   }
 
 // Says that the list is the right one for this inventory, these needs, this target and the open
@@ -44,6 +45,7 @@ spec fn is_sound(level: Level, catalog: Catalog, target: Ratio) -> Bool {
 pub fn Picker.new(catalog: Frozen<Catalog>, target: Ratio) -> Picker {
   claim identical(result.level.opened, catalog.bare_motor) and result.target == target
   claim result.level.selected == 0 and result.needs() == catalog.needs
+  claim identical(result.inventory(), catalog.inventory)
   claim (result.obstacle is not none) == result.level.ways.value.is_empty()
   claim if result.obstacle is some(reason) { catalog.is_explained_by(reason) }
 
@@ -56,13 +58,20 @@ pub fn Picker.new(catalog: Frozen<Catalog>, target: Ratio) -> Picker {
 
 pub fn Picker.needs(self) -> Needs { @catalog.needs }
 
+pub spec fn Picker.inventory(self) -> Frozen<Inventory> { @catalog.inventory }
+
 // This is none if nothing that can be built fits.
 pub fn Picker.selection(self) -> Arrangement? {
   claim (result is none) == @level.ways.value.is_empty()
   claim if result is some(way) { identical(way, @level.ways.value[@level.selected]) }
   claim if result is some(way) { fits(way.stages, @needs()) }
+  claim if result is some(way) {
+    has_enough(@inventory().value, way.stages, @needs().gearboxes)
+  }
 
-  @level.ways.value.get(@level.selected)
+  selection = try @level.ways.value.get(@level.selected)
+  proof search.share_is_exact(@catalog.value, selection.stages)
+  selection
 }
 
 pub fn Picker.select(edit self, row: Size) {

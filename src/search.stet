@@ -4,7 +4,10 @@
 // each stage that could come next: the best that goes through that stage and fits the needs.
 part best_finish, catalog, obstacle, proofs/search
 
-import ./arrangement { Arrangement, Direction, Stage, fits_stages, max_stages, turns_with_motor }
+import ./arrangement {
+  Arrangement, Direction, Stage, fits_stages, has_enough, is_buildable, max_stages, times_used,
+  turns_with_motor,
+}
 import ./inventory { Inventory }
 import ./needs { Need, Needs, fits }
 import ./parts { Hole, Kind, Part }

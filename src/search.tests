@@ -8,7 +8,7 @@ fn teeth_of(way: Arrangement) -> Text {
 }
 
 fn first_stages(lines: [Str], target: Str, needs: Needs = Needs {}) -> List<Text> {
-  catalog = Catalog.new(inventory_of(lines), needs)
+  catalog = Catalog.new(inventory_of(lines)).with_needs(needs)
   catalog.ways_to_finish(catalog.bare_motor, ratio.parse(target)).map(way => teeth_of(way))
 }
 

@@ -294,3 +294,19 @@ proof fn no_finish_is_better(catalog: Catalog, best: Best, start: Arrangement, g
     }
   }
 }
+
+// Keeping to one gearbox's share rules out just what we haven't the parts to build that many times.
+pub proof fn share_is_exact(catalog: Catalog, stages: [Stage]) {
+  spec owned = catalog.inventory.value
+  spec share = catalog.bare_motor.inventory.value
+  spec gearboxes = catalog.needs.gearboxes
+  claim is_buildable(stages, share)
+    == (is_buildable(stages, owned) and has_enough(owned, stages, gearboxes))
+
+  prove every part: Part {
+    (times_used(stages, part) <= share.owned(part))
+      == (gearboxes * times_used(stages, part) <= owned.owned(part))
+  } by {
+    cases gearboxes
+  }
+}
