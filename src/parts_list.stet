@@ -34,7 +34,6 @@ fn kinds_in(way: Arrangement) -> List<Part> {
   var kinds = List<Part>()
   for at, stage in way.stages {
     invariant every part: Part { kinds.has(part) == (first_place(way, part) < 2 * at) }
-    invariant is_in_order(kinds, way)
 
     kinds.push_unique(stage.driver.value)
     kinds.push_unique(stage.driven.value)

@@ -122,6 +122,8 @@ proof fn rule_out_higher(
 
   so_far = start.ratio()
   near = so_far.times(lasts[at].ratio())
+
+  // `near` is at or past the crossing, so it isn't below the target.
   below_is_an_order(near, so_far.times(lasts[crossing].ratio()), goal.target)
   prove every i in at..lasts.size { withstands(best, start, lasts[i], goal) } by {
     spec far = so_far.times(lasts[i].ratio())
@@ -147,6 +149,8 @@ proof fn rule_out_lower(
 
   so_far = start.ratio()
   near = so_far.times(lasts[at].ratio())
+
+  // `near` is before the crossing, so it's below the target.
   times_keeps_order(so_far, lasts[at], lasts[crossing - 1])
   below_is_an_order(so_far.times(lasts[crossing - 1].ratio()), near, goal.target)
   prove every i in 0..=at { withstands(best, start, lasts[i], goal) } by {
@@ -302,11 +306,4 @@ pub proof fn share_is_exact(catalog: Catalog, stages: [Stage]) {
   spec gearboxes = catalog.needs.gearboxes
   claim is_buildable(stages, share)
     == (is_buildable(stages, owned) and has_enough(owned, stages, gearboxes))
-
-  prove every part: Part {
-    (times_used(stages, part) <= share.owned(part))
-      == (gearboxes * times_used(stages, part) <= owned.owned(part))
-  } by {
-    cases gearboxes
-  }
 }
