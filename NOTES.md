@@ -23,7 +23,7 @@
 - An opened list includes stopping at the open stages, if those fit the needs by themselves. Opening keeps the same arrangement selected.
 - A new target starts again from the first stage, and keeps the needs. So does Enter in the needs' form, even if nothing was changed.
 - The form offers the hole of each part whose count is above 0, even if it meshes with nothing. Names are ordered a character at a time, so `10 mm` comes before `8 mm`.
-- When nothing fits, the screen names each need that would let something fit if it alone were put back to its first choice, or says that more than one has to go. If the inventory can't make any stage, it says that instead, whatever the needs are. Gearboxes counts as a need, so it's named if there are only parts enough for fewer.
+- When nothing fits, the screen names each need that would let something fit if it alone were put back to its first choice, or says that more than one has to go. If the inventory can't make any stage, it says that instead, whatever the needs are. Gearboxes counts as a need, so it's named if something would fit for one gearbox.
 - On 80 columns by 24 rows, every need that's set shows, and then Gearboxes if it's above 1, along with five rows of the list and the whole sheet. Only holes' names are shortened. The needs take their one or two rows from the sheet, which goes without its border if its lines wouldn't fit inside. Below two rows of needs, its title goes too if its lines need that row.
 - Direction is as seen from one side of the gearbox.
 - Lines of the inventory that describe the same part are added together, and a count may be 0.

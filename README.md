@@ -13,7 +13,7 @@ Type how many times slower than the motor the output should turn, as `60`, `62.5
 | Up, Down, Page Up, Page Down, Home, End | Moves through the list |
 | Enter or Right | Opens the row's next stage |
 | Escape or Left | Goes back a stage |
-| f | Sets what the gearbox has to fit |
+| f | Sets what the gearbox has to fit, and how many you're building |
 | t | Asks for a new target |
 | p | Prints the selected arrangement and quits |
 | q | Quits |
@@ -32,7 +32,7 @@ A printed arrangement looks like this:
 Spacings are nominal, with nothing added for backlash or chain stretch. A chain's is for the shortest loop that works. The program doesn't judge whether the teeth can take the load.
 
 ## What it has to fit
-Once there's a target, `f` opens a form with five needs. Each starts at its first choice, which asks for nothing.
+Once there's a target, `f` opens a form with six needs. Each starts at its first choice, which asks for nothing.
 
 | Need | Choices | An arrangement fits if |
 |-|-|-|
@@ -41,12 +41,26 @@ Once there's a target, `f` opens a form with five needs. Each starts at its firs
 | Turns | either, same, opposite | its output turns that way, compared with the motor |
 | Tight parts | allowed, none | it has no tight part |
 | Most stages | 3, 2, 1 | it has no more stages than that |
+| Gearboxes | 1, 2, 3, 4 | the inventory has the parts to build that many of it |
 
-Up and Down pick a need, and Left and Right change it. The holes are those of the parts on hand, and one that's really named `any` is shown in quotes. Enter applies all five and starts again from the first stage, while Escape discards your changes. The needs that are set show above the list, and stay when the target changes.
+Up and Down pick a need, and Left and Right change it. The holes are those of the parts on hand, and one that's really named `any` is shown in quotes. Enter applies all six and starts again from the first stage, while Escape discards your changes. The needs that are set show above the list, and stay when the target changes.
 
 Every list then has only arrangements that fit, and each row shows the best of them. Needs are about the finished gearbox, so a first stage with the wrong output hole or direction keeps its row if a later stage can put that right.
 
 If nothing fits, the screen names each need that it would be enough to give up, or says that more than one has to go.
+
+## Several gearboxes
+With Gearboxes above 1, `p` prints the sheet for one gearbox, an empty line, and then what to fetch for them all:
+
+    Parts for 2 gearboxes
+    2 x 12T 20DP gear (8 mm keyed)
+    2 x 60T 20DP gear (1/2 hex)
+    2 x 16T #25 sprocket (1/2 hex)
+    2 x 48T #25 sprocket (1/2 hex)
+
+Each kind of part has one line, in the order that it first appears from the motor on. The parts list isn't shown on the screen.
+
+It never asks for more of a part than you own, since an arrangement is only listed if there's enough for every gearbox. So the closest ratio for two may be farther off than the closest for one.
 
 ## Tight parts
 A `!` after a row's stages means that one of its parts may be in a shaft's way. Where two stages share a shaft, each of the two parts on it reaches toward the other stage's far shaft. A part is tight if it comes under 0.3 in from that shaft's center, which is about what a half-inch hex shaft needs. The sheet ends with a line for each:
@@ -84,7 +98,7 @@ With 150 kinds of part in four tooth sizes, a target typically takes 0.3 seconds
 **The lists,** for any inventory, target and needs.
 - Entering a target starts a new list for the ratio that was read, the parts on hand and the needs that were last applied. One that's refused leaves the list alone.
 - Applying the form starts a new list for its needs and the same target, with no stage open and the top row selected. Selecting, opening and going back leave the needs alone.
-- Every arrangement in a list begins with the stages that are open, and fits all five needs.
+- Every arrangement in a list begins with the stages that are open, and fits all six needs. Gearboxes rules out just those whose parts, times that number, would be more than the inventory has.
 - A next stage has a row exactly when something that could be built through it fits. So does stopping at the open stages, exactly when they fit.
 - Nothing that fits and could be built through a row's stage is better than what the row shows. Better means closer to the target, or as close with fewer stages, or failing that, with fewer teeth.
 - No row is below a worse one.
@@ -103,9 +117,14 @@ With 150 kinds of part in four tooth sizes, a target typically takes 0.3 seconds
 
 **The sheet.**
 - A sheet is only chosen for the row that's selected at that moment, which fits the list's needs.
-- It has that arrangement's ratio line, the right words for its direction, each stage's two lines and a line for each tight part, in order, and nothing else.
+- Above any parts list, it has that arrangement's ratio line, the right words for its direction, each stage's two lines and a line for each tight part, in order, and nothing else.
 - The lines that are given to the screen are the same, apart from each stage's first.
-- When the screen is quit, the chosen sheet's lines are printed, all of them and in order. After an interruption, none is.
+- When the screen is quit, the lines of the chosen sheet and its parts list are printed, all of them and in order. After an interruption, none is.
+
+**The parts list.**
+- It follows the sheet exactly when Gearboxes is above 1, with an empty line and its heading.
+- It has one line for each kind of part in the chosen arrangement, in the order that they first appear, and no other.
+- Each count is the number of times that the arrangement uses that part, times Gearboxes, and is never more than the inventory has.
 
 ## What's only tested
 - **Shaft spacing.** A model made of tangents and arcs checks that a chain leaves a pitch between the tips of the teeth and wraps 120°, that a shorter even loop couldn't, and that it closes exactly. Another lays it roller by roller, and agrees to a thousandth of a link, or a hundredth if a sprocket has under 7 teeth. They try every pair of sprockets up to 300 teeth, and a sample of larger ones. Gear spacing is checked on drawn sizes.
@@ -113,6 +132,6 @@ With 150 kinds of part in four tooth sizes, a target typically takes 0.3 seconds
 - **The rest of reading the inventory:** that a good file is accepted, its separator, quotes and headings, each row's kind, teeth, size and hole, and a mistake's line number. Drawn inventories are written in many layouts and read back.
 - **That no stage has two rows.** The lists are compared with a slow model that tries everything, on up to twelve kinds of part in four tooth sizes and four holes, with and without needs.
 - Reading the target.
-- The wording and rounding of the sheet's ratio and stage lines, the wording of its warnings, and the shortening of holes' names.
+- The wording and rounding of the sheet's ratio and stage lines, the wording of its warnings and of a part's line in the parts list, and the shortening of holes' names.
 - The form's choices and keys, and the wording when nothing fits.
-- The screen and the keys, including that the needs it shows are the list's, and that the highlighted row is the one that p prints.
+- The screen and the keys, including that the needs and the number of gearboxes it shows are the list's, and that the highlighted row is the one that p prints.
