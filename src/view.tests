@@ -2,7 +2,7 @@ import random
 import extra/tui { Frame }
 import ./fixtures { Workshop, bin_for, inventory_of, inventory_with, small_inventory }
 import ./parts { Hole, Part }
-import ./screens { Screen, down, escape, left, right, selected_row, sheet_on }
+import ./screens { Screen, down, escape, left, right, selected_row, sheet_on, up }
 
 fn frame_after(keys: Str) -> Frame {
   var screen = Screen.new(small_inventory())
@@ -143,10 +143,20 @@ test "whatever is pressed or clicked, the selection finishes the open stages" (c
     screen.session.send_event(events[choice % events.size])
     _ = screen.press("")
     picker = screen.app.picker else panic("the picker was lost")
-    selection = picker.selection() else panic("the selection was lost")
+
+    // The form can ask for what nothing fits, and only then is there no selection.
+    catalog = search.Catalog.new(small_inventory()).with_needs(picker.needs())
+    fitting = catalog.ways_to_finish(catalog.bare_motor, picker.target)
+    expect (picker.selection() is none) == (picker.needs() != Needs {} and fitting.is_empty())
+
+    selection = picker.selection() else continue
     opened = picker.level.opened.stages
     expect selection.stages.first_items(opened.size) == opened
   }
+}
+
+test "one of each part doesn't make four gearboxes" {
+  expect frame_after("60\rf{up}{left}\r").text().contains("Nothing fits")
 }
 
 test "p chooses the sheet that's on the screen, however many stages are open" {
