@@ -136,6 +136,7 @@ test "a new target starts again from the first stage" {
 }
 
 test "whatever is pressed or clicked, the selection finishes the open stages" (choices: List<u8>) {
+  set_time_limit(120s)
   var screen = Screen.new(small_inventory())
   _ = screen.press("60\r")
   for choice in choices {
