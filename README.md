@@ -86,7 +86,7 @@ A stray quote (`"`) at the start of a cell joins its line to those below, as far
 With 150 kinds of part in four tooth sizes, a target typically takes 0.3 seconds. With 100 that all mesh and share a hole it takes 1.5 to 3, and twice as many of those would take 16 times as long. Needs usually make little difference, though those 100 can take 10 seconds if every way to the output hole is tight and that isn't allowed. The screen waits meanwhile.
 
 ## What's proved
-**The inventory.** If a file is accepted, at least one part was read from it, each part's count is the sum of the count cells in its rows, and only empty rows are skipped. The proof of the counts starts once the text has been decoded, its separator guessed and its inch marks quoted. Which part a row describes is only tested.
+**The inventory.** If a file is accepted, at least one part was read from it, each part's count is the sum of the count cells in its rows, and only empty rows are skipped. Lines that a stray quote joins count as one row, so a part can still be lost that way. Decoding the text, finding its separator and its inch marks, and telling which part a row describes are only tested.
 
 **Each arrangement.**
 - It uses no more of a part than the inventory has, and has at most three stages.
@@ -99,30 +99,28 @@ With 150 kinds of part in four tooth sizes, a target typically takes 0.3 seconds
 - Entering a target starts a new list for the ratio that was read, the parts on hand and the needs that were last applied. One that's refused leaves the list alone.
 - Applying the form starts a new list for its needs and the same target, with no stage open and the top row selected. Selecting, opening and going back leave the needs alone.
 - Every arrangement in a list begins with the stages that are open, and fits all six needs. Gearboxes rules out just those whose parts, times that number, would be more than the inventory has.
-- A next stage has a row exactly when something that could be built through it fits. So does stopping at the open stages, exactly when they fit.
+- A next stage has a row exactly when something that could be built through it fits. Stopping at the open stages has a row exactly when they fit by themselves.
 - Nothing that fits and could be built through a row's stage is better than what the row shows. Better means closer to the target, or as close with fewer stages, or failing that, with fewer teeth.
 - No row is below a worse one.
 - Every arrangement that fits and could be built can be reached by selecting rows and opening them.
 - The selected row exists, unless the list is empty.
-- Opening a stage keeps the same arrangement selected. Neither that nor the search can panic, though the proof says nothing of time or memory.
+- Opening a stage keeps the same arrangement selected. Neither that nor finding a list's rows can panic. That doesn't cover measuring and sorting the stages beforehand, or working out why a list is empty, and it says nothing of time or memory.
 - Going back returns to the list and the row that were opened.
-- If the first list is empty, the inventory is blamed exactly when it can't make a stage. Otherwise a need is named exactly when something would fit without it. Putting one need back to its first choice is only tested.
+- If the first list is empty, the inventory is blamed exactly when it can't make a stage. Otherwise a need is blamed exactly when something would fit without it. It's only tested that this check drops that need and keeps the others.
 
 **Tight parts.**
 - Both parts on each shared shaft are checked. One is found tight exactly when the other stage's spacing, less the part's outside radius, is under 0.3 in, and to cover the center exactly when that's 0 or less. Otherwise its room is right to the nearest thousandth.
 - For gears, that spacing and radius are exactly what the teeth and the size give. For a chain or a sprocket they're only tested.
-- Asking for no tight parts rules out just the arrangements in which a part has under 0.3 in of room by those lengths.
+- Asking for no tight parts rules out just the arrangements that have one.
 - Each tight part is found once, in order from the motor.
 - An arrangement's mark is `!` exactly when it has a tight part. Drawing it in the row is only tested.
 
-**The sheet.**
+**The sheet and the parts list.** The proofs say which lines there are, and what each one is made from. Writing the numbers and names into a line is only tested.
 - A sheet is only chosen for the row that's selected at that moment, which fits the list's needs.
-- Above any parts list, it has that arrangement's ratio line, the right words for its direction, each stage's two lines and a line for each tight part, in order, and nothing else.
-- The lines that are given to the screen are the same, apart from each stage's first.
-- When the screen is quit, the lines of the chosen sheet and its parts list are printed, all of them and in order. After an interruption, none is.
-
-**The parts list.**
-- It follows the sheet exactly when Gearboxes is above 1, with an empty line and its heading.
+- It has a line for that arrangement's ratio, the right words for its direction, two lines for each stage and a line for each tight part, in order, and nothing else.
+- Shortening a sheet for the screen changes only each stage's first line.
+- If a sheet has been chosen when the program quits, all of it and its parts list are printed, in order. After an interruption, such as Ctrl-C, nothing is.
+- A parts list follows the sheet exactly when Gearboxes is above 1, with an empty line and its heading.
 - It has one line for each kind of part in the chosen arrangement, in the order that they first appear, and no other.
 - Each count is the number of times that the arrangement uses that part, times Gearboxes, and is never more than the inventory has.
 
@@ -132,6 +130,6 @@ With 150 kinds of part in four tooth sizes, a target typically takes 0.3 seconds
 - **The rest of reading the inventory:** that a good file is accepted, its separator, quotes and headings, each row's kind, teeth, size and hole, and a mistake's line number. Drawn inventories are written in many layouts and read back.
 - **That no stage has two rows.** The lists are compared with a slow model that tries everything, on up to twelve kinds of part in four tooth sizes and four holes, with and without needs.
 - Reading the target.
-- The wording and rounding of the sheet's ratio and stage lines, the wording of its warnings and of a part's line in the parts list, and the shortening of holes' names.
+- The text of the sheet's ratio, stage and warning lines, and of a part's line in the parts list: their numbers, names, wording and rounding, and the shortening of holes' names.
 - The form's choices and keys, and the wording when nothing fits.
-- The screen and the keys, including that the needs and the number of gearboxes it shows are the list's, and that the highlighted row is the one that p prints.
+- The screen and the keys, including that the needs and the number of gearboxes it shows are the list's, that the highlighted row is the one whose sheet shows and that p prints, and that q prints nothing.
