@@ -35,3 +35,54 @@ All of it went through the built program, on a terminal.
 - The ticket's six cases, and 80 by 24 with two rows of needs, long holes' names and four warnings.
 - Changing needs and targets with a stage open, discarding the form, other keys while it's open, `p` twice or on an empty list, extreme and malformed targets, and resizing down to 1 by 1.
 - Inventories with a BOM, CR LF, tabs, semicolons, UTF-16, stray quotes, inch marks, control codes, repeated rows or headings, and extreme teeth, sizes and counts. Also one cut short, one behind a link and one replaced while in use.
+
+## 2027-01-08, a second look at the same program
+This looked where the review above didn't. It found a second search that takes minutes, a good file that's refused, and two small faults on the screen. No wrong sheet, lost part or panic was found.
+
+### Bug: one gear that meshes with nothing can freeze the screen for two minutes
+Unlike the bug above, this happens with Tight parts allowed.
+
+**Input.** 100 sprockets, and one gear:
+
+    { echo kind,teeth,size,hole,count
+      for n in $(seq 10 109); do echo "sprocket,$n,#25,1/2 hex,1"; done
+      echo "gear,12,20DP,1/2 hex,1"
+    } > lone.csv
+
+Enter the target 5880:97. Press `f`, set both holes to `1/2 hex` and Turns to opposite, and press Enter.
+
+**The right answer** is "Nothing fits", within seconds. README.md gives 1.5 to 3 seconds for 100 parts like these, and says that needs usually make little difference. The gear can't be in any arrangement.
+
+**What it did.** It took **129 seconds** from start to finish, with nothing else running. For the target 60 with only Turns opposite, it took 28 seconds on one run and about 45 on another. That took under 3 seconds without the gear, and 4 with two of it. With two of every part and Gearboxes 2, it took 54.
+
+It takes a large inventory: with 50 sprockets, the case for 60 took 1.4 seconds.
+
+### Bug: a good file is refused if its notes have two lines and punctuation
+**Input.** A spreadsheet that separates cells with semicolons would save this:
+
+    kind;teeth;size;hole;count;note
+    gear;12;20DP;8mm;2;"steel, worn
+    bin 4, left"
+    gear;60;20DP;8mm;2;"brass, new
+    bin 5, top"
+
+**The right answer** is two kinds of part, and 5:1 for the target 5. README.md says that other columns are ignored, and NOTES.md allows a quoted cell of several lines unless it looks like a part's line. The file is accepted if the notes lose their commas, or their line breaks.
+
+**What it did.** It exited with 1 and `line 1: the columns have to include kind, teeth, size, hole and count`, though they do, so a student can't tell what to mend. It's the same with the commas and semicolons swapped. Files of 2 to 10 parts with such a note on every row were refused, but those of 19 and 30 were read.
+
+### Small bugs on the screen
+Both use examples/bin.csv.
+1. **A need can hide the whole sheet.** On 80 by 18, enter 60 and set any Motor hole. The sheet disappears, as it does on 19 rows if the needs take two. NOTES.md says that on 18 to 21 rows only its last lines may be lost, and that it then ends with "…".
+2. **A target from a calculator cuts the sheet.** On 80 by 24, enter `66.6666666667`. The first line ends `from the target of 666666666667:10000000…`, and the title cuts the target too. NOTES.md says that the whole sheet shows at that size.
+
+### For the owner to decide
+1. **Tight parts none can print a gear that hits a thick shaft.** The bin has one each of the 20DP gears 12T `8mm keyed`, 60T `1/2 hex`, 18T `1/2 hex` and 60T `1 1/8 round`. For 50:3 with Tight parts none, it prints 12→60, 18→60 with no warning. The first 60T is 0.400 in from the center of the output shaft, whose radius is 0.5625 in. That follows the rule of 0.3 in, but examples/bin.csv has a hole of that size too. Should the room depend on the shaft?
+
+### What was tried
+All of it went through the built program, on a terminal.
+- 300 drawn inventories of about 100 gears or sprockets and a few strays, with Tight parts allowed and the other needs drawn. Five took over 25 seconds, and each of those had about 100 sprockets, a lone gear and Turns opposite. Targets far out of reach and many ties were quick.
+- 17,000 drawn files, with four separators, inch marks, blank rows, and notes and headings that have separators or line breaks. Some good ones were refused, as above. Each one that was accepted had the right number of kinds.
+- 400 drawn runs of keys, clicks, scrolling and pastes, each sent all at once and then a key at a time. Both ways printed the same sheet, and had the same exit code.
+- Ctrl-Z and `fg` with the sheet going to a file, SIGTERM during a search, a full disk, pipes in and out, and no terminal.
+- The arrow keys after an empty list, screens of 60 to 79 columns and 18 to 22 rows, and very wide rows, which kept their `!`.
+- Odd spellings of sizes, counts and holes, and files with a million blank rows, 100,000 repeated ones, or 20,000 parts whose count is 0.
