@@ -10,6 +10,15 @@ pub const heading = "kind,teeth,size,hole,count\n"
 
 pub fn inventory_of(lines: [Str]) -> Inventory { inventory.parse(heading + lines.join("\n")) }
 
+// More of its lines have a comma than a semicolon.
+pub const file_with_notes = """
+  kind;teeth;size;hole;count;note
+  gear;12;20DP;8mm;2;"steel, worn
+  bin 4, left"
+  gear;60;20DP;8mm;2;"brass, new
+  bin 5, top"
+  """
+
 pub fn gear(teeth: Teeth, hole: Str = "hex") -> Part {
   Part { teeth, tooth_size: :diametral_pitch(20), hole: Hole(hole) }
 }

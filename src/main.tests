@@ -2,7 +2,7 @@
 import sockets { FakeSignals }
 import system { FakeDisk, FakeEnv, FakeLog, FakeStdin, FakeStdout }
 import unix { FakeTerminal }
-import ./fixtures { heading }
+import ./fixtures { file_with_notes, heading }
 
 fn disk_with_inventory() -> FakeDisk {
   var disk = FakeDisk.new()
@@ -56,6 +56,23 @@ test "a mistake in the inventory is reported by its line, before the screen open
   expect main() == 1 and Stdout.out.is_empty()
   expect Log.lines
     == ["gearbox: can't read the inventory: line 3: the kind has to be gear or sprocket"]
+}
+
+test "a file is read even if its notes are full of another separator" {
+  run_as_written()
+  (separator, in_notes) = each((";", ","), (",", ";"), ("\t", ","))
+  cells = file_with_notes.split(';').map(cell => cell.replace(",", in_notes))
+  Fs.files["bin.csv"] = concat([cells.join(separator)])
+  Stdin.after(1s, "5\rp")
+  expect main() == 0 and Stdout.out.contains("2 kinds of part on hand")
+  expect Console.print.calls[0].args.t == "Ratio      5:1, exactly the target"
+  expect Console.print.calls[2].args.t.contains("12T (8 mm) drives 60T (8 mm)")
+}
+
+test "a mistake among such notes is reported by its own line" {
+  Fs.files["bin.csv"] = concat([file_with_notes.replace("60", "sixty")])
+  message = "line 4: teeth has to be a whole number from 3 to 10000"
+  expect main() == 1 and Log.lines == ["gearbox: can't read the inventory: {message}"]
 }
 
 test "a file that isn't UTF-8 is reported by its line" {
