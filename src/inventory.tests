@@ -84,6 +84,7 @@ test "a note may have several lines, or name a kind of part" {
 }
 
 const written_columns: [Str] = ["kind", "teeth", "size", "hole", "count", "note"]
+const written_separators: [Str] = [",", ";", "\t", "|"]
 
 // Any of the ways that a spreadsheet or a student might lay out the file.
 data Writer { rng: random.Rng, order: List<Str>, separator: Str, line_end: Str }
@@ -91,7 +92,7 @@ data Writer { rng: random.Rng, order: List<Str>, separator: Str, line_end: Str }
 fn Writer.new(seed: u64) -> Writer {
   var rng = random.new(seed), order = copy written_columns
   rng.shuffle(edit order)
-  separator = [",", ";", "\t"][rng.below(3)]
+  separator = written_separators[rng.below(written_separators.size)]
   line_end = ["\n", "\r\n"][rng.below(2)]
   Writer { rng, order, separator, line_end }
 }
@@ -146,6 +147,46 @@ test "any inventory is read back with the counts that were written" (seed: u64) 
   text = writer.lines(pile).join("")
   expect parse(text) == inventory_with(pile)
   expect parse(text.trim_suffix(writer.line_end)) == inventory_with(pile)
+}
+
+fn Writer.untidy_heading(edit self) -> Text {
+  var names = List<Text>()
+  for name in copy @order {
+    names.push([name, " {name.upper_ascii()}", "\"{name}\""][@rng.below(3)])
+  }
+
+  names.join(@separator) + @line_end
+}
+
+// Lines that would make a table, if the file had another separator.
+fn Writer.rival_table(edit self) -> Text {
+  rivals = written_separators.filter(separator => separator != @separator)
+  row = List.filled(2 + @rng.below(8), "bin").join(rivals[@rng.below(rivals.size)])
+  (row + @line_end).repeat(1 + @rng.below(30))
+}
+
+test "nothing below the heading changes the separator" (seed: u64) {
+  pile = Workshop.drawn(seed).pile
+  var writer = Writer.new(~seed)
+  start = ["", "\u{feff}", "\n"][writer.rng.below(3)] + writer.untidy_heading()
+  rival = writer.rival_table()
+  rows = pile.map(part => writer.order.map(column => {
+    if column == "note" { "\"{rival}\"" } else { plain_cell(part, "1", column) }
+  }))
+
+  expect parse(start + writer.file(rows)) == inventory_with(pile)
+  expect parse(start + rival) fails BadLine { line, problem: :wrong_cell_count }
+    and line == start.count("\n") + 1
+}
+
+test "if two separators both give the heading its columns, the rows decide" {
+  names = "kind,teeth,size,hole,count,note;kind;teeth;size;hole;count\n"
+  row = each("gear,12,20DP,hex,2,", ";gear;12;20DP;hex;2")
+  expect parse(names + row) == inventory_of(["gear,12,20DP,hex,2"])
+}
+
+test "if none does, the heading's mistake is the one that it has with the likeliest" {
+  expect parse("\"kind\";\"teeth\"\ngear;12\n") fails BadLine { line: 1, problem: :bad_heading }
 }
 
 test "a bad line is refused by its number, wherever it is" (seed: u64) {
