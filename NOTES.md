@@ -13,6 +13,7 @@
 7. A row is marked, and its sheet names a part as tight, exactly when that part has under 0.3 in of room.
 8. Whatever is listed or printed fits every need that the screen shows.
 9. The parts list has exactly the parts of the printed arrangement, times the number of gearboxes that the screen shows.
+10. Where the heading settles the inventory's separator, nothing below it changes that.
 
 ## Other rules
 - Distance from the target is the plain difference, so 59:1 and 61:1 are equally far from 60:1.
@@ -28,6 +29,7 @@
 - Direction is as seen from one side of the gearbox.
 - Lines of the inventory that describe the same part are added together, and a count may be 0.
 - A mistake in the inventory stops the program with exit code 1 and a message of the form `line N: ...`. If the file isn't UTF-8, that's the first line that isn't, and if it lists no parts, it's the heading's. No part is skipped.
+- If no separator gives the heading its five columns, or several do, it's guessed from the first 20 rows.
 - A quoted cell may have several lines, but it's a mistake if it takes in what looks like another part's line, or joins two lines that each have a cell for every column. That happens between two ditto marks ("), and goes for the heading too.
 - A file is refused if it ends a line with CR alone, or has a row with a cell too few, even an empty note or a line of spaces.
 - Any name is a hole, so two parts whose holes are written `?` or `ditto` may share a shaft, while `1/2 hex` and `0.5 hex` may not.

@@ -81,6 +81,8 @@ It's a CSV file in UTF-8 with these columns, in any order. Other columns are ign
 - **size** is a gear's diametral pitch (`20DP`) or module (`M0.8`). For a sprocket it's the chain's number (`#25`, `#35`, `#40`, `#41`, `#50`, `#60` or `#80`) or pitch (`8mm`).
 - **hole** is any name. Two holes are the same if their names are, apart from capitals, extra spaces and inch marks.
 
+Cells may be separated by commas, semicolons, tabs or bars (`|`). The file's separator is the one that gives its heading those five columns.
+
 A stray quote (`"`) at the start of a cell joins its line to those below, as far as the next quote. The program refuses what looks like that, but it can miss one, and lose a part. So check the number of kinds at the top of the screen.
 
 With 150 kinds of part in four tooth sizes, a target typically takes 0.3 seconds. With 100 that all mesh and share a hole it takes 1.5 to 3, and twice as many of those would take 16 times as long. Needs usually make little difference, though those 100 can take 10 seconds if every way to the output hole is tight and that isn't allowed. The screen waits meanwhile.

@@ -50,6 +50,7 @@ pub BadLine is Shown {
 }
 
 const columns: [Str] = ["kind", "teeth", "size", "hole", "count"]
+const separators: [csv.Separator] = [',', ';', '\t', '|']
 
 // Lines that describe the same part are added together.
 pub fn parse(file: [u8]) -> Inventory fails BadLine {
@@ -61,10 +62,8 @@ pub fn parse(file: [u8]) -> Inventory fails BadLine {
   claim if succeeds { not result.counts.is_empty() }
 
   text = decode(file)
-  separator = csv.guess_separator(text)
-
-  // A quote inside a cell is an inch mark.
-  repaired = csv.repair(text, separator, csv.Leniency { quotes: :allow_bare })
+  separator = separator_of(text)
+  repaired = with_inch_marks_quoted(text, separator)
   var rows: ProofOnly<List<csv.Reader>> = proof_only([])
   read_table(repaired, separator, edit rows) catch csv.ParseError(error) {
     fail BadLine { line: error.line, problem: csv_problem(error.kind) }
@@ -77,6 +76,31 @@ fn decode(file: [u8]) -> Str {
   }
 
   file.utf8() else panic("no byte is invalid")
+}
+
+// The rows only have a say if the heading has its columns with no separator, or with several.
+fn separator_of(text: Str) -> csv.Separator {
+  fitting = separators.filter(separator => has_every_column(heading_of(text, separator)))
+  if fitting is [only] { only } else { csv.guess_separator(text) }
+}
+
+// There are no names if this separator makes the heading broken CSV.
+fn heading_of(text: Str, separator: csv.Separator) -> List<Text> {
+  repaired = with_inch_marks_quoted(text, separator)
+  var reader = csv.reader(repaired, separator)
+  _ = reader.next() catch csv.ParseError(_) { return [] }
+  reader.row.map(name => column_name(name))
+}
+
+// A quote inside a cell is an inch mark.
+fn with_inch_marks_quoted(text: Str, separator: csv.Separator) -> Text {
+  csv.repair(text, separator, csv.Leniency { quotes: :allow_bare })
+}
+
+fn column_name(written: Str) -> Text { written.trim().lower_ascii() }
+
+fn has_every_column(names: [Text]) -> Bool {
+  columns.all(column => names.any(name => name == column))
 }
 
 fn csv_problem(kind: csv.ErrorKind) -> Problem {
@@ -120,8 +144,8 @@ fn read_table(
     fail BadLine { line: reader.line, problem: :joined_lines }
   }
 
-  reader.rename_columns(name => name.trim().lower_ascii())
-  if not columns.all(column => reader.names.any(name => name == column)) {
+  reader.rename_columns(name => column_name(name))
+  if not has_every_column(reader.names) {
     fail BadLine { line: reader.line, problem: :bad_heading }
   }
 
