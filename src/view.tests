@@ -1,6 +1,8 @@
 import random
 import extra/tui { Frame }
-import ./fixtures { Workshop, bin_for, inventory_of, inventory_with, small_inventory }
+import ./fixtures {
+  Workshop, bin_for, example_inventory, inventory_of, inventory_with, small_inventory,
+}
 import ./parts { Hole, Part }
 import ./screens { Screen, down, escape, left, right, selected_row, sheet_on, up }
 
@@ -110,6 +112,30 @@ test "a stage's line loses only the ends of holes' names, and only if it doesn't
           and whole.starts_with(start))
     }
   }
+}
+
+test "a target from a calculator is rounded on the screen, and printed exactly" {
+  var screen = Screen.new(example_inventory())
+  expect not screen.press("200:3\r").text().contains("about")
+
+  frame = screen.press("t66.6666666667\r")
+  expect title_on(frame) == "Gearbox From the Bin Target about 66.667:1 18 kinds of part on hand"
+
+  start = "Ratio      200:3 (66.667:1), <0.001% from the target of"
+  expect sheet_on(frame)[0] == "{start} about 66.667:1"
+  _ = screen.press("p")
+  expect screen.app.chosen_sheet[0] == "{start} 666666666667:10000000000"
+}
+
+fn title_on(frame: Frame) -> Text { frame.text().lines()[0].words().list().join(" ") }
+
+test "the arrangement's ratio is only rounded too, if its line still doesn't fit" {
+  bin = inventory_with(
+    [101, 9949, 9967, 9973].flat_map(teeth => List.filled(3, fixtures.gear(teeth)))
+  )
+  var screen = Screen.new(bin)
+  expect sheet_on(screen.press("999999999989:999999999\r"))[0]
+    == "Ratio      99.22:1, -90.078% from the target of about 1000:1"
 }
 
 test "the sheet follows the selection, unless the screen is too short for it" {
