@@ -138,6 +138,50 @@ test "the arrangement's ratio is only rounded too, if its line still doesn't fit
     == "Ratio      99.22:1, -90.078% from the target of about 1000:1"
 }
 
+fn drawn_term(edit rng: random.Rng) -> ratio.Term { 1 + rng.below(Int(10).pow(1 + rng.below(12))) }
+
+// It's the first of these that fits, and it's only cut if none does.
+fn check_first_to_fit(shown: Str, wordings: [Text], columns: Int) {
+  if wordings.first_where(wording => wording.size <= columns) is some(wording) {
+    expect shown == wording
+  } else {
+    expect shown.contains("…")
+  }
+}
+
+test "the title and the Ratio line are as exact as they have room for" (seed: u64) {
+  var rng = random.new(seed), pile = List<Part>()
+  for _ in 0..6 {
+    pile.push(fixtures.gear(3 + rng.below([100, 9998][rng.below(2)])))
+  }
+
+  target = Ratio { motor: drawn_term(edit rng), output: drawn_term(edit rng) }
+  columns = each(80, 60 + rng.below(40))
+  var screen = Screen.new(inventory_with(pile), (columns, 24))
+  frame = screen.press("{target}\r" + ["", "f{right}\r"][rng.below(2)])
+  _ = screen.press("p")
+
+  // A target such as 60:1 would only grow.
+  about = "about {target.rounded_text()}"
+  brief: Text = if about.size < "{target}".size { about } else { "{target}" }
+
+  // The title's margins and gaps take nine columns more than its single spaces do here.
+  targets: List<Text> = ["{target}", brief]
+  kinds = "{Set.of(pile).size} kinds of part on hand"
+  titles = targets.map(shown => "Gearbox From the Bin Target {shown} {kinds}")
+  check_first_to_fit(title_on(frame), titles, columns - 9)
+
+  (value, some(miss)) = screen.app.chosen_sheet[0].cut(',') else panic("that isn't a Ratio line")
+  rounded = screen.app.picker?.selection()?.ratio().rounded_text() else panic("there's no row")
+  brief_miss = miss.replace("of {target}", "of {brief}")
+  lines: List<Text> = [
+    "{value},{miss}",
+    "{value},{brief_miss}",
+    "Ratio      {rounded},{brief_miss}",
+  ]
+  check_first_to_fit(sheet_on(frame)[0], lines, columns - 2)
+}
+
 test "the sheet follows the selection, unless the screen is too short for it" {
   expect frame_after("60\r").text().contains("60:1, exactly the target")
   expect frame_after("60\r").text().contains("with a loop of 58 links")
