@@ -41,5 +41,6 @@
 - A sheet ends with a line for each tight part, in order from the motor. With a room of 0 or less, it says that the part covers the far shaft's center. Otherwise the room is rounded half up, so a tight part's may read 0.000 or 0.300.
 - On 80 columns by 24 rows, the sheet on screen shows all of those lines. On 18 to 21 rows the last ones may not fit, and the sheet or its border then ends with "…".
 - If a stage's line doesn't fit the sheet on screen, only its holes' names are shortened, with "…". Each gets half of the spare columns, and any that the other doesn't need. The printed sheet keeps them whole.
+- A target is only shown as `about` and a rounded ratio if that's shorter, so 60:1 and 200:3 never are, even on a narrow screen. The Ratio line takes the sheet's margins before anything in it is rounded.
 - q exits with 0 and Ctrl-C with 130, and neither prints a sheet.
 - Keys, even Ctrl-C, wait for the search, which takes about 14 seconds with 170 kinds of gear that all mesh and share a hole.

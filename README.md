@@ -29,6 +29,8 @@ A printed arrangement looks like this:
     Stage 3    #25 chain: 16T (1/2 hex) drives 48T (1/2 hex), 3:1
                shafts 2.973 in (75.51 mm) apart, with a loop of 58 links
 
+If a target such as `66.6666666667` is too long for the title or for the Ratio line on screen, it shows there as `about 66.667:1`. If that line is still too long, the arrangement's ratio is only shown rounded too. What's printed is always exact.
+
 Spacings are nominal, with nothing added for backlash or chain stretch. A chain's is for the shortest loop that works. The program doesn't judge whether the teeth can take the load.
 
 ## What it has to fit
@@ -120,7 +122,7 @@ With 150 kinds of part in four tooth sizes, a target typically takes 0.3 seconds
 **The sheet and the parts list.** The proofs say which lines there are, and what each one is made from. Writing the numbers and names into a line is only tested.
 - A sheet is only chosen for the row that's selected at that moment, which fits the list's needs.
 - It has a line for that arrangement's ratio, the right words for its direction, two lines for each stage and a line for each tight part, in order, and nothing else.
-- Shortening a sheet for the screen changes only each stage's first line.
+- Shortening a sheet for the screen changes only each stage's first line, and the Ratio line if it's too wide.
 - If a sheet has been chosen when the program quits, all of it and its parts list are printed, in order. After an interruption, such as Ctrl-C, nothing is.
 - A parts list follows the sheet exactly when Gearboxes is above 1, with an empty line and its heading.
 - It has one line for each kind of part in the chosen arrangement, in the order that they first appear, and no other.
@@ -132,6 +134,6 @@ With 150 kinds of part in four tooth sizes, a target typically takes 0.3 seconds
 - **The rest of reading the inventory:** that a good file is accepted, its separator, quotes and headings, each row's kind, teeth, size and hole, and a mistake's line number. Drawn inventories are written in many layouts and read back.
 - **That no stage has two rows.** The lists are compared with a slow model that tries everything, on up to twelve kinds of part in four tooth sizes and four holes, with and without needs.
 - Reading the target.
-- The text of the sheet's ratio, stage and warning lines, and of a part's line in the parts list: their numbers, names, wording and rounding, and the shortening of holes' names.
+- The text of the sheet's ratio, stage and warning lines, and of a part's line in the parts list: their numbers, names, wording and rounding, and the shortening of holes' names and of long targets and ratios.
 - The form's choices and keys, and the wording when nothing fits.
 - The screen and the keys, including that the needs and the number of gearboxes it shows are the list's, that the highlighted row is the one whose sheet shows and that p prints, and that q prints nothing.

@@ -93,6 +93,12 @@ pub fn Ratio.rounded_text(self) -> Text {
   "{quotient_text(@motor, @output)}:1"
 }
 
+// As in "about 66.667:1", unless the exact fraction is no longer than that.
+pub fn Ratio.brief_text(self) -> Text {
+  (exact, rounded) = (@text(), "about {@rounded_text()}")
+  if rounded.size < exact.size { rounded } else { exact }
+}
+
 // How far this is above or below the target, as in "+1.25%". It's none only for an exact match.
 pub fn Ratio.percent_off(self, target: Ratio) -> Text? {
   claim (result is none) == (@motor * target.output == target.motor * @output)

@@ -40,15 +40,28 @@ pub fn lines(arrangement: Arrangement, target: Ratio) -> List<Text> {
   sheet
 }
 
-// The sheet for a screen. A stage's line that's too wide has its holes' names shortened.
-pub fn lines_within(arrangement: Arrangement, target: Ratio, columns: Int) -> List<Text> {
+// The sheet for a screen. A stage's line that's wider than `columns` has its holes' names
+// shortened, and a ratio's line that's wider than `ratio_columns` is rounded.
+pub fn lines_within(
+  arrangement: Arrangement,
+  target: Ratio,
+  columns: Int,
+  ratio_columns: Int,
+) -> List<Text> {
   spec printed = lines(arrangement, target)
   claim result.size == printed.size
   claim every at, line in printed {
-    result[at] == line or (at % 2 == 0 and 2 <= at <= 2 * arrangement.stages.size)
+    result[at] == line
+      or (at == 0 and line.size > ratio_columns)
+      or (at % 2 == 0 and 2 <= at <= 2 * arrangement.stages.size)
   }
 
   var sheet = lines(arrangement, target)
+  if sheet[0].size > ratio_columns {
+    sheet[0] =
+      entry("Ratio", brief_ratio_text(arrangement.ratio(), target, ratio_columns - heading_width))
+  }
+
   for index, stage in arrangement.stages {
     sheet[2 + 2 * index] = stage_entry(index, stage_text_within(stage, columns - heading_width))
   }
@@ -63,11 +76,25 @@ fn entry(heading: Str, text: Str) -> Text { heading.pad_end(heading_width) + tex
 fn stage_entry(index: Size, text: Str) -> Text { entry("Stage {index + 1}", text) }
 
 fn ratio_text(ratio: Ratio, target: Ratio) -> Text {
+  "{exact_text(ratio)}, {miss_text(ratio, target, target.text())}"
+}
+
+// The target is rounded first. The arrangement only loses its exact ratio if that isn't enough.
+fn brief_ratio_text(ratio: Ratio, target: Ratio, columns: Int) -> Text {
+  miss = miss_text(ratio, target, target.brief_text())
+  with_exact_ratio = "{exact_text(ratio)}, {miss}"
+  if with_exact_ratio.size <= columns { with_exact_ratio } else { "{ratio.rounded_text()}, {miss}" }
+}
+
+fn exact_text(ratio: Ratio) -> Text {
   exact = ratio.text()
   rounded = ratio.rounded_text()
-  value = if rounded == exact { exact } else { "{exact} ({rounded})" }
-  percent = ratio.percent_off(target) else return "{value}, exactly the target"
-  "{value}, {percent} from the target of {target}"
+  if rounded == exact { exact } else { "{exact} ({rounded})" }
+}
+
+fn miss_text(ratio: Ratio, target: Ratio, shown_target: Str) -> Text {
+  percent = ratio.percent_off(target) else return "exactly the target"
+  "{percent} from the target of {shown_target}"
 }
 
 table direction_text(direction: Direction) -> Str {

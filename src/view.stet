@@ -12,6 +12,7 @@ import ./search { Obstacle }
 import ./sheet
 
 const muted = Style { dim: true }
+const title_gap = 3
 
 // A sheet of three stages and its border, without warnings and with all four.
 const min_sheet_rows = 10
@@ -67,13 +68,22 @@ fn picker_keys(edit app: App) {
 }
 
 fn title_bar(app: App) {
+  name = "Gearbox From the Bin"
   kinds = app.catalog.inventory.counts.count((_, count) => count > 0)
-  ui.row(gap: 3, padding: (1, 0), () => {
-    ui.label("Gearbox From the Bin", style: Style { bold: true })
-    if app.picker is some(picker) { ui.label("Target {picker.target}") }
+  on_hand = "{kinds.with_noun("kind", "kinds")} of part on hand"
+  ui.with_size(height: :fixed(1), (columns, _) => ui.row(gap: title_gap, padding: (1, 0), () => {
+    // There's a margin at each end, and the spacer has a gap on each side.
+    spare = columns - 2 - 3 * title_gap - name.size - on_hand.size
+    ui.label(name, style: Style { bold: true })
+    if app.picker is some(picker) { ui.label(target_title(picker.target, spare)) }
     ui.spacer()
-    ui.label("{kinds.with_noun("kind", "kinds")} of part on hand", style: muted)
-  })
+    ui.label(on_hand, style: muted)
+  }))
+}
+
+fn target_title(target: Ratio, columns: Int) -> Text {
+  exact = "Target {target}"
+  if exact.size <= columns { exact } else { "Target {target.brief_text()}" }
 }
 
 fn target_dialog(edit app: App) {
@@ -130,7 +140,7 @@ fn obstacle_title(need: Need) -> Text {
 fn sheet_panel(picker: Picker, columns: Size, rows: Size, needs_rows: Size) {
   selection = picker.selection() else return
   width = columns - 4  // Each side has a border and a margin.
-  lines = sheet.lines_within(selection, picker.target, width)
+  lines = sheet.lines_within(selection, picker.target, width, ratio_columns: width + 2)
 
   // The needs take their rows from the sheet, so its border goes before any of its lines do. For
   // their second row, so does its title.
@@ -144,7 +154,8 @@ fn sheet_panel(picker: Picker, columns: Size, rows: Size, needs_rows: Size) {
     })
   }
 
-  // On 80 columns, the warning for a part with 1000 teeth or more needs the margins too.
+  // A long ratio may need the margins too. On 80 columns, so does the warning for a part with 1000
+  // teeth or more.
   margin = if lines.all(line => tui.display_width(line) <= width) { 1 } else { 0 }
   ui.panel("Build sheet", height: :fixed(rows), padding: (margin, 0), () => {
     for line in lines { ui.label(line) }
