@@ -418,6 +418,28 @@ test "on 80 by 24, Gearboxes shows after all five needs, with five rows and the 
   expect screen.print() == "{sheet_for_15}\n\n{parts_for_15}"
 }
 
+test "on 80 by 18, a need leaves the sheet and three rows" {
+  var screen = Screen.new(example_inventory(), (80, 18))
+  _ = screen.press("60\r")
+  frame = screen.ask_for(["Motor hole 8 mm keyed"])
+  expect frame.text().contains("Motor hole: 8 mm keyed") and shown_row_count(frame) == 3
+  expect frame.text().contains("Ratio      60:1, exactly the target")
+}
+
+test "on 18 or 19 rows, five needs leave a sheet of two stages and three rows" {
+  var screen = Screen.new(example_inventory(), (80, each(18, 19)))
+  _ = screen.press("60\r")
+  frame = screen.ask_for(["Motor hole 8 mm keyed"] + other_needs)
+  expect frame.text().lines()[1..3].map(line => Text(line.trim())) == [
+    "Motor hole: 8 mm keyed   Output hole: 1/2 hex   Turns: opposite",
+    "Tight parts: none   Most stages: 2",
+  ]
+
+  expect selected_row(frame).starts_with("18:1 -70% opposite 12→72 20DP 16→48 #25")
+  expect shown_row_count(frame) == 3 and sheet_on(frame).size == 6
+  expect sheet_on(frame) == screen.print().lines().map(line => Text(line.trim()))
+}
+
 test "if Gearboxes takes a second row, four warnings still show, along with five rows" {
   hole = "1/2 thunderhex"
   gears = [10, 11, 13].map(teeth => "gear,{teeth},48DP,{hole},6\n")
