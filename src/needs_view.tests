@@ -440,6 +440,39 @@ test "on 18 or 19 rows, five needs leave a sheet of two stages and three rows" {
   expect sheet_on(frame) == screen.print().lines().map(line => Text(line.trim()))
 }
 
+test "from 80 by 18 up, the selected row's sheet shows whatever the needs are" (seed: u64) {
+  workshop = Workshop.drawn(seed)
+  var rng = random.new(~seed)
+  size = each((80, 18), (80, 19), (80 + rng.below(60), 18 + rng.below(12)))
+  var screen = Screen.new(inventory_with(workshop.pile + workshop.pile), size)
+  _ = screen.press("{workshop.target}\rf")
+  for _ in Need.all {
+    _ = screen.press(right.repeat([0, 1, 1, 2][rng.below(4)]) + down)
+  }
+
+  for keys in ["\r", "{down}\r", "{down}\r"] {
+    frame = screen.press(keys)
+    check_sheet_shows(screen.app, frame)
+  }
+}
+
+fn check_sheet_shows(app: App, frame: Frame) {
+  picker = app.picker else panic("there's no target")
+  way = picker.selection() else return
+  text = frame.text()
+  expect Need.all.all(need => text.contains("{need.title}: ") == picker.needs().has(need))
+  expect shown_row_count(frame) >= min(picker.level.ways.value.size, 3)
+
+  // It has at least the lines of three stages. If any others are lost, it ends with an ellipsis.
+  printed = sheet.lines(way, picker.target)
+  top = text.lines().find_where(line => line.contains(printed[0])) else panic("there's no sheet")
+  shown = text.lines()[top..text.lines().size - 1]
+  for at, line in printed {
+    expect (shown.get(at) is some(row) and row.contains(line))
+      or (at >= max(shown.size - 1, 8) and shown[shown.size - 1].contains("…"))
+  }
+}
+
 test "if Gearboxes takes a second row, four warnings still show, along with five rows" {
   hole = "1/2 thunderhex"
   gears = [10, 11, 13].map(teeth => "gear,{teeth},48DP,{hole},6\n")
