@@ -14,6 +14,7 @@
 8. Whatever is listed or printed fits every need that the screen shows.
 9. The parts list has exactly the parts of the printed arrangement, times the number of gearboxes that the screen shows.
 10. Where the heading settles the inventory's separator, nothing below it changes that.
+11. From 80 columns by 18 rows up, the selected row's sheet is on screen with at least three rows of the list, whatever the needs are.
 
 ## Other rules
 - Distance from the target is the plain difference, so 59:1 and 61:1 are equally far from 60:1.

@@ -114,8 +114,10 @@ fn picker_panels(edit picker: Picker) {
     way_list(edit picker)
 
     // The height doesn't depend on the selection, so that the list doesn't jump.
-    sheet_rows = min(rows - min_list_rows, max_sheet_rows) - summary.size
-    if sheet_rows >= min_sheet_rows { sheet_panel(picker, columns, sheet_rows, summary.size) }
+    sheet_rows = min(rows - min_list_rows, max_sheet_rows)
+    if sheet_rows >= min_sheet_rows {
+      sheet_panel(picker, columns, sheet_rows - summary.size, summary.size)
+    }
   })
 }
 
