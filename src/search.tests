@@ -1,4 +1,6 @@
+import codec
 import random
+import sha256
 import ./clearance { tight_parts }
 import ./fixtures { Workshop, arrangement_of, gear, inventory_of, inventory_with, sprocket }
 import ./parts { Part, Teeth }
@@ -42,6 +44,24 @@ test "the largest parts and the most extreme targets are handled exactly" {
   expect first_stages(lines, "1000000000000")[0] == "3>10000 3>10000 3>10000"
   expect first_stages(lines, "1:1000000000000")[0] == "10000>3 10000>3 10000>3"
   expect first_stages(lines, "1000000000000:999999999999")[0] == "3>3"
+}
+
+// The model allows any of the finishes that tie in every way, but a faster search mustn't change
+// which one a student gets. A change to the drawing of workshops needs a new digest.
+test "rows and finishes that tie come out as they always have" {
+  var listed = ""
+  for seed in 0..300 {
+    workshop = Workshop.drawn(u64(seed))
+    var rng = random.new(~u64(seed))
+    needs = Needs { ..workshop.drawn_needs(edit rng), most_stages: 3 }
+    catalog = Catalog.new(inventory_with(workshop.pile)).with_needs(needs)
+    for way in catalog.ways_to_finish(catalog.bare_motor, workshop.target) {
+      for part in parts_of(way.stages) { listed.add("{part.teeth} {part.tooth_size} {part.hole},") }
+      listed.push('\n')
+    }
+  }
+
+  expect codec.hex(sha256.sha256(listed))[..16] == "6b46fbff032d3185"
 }
 
 // A slow model, written from the spec. It lists every arrangement as its parts, from the motor on.
