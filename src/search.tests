@@ -39,6 +39,22 @@ test "several gearboxes need enough parts for them all" {
   expect first_stages(["gear,10,20DP,hex,6", large], "16", Needs { gearboxes: 3 })[0] == best
 }
 
+test "a gear that meshes with nothing can't reverse a hundred sprockets" {
+  opposite = Needs { turns: :opposite }
+  (target, needs) = each(
+    ("5880:97", Needs { ..opposite, motor_hole: Hole("hex"), output_hole: Hole("hex") }),
+    ("60", opposite),
+    ("60", Needs { ..opposite, gearboxes: 2 }),
+  )
+  var pile = List.filled(needs.gearboxes, gear(12))
+  for teeth in 10..110 { pile.grow_by(needs.gearboxes, sprocket(teeth)) }
+
+  catalog = Catalog.new(inventory_with(pile)).with_needs(needs)
+  named: List<Need> = if needs.gearboxes == 1 { [:turns] } else { [:turns, :gearboxes] }
+  expect catalog.ways_to_finish(catalog.bare_motor, ratio.parse(target)).is_empty()
+  expect catalog.obstacle(ratio.parse(target)) == :needs(named)
+}
+
 test "the largest parts and the most extreme targets are handled exactly" {
   lines: List<Str> = ["gear,3,20DP,hex,6", "gear,9999,20DP,hex,6", "gear,10000,20DP,hex,6"]
   expect first_stages(lines, "1000000000000")[0] == "3>10000 3>10000 3>10000"
