@@ -12,7 +12,7 @@ pub type Catalog {
   stages: List<Stage>,
   // By the driver's hole, and then by the driven part's.
   middles: Map<Label, Groups>,
-  // Those that have the right output hole, by the driver's hole.
+  // Those that could be built and have the right output hole, by the driver's hole.
   lasts: Groups,
 }
   claim has_every_stage(@all_stages.value, @inventory.value) and is_in_order(@all_stages.value)
@@ -21,7 +21,7 @@ pub type Catalog {
   claim has_every_stage(@stages, @bare_motor.inventory.value)
   claim @bare_motor.stages.is_empty() and is_in_order(@stages)
   claim has_every_middle(@middles, @stages, @needs)
-  claim is_grouped(@lasts, last_stages(@stages, @needs), filing_for(:driver, @needs))
+  claim is_grouped(@lasts, last_stages(@stages, @bare_motor, @needs), filing_for(:driver, @needs))
 
 spec fn has_every_stage(stages: [Stage], inventory: Inventory) -> Bool {
   every stage: Stage { stages.has(stage) == is_on_hand(stage, inventory) }
@@ -107,8 +107,8 @@ fn Catalog.filed(
   share = Frozen.of(inventory.share(needs.gearboxes))
   stages = stages_within(all_stages.value, share.value)
   middles = middle_groups(stages, needs)
-  lasts = grouped(last_stages(stages, needs), filing_for(:driver, needs))
   bare_motor = Arrangement.bare_motor(share)
+  lasts = grouped(last_stages(stages, bare_motor, needs), filing_for(:driver, needs))
   Catalog { inventory, all_stages, bare_motor, needs, stages, middles, lasts }
 }
 
@@ -177,8 +177,10 @@ fn middle_groups(stages: [Stage], needs: Needs) -> Map<Label, Groups> {
   middles
 }
 
-fn last_stages(stages: [Stage], needs: Needs) -> List<Stage> {
-  stages.filter(stage => needs.allow_last(stage))
+// A part that we have only one of can't mesh with itself. If that stage were kept, the search would
+// go on hoping for it after every other.
+fn last_stages(stages: [Stage], bare_motor: Arrangement, needs: Needs) -> List<Stage> {
+  stages.filter(stage => needs.allow_last(stage) and bare_motor.followed_by(stage) is not none)
 }
 
 fn grouped(stages: [Stage], filing: Filing) -> Groups {

@@ -212,6 +212,7 @@ proof fn every_next_stage_is_listed(catalog: Catalog, opened: Arrangement) {
 
 proof fn last_stage_is_listed(catalog: Catalog, start: Arrangement, last: Stage) {
   require catalog.stages.has(last), fits(start.stages + [last], catalog.needs)
+  require identical(start.inventory, catalog.bare_motor.inventory), start.can_take(last)
 
   claim catalog.lasts_on(last.driver.hole, start.direction()).has(last)
 
@@ -220,7 +221,7 @@ proof fn last_stage_is_listed(catalog: Catalog, start: Arrangement, last: Stage)
   prove stages[..stages.size - 1] == start.stages
   prove turns_with_motor(stages) == (turns_with_motor(start.stages) == (last.kind() is :sprocket))
   prove catalog.needs.last_kind(start.direction()) == label.kind
-  prove last_stages(catalog.stages, catalog.needs).has(last)
+  prove last_stages(catalog.stages, catalog.bare_motor, catalog.needs).has(last)
 }
 
 proof fn groups_have_every_middle(
