@@ -68,11 +68,17 @@ spec fn is_unbeaten(best: Arrangement?, start: Arrangement, goal: Goal) -> Bool 
 }
 
 // Returns the best arrangement that begins with `start` and fits, which may be `start` itself.
-fn Catalog.best_finish(self, start: Arrangement, target: Ratio) -> Arrangement? {
+fn Catalog.best_finish(
+  self,
+  start: Arrangement,
+  target: Ratio,
+  edit known: TightRuns,
+) -> Arrangement? {
   require not start.stages.is_empty()
-  proved require identical(start.inventory, @bare_motor.inventory)
+  proved require identical(start.inventory, @bare_motor.inventory) and @agrees_with(known)
 
   claim never panics
+  claim @agrees_with(known)
   claim if result is some(way) { is_fitting_finish(way, start, @needs) }
   claim is_unbeaten(result, start, Goal { target, needs: @needs })
 
@@ -82,21 +88,25 @@ fn Catalog.best_finish(self, start: Arrangement, target: Ratio) -> Arrangement? 
   if @needs.are_met_by(start) { best = Best { arrangement: start, score: Score.of(start) } }
 
   shaft = start.stages[start.stages.size - 1].driven.hole
+  direction = start.direction()
   if start.stages.size + 1 <= @needs.most_stages {
-    best.try_last_stages(start, @lasts_on(shaft, start.direction()), goal)
+    best.try_last_stages(start, @lasts_on(shaft, direction), goal)
   }
 
   spec after_one = best.score
   if start.stages.size + 2 <= @needs.most_stages
       and @middles.get(Label { hole: shaft }) is some(groups) {
-    for _, middles in groups {
+    for filed_as, middles in groups {
+      invariant @agrees_with(known)
       invariant best.finishes(start, goal) and is_no_worse(best.score, after_one, goal)
       invariant every label, group in groups {
         _rest.has(label)
-          or withstands_pairs(best.score, start, group, @lasts_after(start, group[0]), goal)
+          or withstands_pairs(best.score, start, group, @lasts_after(direction, group[0]), goal)
       }
 
-      best.try_two_stages(start, middles, @lasts_after(start, middles[0]), goal)
+      route = Route { shaft, so_far: direction, group: filed_as }
+      edit runs = known.get_or_insert_by(route, () => List.filled(middles.size, Run.empty(0)))
+      best.try_two_stages(start, middles, @lasts_after(direction, middles[0]), goal, edit runs)
     }
 
     proof groups_have_every_middle(self, shaft, groups, best.score, start, goal)
@@ -106,8 +116,8 @@ fn Catalog.best_finish(self, start: Arrangement, target: Ratio) -> Arrangement? 
   best.arrangement
 }
 
-fn Catalog.lasts_after(self, start: Arrangement, middle: Stage) -> [Stage] {
-  @lasts_on(middle.driven.hole, start.direction().after(middle.kind()))
+fn Catalog.lasts_after(self, so_far: Direction, middle: Stage) -> [Stage] {
+  @lasts_on(middle.driven.hole, so_far.after(middle.kind()))
 }
 
 // Returns none if the result couldn't be built, or if it gains a tight part that isn't allowed.
@@ -124,12 +134,15 @@ fn Best.try_two_stages(
   middles: [Stage],
   lasts: [Stage],
   goal: Goal,
+  edit runs: [Run],
 ) {
   proved require start.stages.size + 2 <= max_stages and is_in_order(middles) and is_in_order(lasts)
+  proved require are_tight(runs, middles, lasts, goal.needs)
 
   claim never panics
   claim @follows(old self, start, goal)
   claim withstands_pairs(@score, start, middles, lasts, goal)
+  claim are_tight(runs, middles, lasts, goal.needs)
 
   // Nothing here could beat a shorter finish that's exact.
   if @score is some(score)
@@ -158,6 +171,7 @@ fn Best.try_two_stages(
     // No middle stage that's been passed leads to a better finish.
     invariant every i in at..middles.size { withstands_all(@score, start, middles[i], lasts, goal) }
 
+    invariant are_tight(runs, middles, lasts, goal.needs)
     invariant 0 <= crossing <= lasts.size
     invariant crossing == 0
       or start_ratio
@@ -172,20 +186,23 @@ fn Best.try_two_stages(
       crossing += 1
     }
 
-    nearest = lasts[max(crossing - 1, 0)..min(crossing + 1, lasts.size)]
-    if nearest.all(last => @is_closer_than(so_far.times(last.ratio()), goal.target)) {
-      proof rule_out_middle(@score, start, middle, lasts, crossing, goal)
+    run = runs[at].at(crossing)
+    proof crosses_in_any_run_around(crossing, run, so_far, lasts, goal.target)
+    if @is_closer_than_both_sides(run, so_far, lasts, goal.target) {
+      proof rule_out_middle(@score, start, middle, lasts, run, goal)
       continue
     }
 
-    if extended(start, middle, goal.needs) is some(longer) { @try_last_stages(longer, lasts, goal) }
+    longer = extended(start, middle, goal.needs) else continue
+    runs[at] = run.widened(middle, lasts, goal.needs)
+    proof crosses_in_any_run_around(crossing, runs[at], so_far, lasts, goal.target)
+    proof scores_add_up(longer, start, middle)
+    @try_around(longer, lasts, runs[at], goal)
   }
 }
 
-// The candidates are in order of ratio, so this starts where they cross the target, and works
-// outward until they're too far from it. It can't stop at the nearest, whose parts may be in use.
 fn Best.try_last_stages(edit self, start: Arrangement, candidates: [Stage], goal: Goal) {
-  proved require start.stages.size < max_stages and is_in_order(candidates)
+  proved require 0 < start.stages.size < max_stages and is_in_order(candidates)
 
   claim never panics
   claim @follows(old self, start, goal)
@@ -193,23 +210,41 @@ fn Best.try_last_stages(edit self, start: Arrangement, candidates: [Stage], goal
 
   so_far = Score.of(start)
   crossing = candidates.partition_point(stage => so_far.plus(stage).ratio.is_below(goal.target))
-  prove crosses_at(so_far.ratio, candidates, crossing, goal.target)
-  for at in crossing..candidates.size {
+  run = Run.empty(crossing).widened(start.stages[start.stages.size - 1], candidates, goal.needs)
+  proof crosses_in_any_run_around(crossing, run, so_far.ratio, candidates, goal.target)
+  @try_around(start, candidates, run, goal)
+}
+
+// The candidates are in order of ratio, so this starts from the tight run where they cross the
+// target, and works outward until they're too far from it. It can't stop at the nearest, whose
+// parts may be in use.
+fn Best.try_around(edit self, start: Arrangement, candidates: [Stage], run: Run, goal: Goal) {
+  proved require 0 < start.stages.size < max_stages
+  proved require crosses_in(start.ratio(), candidates, run, goal.target)
+  proved require run.is_tight(start.stages[start.stages.size - 1], candidates, goal.needs)
+
+  claim never panics
+  claim @follows(old self, start, goal)
+  claim every last in candidates { withstands(@score, start, last, goal) }
+
+  so_far = Score.of(start)
+  proof rule_out_tight(@score, start, candidates, run, goal)
+  for at in run.to..candidates.size {
     invariant @follows(old self, start, goal)
-    invariant every i in crossing..at { withstands(@score, start, candidates[i], goal) }
+    invariant every i in run.from..at { withstands(@score, start, candidates[i], goal) }
 
     if not @offer(start, candidates[at], so_far.plus(candidates[at]), goal) {
-      proof rule_out_higher(@score, start, candidates, crossing, at, goal)
+      proof rule_out_higher(@score, start, candidates, run, at, goal)
       break
     }
   }
 
-  for at in reverse 0..crossing {
+  for at in reverse 0..run.from {
     invariant @follows(old self, start, goal)
     invariant every i in at..candidates.size { withstands(@score, start, candidates[i], goal) }
 
     if not @offer(start, candidates[at], so_far.plus(candidates[at]), goal) {
-      proof rule_out_lower(@score, start, candidates, crossing, at, goal)
+      proof rule_out_lower(@score, start, candidates, run, at, goal)
       break
     }
   }
@@ -238,4 +273,16 @@ fn Best.offer(edit self, start: Arrangement, last: Stage, score: Score, goal: Go
 
 fn Best.is_closer_than(self, ratio: Ratio, target: Ratio) -> Bool {
   @score is some(score) and score.ratio.closeness(ratio, target) is :closer
+}
+
+// Says that the last stage on each side of the run, if there is one, is too far from the target.
+inline fn Best.is_closer_than_both_sides(
+  self,
+  run: Run,
+  so_far: Ratio,
+  lasts: [Stage],
+  target: Ratio,
+) -> Bool {
+  (run.from == 0 or @is_closer_than(so_far.times(lasts[run.from - 1].ratio()), target))
+    and (run.to == lasts.size or @is_closer_than(so_far.times(lasts[run.to].ratio()), target))
 }

@@ -44,9 +44,15 @@ pub fn Catalog.obstacle(self, target: Ratio) -> Obstacle {
 fn Catalog.has_any_fit(self, target: Ratio) -> Bool {
   claim result != nothing_fits(@inventory, @needs)
 
+  var known: TightRuns = Map()
   proof every_next_stage_is_listed(self, @bare_motor)
-  for stage in @stages {
-    if @best_through(@bare_motor, stage, target) is not none { return true }
+  for at, stage in @stages {
+    invariant @agrees_with(known)
+    invariant every way: Arrangement {
+      if is_fitting_finish(way, @bare_motor, @needs) { not @stages[..at].has(way.stages[0]) }
+    }
+
+    if @best_through(@bare_motor, stage, target, edit known) is not none { return true }
   }
 
   false

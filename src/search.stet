@@ -2,7 +2,7 @@
 //
 // A hundred parts make billions of arrangements, so they're never all listed. A list has one for
 // each stage that could come next: the best that goes through that stage and fits the needs.
-part best_finish, catalog, obstacle, proofs/search
+part best_finish, catalog, obstacle, tight_runs, proofs/search
 
 import ./arrangement {
   Arrangement, Direction, Stage, fits_stages, has_enough, is_buildable, max_stages, times_used,
@@ -82,6 +82,7 @@ pub fn Catalog.ways_to_finish(self, opened: Arrangement, target: Ratio) -> List<
   claim every way in result { is_best_of_row(way, opened, target, @needs) }
 
   var ways = List<Arrangement>()
+  var known: TightRuns = Map()
   if @needs.are_met_by(opened) { ways.push(opened) }
 
   proof every_next_stage_is_listed(self, opened)
@@ -94,7 +95,7 @@ pub fn Catalog.ways_to_finish(self, opened: Arrangement, target: Ratio) -> List<
       }
     }
 
-    if @best_through(opened, stage, target) is some(way) { ways.push(way) }
+    if @best_through(opened, stage, target, edit known) is some(way) { ways.push(way) }
   }
 
   rank(edit ways, target)
@@ -102,10 +103,17 @@ pub fn Catalog.ways_to_finish(self, opened: Arrangement, target: Ratio) -> List<
 }
 
 // What the row for this next stage shows, if it has one.
-fn Catalog.best_through(self, opened: Arrangement, next: Stage, target: Ratio) -> Arrangement? {
-  proved require identical(opened.inventory, @bare_motor.inventory)
+fn Catalog.best_through(
+  self,
+  opened: Arrangement,
+  next: Stage,
+  target: Ratio,
+  edit known: TightRuns,
+) -> Arrangement? {
+  proved require identical(opened.inventory, @bare_motor.inventory) and @agrees_with(known)
 
   claim never panics
+  claim @agrees_with(known)
   claim if result is some(way) {
     is_fitting_finish(way, opened, @needs)
       and way.stages.get(opened.stages.size) == next
@@ -117,7 +125,7 @@ fn Catalog.best_through(self, opened: Arrangement, next: Stage, target: Ratio) -
   }
 
   proof every_next_stage_is_listed(self, opened)
-  @best_finish(try extended(opened, next, @needs), target)
+  @best_finish(try extended(opened, next, @needs), target, edit known)
 }
 
 fn rank(edit ways: [Arrangement], target: Ratio) {

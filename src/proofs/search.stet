@@ -93,13 +93,45 @@ proof fn outer_is_no_closer(low: Ratio, high: Ratio, target: Ratio) {
   below_is_an_order(high, low, target)
 }
 
-// Says that `lasts` leave this ratio below the target before `crossing`, and not from there on.
-spec fn crosses_at(so_far: Ratio, lasts: [Stage], crossing: Int, target: Ratio) -> Bool {
+// Says that `lasts` leave this ratio below the target before the run, and not after it.
+spec fn crosses_in(so_far: Ratio, lasts: [Stage], run: Run, target: Ratio) -> Bool {
   has_room(so_far)
     and is_in_order(lasts)
-    and 0 <= crossing <= lasts.size
-    and (crossing == 0 or so_far.times(lasts[crossing - 1].ratio()).is_below(target))
-    and (crossing == lasts.size or not so_far.times(lasts[crossing].ratio()).is_below(target))
+    and run.from <= run.to <= lasts.size
+    and (run.from == 0 or so_far.times(lasts[run.from - 1].ratio()).is_below(target))
+    and (run.to == lasts.size or not so_far.times(lasts[run.to].ratio()).is_below(target))
+}
+
+proof fn crosses_in_any_run_around(
+  crossing: Size,
+  run: Run,
+  so_far: Ratio,
+  lasts: [Stage],
+  target: Ratio,
+) {
+  require crosses_in(so_far, lasts, Run.empty(crossing), target)
+  require run.from <= crossing <= run.to <= lasts.size
+
+  claim crosses_in(so_far, lasts, run, target)
+
+  if run.from > 0 {
+    (far, near) = (lasts[run.from - 1], lasts[crossing - 1])
+    times_keeps_order(so_far, far, near)
+    below_is_an_order(so_far.times(near.ratio()), so_far.times(far.ratio()), target)
+  }
+
+  if run.to < lasts.size {
+    (near, far) = (lasts[crossing], lasts[run.to])
+    times_keeps_order(so_far, near, far)
+    below_is_an_order(so_far.times(far.ratio()), so_far.times(near.ratio()), target)
+  }
+}
+
+proof fn rule_out_tight(best: Score?, start: Arrangement, lasts: [Stage], run: Run, goal: Goal) {
+  require start.stages.size > 0,
+    run.is_tight(start.stages[start.stages.size - 1], lasts, goal.needs)
+
+  claim every i in run.from..run.to { withstands(best, start, lasts[i], goal) }
 }
 
 spec fn is_too_far(ratio: Ratio, best: Score?, goal: Goal) -> Bool {
@@ -110,12 +142,12 @@ proof fn rule_out_higher(
   best: Score?,
   start: Arrangement,
   lasts: [Stage],
-  crossing: Int,
+  run: Run,
   at: Int,
   goal: Goal,
 ) {
-  require start.stages.size < max_stages, crosses_at(start.ratio(), lasts, crossing, goal.target)
-  require crossing <= at < lasts.size
+  require start.stages.size < max_stages, crosses_in(start.ratio(), lasts, run, goal.target)
+  require run.to <= at < lasts.size
   require is_too_far(start.ratio().times(lasts[at].ratio()), best, goal)
 
   claim every i in at..lasts.size { withstands(best, start, lasts[i], goal) }
@@ -123,8 +155,8 @@ proof fn rule_out_higher(
   so_far = start.ratio()
   near = so_far.times(lasts[at].ratio())
 
-  // `near` is at or past the crossing, so it isn't below the target.
-  below_is_an_order(near, so_far.times(lasts[crossing].ratio()), goal.target)
+  // `near` is past the run, so it isn't below the target.
+  below_is_an_order(near, so_far.times(lasts[run.to].ratio()), goal.target)
   prove every i in at..lasts.size { withstands(best, start, lasts[i], goal) } by {
     spec far = so_far.times(lasts[i].ratio())
     times_keeps_order(so_far, lasts[at], lasts[i])
@@ -137,12 +169,12 @@ proof fn rule_out_lower(
   best: Score?,
   start: Arrangement,
   lasts: [Stage],
-  crossing: Int,
+  run: Run,
   at: Int,
   goal: Goal,
 ) {
-  require start.stages.size < max_stages, crosses_at(start.ratio(), lasts, crossing, goal.target)
-  require 0 <= at < crossing
+  require start.stages.size < max_stages, crosses_in(start.ratio(), lasts, run, goal.target)
+  require 0 <= at < run.from
   require is_too_far(start.ratio().times(lasts[at].ratio()), best, goal)
 
   claim every i in 0..=at { withstands(best, start, lasts[i], goal) }
@@ -150,9 +182,9 @@ proof fn rule_out_lower(
   so_far = start.ratio()
   near = so_far.times(lasts[at].ratio())
 
-  // `near` is before the crossing, so it's below the target.
-  times_keeps_order(so_far, lasts[at], lasts[crossing - 1])
-  below_is_an_order(so_far.times(lasts[crossing - 1].ratio()), near, goal.target)
+  // `near` is before the run, so it's below the target.
+  times_keeps_order(so_far, lasts[at], lasts[run.from - 1])
+  below_is_an_order(so_far.times(lasts[run.from - 1].ratio()), near, goal.target)
   prove every i in 0..=at { withstands(best, start, lasts[i], goal) } by {
     spec far = so_far.times(lasts[i].ratio())
     outer_is_no_closer(far, near, goal.target)
@@ -160,34 +192,32 @@ proof fn rule_out_lower(
   }
 }
 
-// If the last stages on both sides of the crossing are too far from the target, they all are.
+// If the last stages on both sides of the tight run are too far from the target, none will do.
 proof fn rule_out_middle(
   best: Score?,
   start: Arrangement,
   middle: Stage,
   lasts: [Stage],
-  crossing: Int,
+  run: Run,
   goal: Goal,
 ) {
   require start.stages.size + 2 <= max_stages
 
   spec so_far = start.ratio().times(middle.ratio())
 
-  require crosses_at(so_far, lasts, crossing, goal.target)
-  require crossing == 0 or is_too_far(so_far.times(lasts[crossing - 1].ratio()), best, goal)
-  require crossing == lasts.size or is_too_far(so_far.times(lasts[crossing].ratio()), best, goal)
+  require crosses_in(so_far, lasts, run, goal.target)
+  require run.is_tight(middle, lasts, goal.needs)
+  require run.from == 0 or is_too_far(so_far.times(lasts[run.from - 1].ratio()), best, goal)
+  require run.to == lasts.size or is_too_far(so_far.times(lasts[run.to].ratio()), best, goal)
 
   claim withstands_all(best, start, middle, lasts, goal)
 
   if start.followed_by(middle) is some(longer) {
     scores_add_up(longer, start, middle)
-    if crossing > 0 {
-      rule_out_lower(best, longer, lasts, crossing, crossing - 1, goal)
-    }
+    rule_out_tight(best, longer, lasts, run, goal)
+    if run.from > 0 { rule_out_lower(best, longer, lasts, run, run.from - 1, goal) }
 
-    if crossing < lasts.size {
-      rule_out_higher(best, longer, lasts, crossing, crossing, goal)
-    }
+    if run.to < lasts.size { rule_out_higher(best, longer, lasts, run, run.to, goal) }
   }
 }
 
@@ -234,18 +264,19 @@ proof fn groups_have_every_middle(
 ) {
   require catalog.middles.get(Label { hole: shaft }) is some(found) and identical(found, groups)
   require every _, group in groups {
-    withstands_pairs(score, start, group, catalog.lasts_after(start, group[0]), goal)
+    withstands_pairs(score, start, group, catalog.lasts_after(start.direction(), group[0]), goal)
   }
 
   claim every middle in catalog.stages {
     if middle.driver.hole == shaft {
-      withstands_all(score, start, middle, catalog.lasts_after(start, middle), goal)
+      withstands_all(score, start, middle, catalog.lasts_after(start.direction(), middle), goal)
     }
   } by {
     spec filing = filing_for(:driven, catalog.needs)
     if groups.get(filing.label(middle)) is some(group) {
       prove group.has(middle) and filing.label(group[0]) == filing.label(middle)
-      prove catalog.lasts_after(start, group[0]) == catalog.lasts_after(start, middle)
+      prove catalog.lasts_after(start.direction(), group[0])
+        == catalog.lasts_after(start.direction(), middle)
     }
   }
 }
@@ -270,7 +301,13 @@ proof fn no_finish_is_better(catalog: Catalog, best: Best, start: Arrangement, g
 
   require size + 2 > goal.needs.most_stages or every middle in catalog.stages {
     if middle.driver.hole == shaft {
-      withstands_all(best.score, start, middle, catalog.lasts_after(start, middle), goal)
+      withstands_all(
+        best.score,
+        start,
+        middle,
+        catalog.lasts_after(start.direction(), middle),
+        goal,
+      )
     }
   }
 
@@ -294,7 +331,13 @@ proof fn no_finish_is_better(catalog: Catalog, best: Best, start: Arrangement, g
         next_stage_is_listed(catalog, longer, last)
         scores_add_up(finish, longer, last)
         last_stage_is_listed(catalog, longer, last)
-        prove withstands_all(best.score, start, next, catalog.lasts_after(start, next), goal)
+        prove withstands_all(
+          best.score,
+          start,
+          next,
+          catalog.lasts_after(start.direction(), next),
+          goal,
+        )
       }
     }
   }
