@@ -62,6 +62,13 @@ test "the largest parts and the most extreme targets are handled exactly" {
   expect first_stages(lines, "1000000000000:999999999999")[0] == "3>3"
 }
 
+test "the coarsest teeth are measured for room too" {
+  (kind, size) =
+    each(("gear", "M9223372036854775"), ("gear", "0.001DP"), ("sprocket", "9223372036854775mm"))
+  line = "{kind},10000,{size},hex,6"
+  expect first_stages([line], "2", Needs { allows_tight_parts: false }) == ["10000>10000"]
+}
+
 // The model allows any of the finishes that tie in every way, but a faster search mustn't change
 // which one a student gets. A change to the drawing of workshops needs a new digest.
 test "rows and finishes that tie come out as they always have" {

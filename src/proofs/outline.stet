@@ -29,9 +29,9 @@ pub proof fn what_fits_has_no_warning(way: Arrangement) {
 }
 
 proof fn reaches_give_the_room(own: Stage, other: Stage) {
-  spec apart = other.outline.spacing.value()
-  spec driver_reach = own.outline.driver_reach.value()
-  spec driven_reach = own.outline.driven_reach.value()
+  spec apart = other.outline.spacing.units.value()
+  spec driver_reach = own.outline.driver_reach.units.value()
+  spec driven_reach = own.outline.driven_reach.units.value()
   claim has_room(own.driver.value, other) == (apart >= driver_reach)
   claim has_room(own.driven.value, other) == (apart >= driven_reach)
 
@@ -44,14 +44,14 @@ proof fn reaches_give_the_room(own: Stage, other: Stage) {
   rounding_keeps_order(
     span,
     outside_radius(own.driver.value),
-    other.outline.spacing,
-    own.outline.driver_reach,
+    other.outline.spacing.units,
+    own.outline.driver_reach.units,
   )
   rounding_keeps_order(
     span,
     outside_radius(own.driven.value),
-    other.outline.spacing,
-    own.outline.driven_reach,
+    other.outline.spacing.units,
+    own.outline.driven_reach.units,
   )
 }
 
