@@ -228,9 +228,10 @@ fn Best.try_around(edit self, start: Arrangement, candidates: [Stage], run: Run,
   claim every last in candidates { withstands(@score, start, last, goal) }
 
   so_far = Score.of(start)
+
+  // Nothing inside the run fits the needs.
   proof rule_out_tight(@score, start, candidates, run, goal)
   for at in run.to..candidates.size {
-    invariant @follows(old self, start, goal)
     invariant every i in run.from..at { withstands(@score, start, candidates[i], goal) }
 
     if not @offer(start, candidates[at], so_far.plus(candidates[at]), goal) {

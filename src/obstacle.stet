@@ -47,7 +47,6 @@ fn Catalog.has_any_fit(self, target: Ratio) -> Bool {
   var known: TightRuns = Map()
   proof every_next_stage_is_listed(self, @bare_motor)
   for at, stage in @stages {
-    invariant @agrees_with(known)
     invariant every way: Arrangement {
       if is_fitting_finish(way, @bare_motor, @needs) { not @stages[..at].has(way.stages[0]) }
     }

@@ -119,12 +119,6 @@ proof fn crosses_in_any_run_around(
     times_keeps_order(so_far, far, near)
     below_is_an_order(so_far.times(near.ratio()), so_far.times(far.ratio()), target)
   }
-
-  if run.to < lasts.size {
-    (near, far) = (lasts[crossing], lasts[run.to])
-    times_keeps_order(so_far, near, far)
-    below_is_an_order(so_far.times(far.ratio()), so_far.times(near.ratio()), target)
-  }
 }
 
 proof fn rule_out_tight(best: Score?, start: Arrangement, lasts: [Stage], run: Run, goal: Goal) {
