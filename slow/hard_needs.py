@@ -36,6 +36,10 @@ assert top_sheet(parts("20DP", 2) + small, "12\r" + needs(output=2, tight=1) + "
 sheet = top_sheet(parts("M0.3", 2), "60\r" + needs(tight=1))
 assert sheet.startswith("Ratio      60:1, exactly the target\n") and "Tight" not in sheet, sheet
 
+# The only stages that leave room for the large gear need that same gear.
+sheet = top_sheet(parts("M0.3", 1) + parts("M0.3", 1, [1000]), "20000\r" + needs(tight=1))
+assert teeth_on(sheet)[-1] == 1000 and "Tight" not in sheet, sheet
+
 # Turns opposite, where the only gear has nothing to mesh with.
 for count, keys in [
     (1, "5880:97\r" + needs(motor=1, output=1, turns=2)),

@@ -72,7 +72,7 @@ fn Catalog.best_finish(
   self,
   start: Arrangement,
   target: Ratio,
-  edit known: TightRuns,
+  edit known: BlockedRuns,
 ) -> Arrangement? {
   require not start.stages.is_empty()
   proved require identical(start.inventory, @bare_motor.inventory) and @agrees_with(known)
@@ -137,12 +137,12 @@ fn Best.try_two_stages(
   edit runs: [Run],
 ) {
   proved require start.stages.size + 2 <= max_stages and is_in_order(middles) and is_in_order(lasts)
-  proved require are_tight(runs, middles, lasts, goal.needs)
+  proved require are_blocked(runs, middles, lasts, goal.needs, start.inventory.value)
 
   claim never panics
   claim @follows(old self, start, goal)
   claim withstands_pairs(@score, start, middles, lasts, goal)
-  claim are_tight(runs, middles, lasts, goal.needs)
+  claim are_blocked(runs, middles, lasts, goal.needs, start.inventory.value)
 
   // Nothing here could beat a shorter finish that's exact.
   if @score is some(score)
@@ -171,7 +171,7 @@ fn Best.try_two_stages(
     // No middle stage that's been passed leads to a better finish.
     invariant every i in at..middles.size { withstands_all(@score, start, middles[i], lasts, goal) }
 
-    invariant are_tight(runs, middles, lasts, goal.needs)
+    invariant are_blocked(runs, middles, lasts, goal.needs, start.inventory.value)
     invariant 0 <= crossing <= lasts.size
     invariant crossing == 0
       or start_ratio
@@ -194,7 +194,7 @@ fn Best.try_two_stages(
     }
 
     longer = extended(start, middle, goal.needs) else continue
-    runs[at] = run.widened(middle, lasts, goal.needs)
+    runs[at] = run.widened(middle, lasts, goal.needs, start.inventory.value)
     proof crosses_in_any_run_around(crossing, runs[at], so_far, lasts, goal.target)
     proof scores_add_up(longer, start, middle)
     @try_around(longer, lasts, runs[at], goal)
@@ -210,18 +210,24 @@ fn Best.try_last_stages(edit self, start: Arrangement, candidates: [Stage], goal
 
   so_far = Score.of(start)
   crossing = candidates.partition_point(stage => so_far.plus(stage).ratio.is_below(goal.target))
-  run = Run.empty(crossing).widened(start.stages[start.stages.size - 1], candidates, goal.needs)
+  end = start.stages[start.stages.size - 1]
+  run = Run.empty(crossing).widened(end, candidates, goal.needs, start.inventory.value)
   proof crosses_in_any_run_around(crossing, run, so_far.ratio, candidates, goal.target)
   @try_around(start, candidates, run, goal)
 }
 
-// The candidates are in order of ratio, so this starts from the tight run where they cross the
+// The candidates are in order of ratio, so this starts from the blocked run where they cross the
 // target, and works outward until they're too far from it. It can't stop at the nearest, whose
 // parts may be in use.
 fn Best.try_around(edit self, start: Arrangement, candidates: [Stage], run: Run, goal: Goal) {
   proved require 0 < start.stages.size < max_stages
   proved require crosses_in(start.ratio(), candidates, run, goal.target)
-  proved require run.is_tight(start.stages[start.stages.size - 1], candidates, goal.needs)
+  proved require run.is_blocked(
+    start.stages[start.stages.size - 1],
+    candidates,
+    goal.needs,
+    start.inventory.value,
+  )
 
   claim never panics
   claim @follows(old self, start, goal)
@@ -229,8 +235,8 @@ fn Best.try_around(edit self, start: Arrangement, candidates: [Stage], run: Run,
 
   so_far = Score.of(start)
 
-  // Nothing inside the run fits the needs.
-  proof rule_out_tight(@score, start, candidates, run, goal)
+  // Nothing inside the run can follow `start`.
+  proof rule_out_blocked(@score, start, candidates, run, goal)
   for at in run.to..candidates.size {
     invariant every i in run.from..at { withstands(@score, start, candidates[i], goal) }
 

@@ -44,7 +44,7 @@ pub fn Catalog.obstacle(self, target: Ratio) -> Obstacle {
 fn Catalog.has_any_fit(self, target: Ratio) -> Bool {
   claim result != nothing_fits(@inventory, @needs)
 
-  var known: TightRuns = Map()
+  var known: BlockedRuns = Map()
   proof every_next_stage_is_listed(self, @bare_motor)
   for at, stage in @stages {
     invariant every way: Arrangement {

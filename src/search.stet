@@ -2,7 +2,7 @@
 //
 // A hundred parts make billions of arrangements, so they're never all listed. A list has one for
 // each stage that could come next: the best that goes through that stage and fits the needs.
-part best_finish, catalog, obstacle, tight_runs, proofs/search
+part best_finish, catalog, obstacle, blocked_runs, proofs/search
 
 import ./arrangement {
   Arrangement, Direction, Stage, fits_stages, has_enough, is_buildable, max_stages, times_used,
@@ -82,7 +82,7 @@ pub fn Catalog.ways_to_finish(self, opened: Arrangement, target: Ratio) -> List<
   claim every way in result { is_best_of_row(way, opened, target, @needs) }
 
   var ways = List<Arrangement>()
-  var known: TightRuns = Map()
+  var known: BlockedRuns = Map()
   if @needs.are_met_by(opened) { ways.push(opened) }
 
   proof every_next_stage_is_listed(self, opened)
@@ -108,7 +108,7 @@ fn Catalog.best_through(
   opened: Arrangement,
   next: Stage,
   target: Ratio,
-  edit known: TightRuns,
+  edit known: BlockedRuns,
 ) -> Arrangement? {
   proved require identical(opened.inventory, @bare_motor.inventory) and @agrees_with(known)
 

@@ -121,9 +121,9 @@ proof fn crosses_in_any_run_around(
   }
 }
 
-proof fn rule_out_tight(best: Score?, start: Arrangement, lasts: [Stage], run: Run, goal: Goal) {
+proof fn rule_out_blocked(best: Score?, start: Arrangement, lasts: [Stage], run: Run, goal: Goal) {
   require start.stages.size > 0,
-    run.is_tight(start.stages[start.stages.size - 1], lasts, goal.needs)
+    run.is_blocked(start.stages[start.stages.size - 1], lasts, goal.needs, start.inventory.value)
 
   claim every i in run.from..run.to { withstands(best, start, lasts[i], goal) }
 }
@@ -186,7 +186,7 @@ proof fn rule_out_lower(
   }
 }
 
-// If the last stages on both sides of the tight run are too far from the target, none will do.
+// If the last stages on both sides of the blocked run are too far from the target, none will do.
 proof fn rule_out_middle(
   best: Score?,
   start: Arrangement,
@@ -200,7 +200,7 @@ proof fn rule_out_middle(
   spec so_far = start.ratio().times(middle.ratio())
 
   require crosses_in(so_far, lasts, run, goal.target)
-  require run.is_tight(middle, lasts, goal.needs)
+  require run.is_blocked(middle, lasts, goal.needs, start.inventory.value)
   require run.from == 0 or is_too_far(so_far.times(lasts[run.from - 1].ratio()), best, goal)
   require run.to == lasts.size or is_too_far(so_far.times(lasts[run.to].ratio()), best, goal)
 
@@ -208,7 +208,7 @@ proof fn rule_out_middle(
 
   if start.followed_by(middle) is some(longer) {
     scores_add_up(longer, start, middle)
-    rule_out_tight(best, longer, lasts, run, goal)
+    rule_out_blocked(best, longer, lasts, run, goal)
     if run.from > 0 { rule_out_lower(best, longer, lasts, run, run.from - 1, goal) }
 
     if run.to < lasts.size { rule_out_higher(best, longer, lasts, run, run.to, goal) }

@@ -1,0 +1,82 @@
+// Lets the search step over last stages that can't follow a middle stage, without trying each of
+// them again for every row.
+part of search
+
+// Says that the two stages would have a tight part that isn't allowed, or both need a lone part.
+fn blocks(earlier: Stage, later: Stage, needs: Needs, share: Inventory) -> Bool {
+  not needs.allow_neighbors(earlier, later)
+    or takes_the_only(earlier, later.driver.value, share)
+    or takes_the_only(earlier, later.driven.value, share)
+}
+
+fn takes_the_only(stage: Stage, part: Part, share: Inventory) -> Bool {
+  (stage.driver.value == part or stage.driven.value == part) and share.owned(part) == 1
+}
+
+// The stages `from..to` of a list of last stages.
+data Run { from: Size, to: Size }
+
+fn Run.empty(place: Size) -> Run { Run { from: place, to: place } }
+
+spec fn Run.is_blocked(
+  self,
+  earlier: Stage,
+  lasts: [Stage],
+  needs: Needs,
+  share: Inventory,
+) -> Bool {
+  @from <= @to <= lasts.size and every at in @from..@to { blocks(earlier, lasts[at], needs, share) }
+}
+
+// This run if it reaches `place`, or else an empty one there.
+fn Run.at(self, place: Size) -> Run {
+  if @from <= place <= @to { self } else { Run.empty(place) }
+}
+
+// Takes in the blocked stages on both sides.
+fn Run.widened(self, earlier: Stage, lasts: [Stage], needs: Needs, share: Inventory) -> Run {
+  proved require @is_blocked(earlier, lasts, needs, share)
+
+  claim never panics
+  claim result.is_blocked(earlier, lasts, needs, share)
+    and result.from <= @from
+    and @to <= result.to
+
+  var from = @from, to = @to
+  while from > 0 and blocks(earlier, lasts[from - 1], needs, share) { from -= 1 }
+  while to < lasts.size and blocks(earlier, lasts[to], needs, share) { to += 1 }
+  Run { from, to }
+}
+
+// Picks out a group of middle stages, and the last stages that can follow them.
+data Route { shaft: Hole, so_far: Direction, group: Label }
+
+// The run that was last found after each middle stage. Rows are searched in order of ratio, so the
+// next one usually needs the same run, and none goes back to an earlier one.
+type BlockedRuns = Map<Route, List<Run>>
+
+spec fn are_blocked(
+  runs: [Run],
+  middles: [Stage],
+  lasts: [Stage],
+  needs: Needs,
+  share: Inventory,
+) -> Bool {
+  runs.size == middles.size
+    and every at, run in runs { run.is_blocked(middles[at], lasts, needs, share) }
+}
+
+spec fn Catalog.agrees_with(self, known: BlockedRuns) -> Bool {
+  every route, runs in known {
+    @middles.get(Label { hole: route.shaft }) is some(groups)
+      and groups.get(route.group) is some(middles)
+      and middles.size > 0
+      and are_blocked(
+        runs,
+        middles,
+        @lasts_after(route.so_far, middles[0]),
+        @needs,
+        @bare_motor.inventory.value,
+      )
+  }
+}
