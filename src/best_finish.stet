@@ -248,6 +248,8 @@ fn Best.try_around(edit self, start: Arrangement, candidates: [Stage], run: Run,
 
   for at in reverse 0..run.from {
     invariant @follows(old self, start, goal)
+
+    // Everything above has been tried or ruled out.
     invariant every i in at..candidates.size { withstands(@score, start, candidates[i], goal) }
 
     if not @offer(start, candidates[at], so_far.plus(candidates[at]), goal) {

@@ -115,9 +115,7 @@ proof fn crosses_in_any_run_around(
   claim crosses_in(so_far, lasts, run, target)
 
   if run.from > 0 {
-    (far, near) = (lasts[run.from - 1], lasts[crossing - 1])
-    times_keeps_order(so_far, far, near)
-    below_is_an_order(so_far.times(near.ratio()), so_far.times(far.ratio()), target)
+    times_keeps_order(so_far, lasts[run.from - 1], lasts[crossing - 1])
   }
 }
 
