@@ -1,7 +1,7 @@
 # Notes
 
 ## Open questions
-- Should an arrangement be listed if we own the parts for one gearbox, but not for all that are being built? The ticket for Gearboxes doesn't say. Its parts list would send a student for parts that aren't in the bin, against rule 1, so it isn't listed. The other way would be to list it, and print what's short.
+- Should a short target, such as 60:1 or 200:3, say `about` where the title or the Ratio line doesn't fit? That would make the line longer, and cut more of it. So a target is only rounded if that shortens it.
 
 ## Rules that must always hold
 1. No arrangement uses more of a part than we own, counting all of the gearboxes that are being built.
@@ -34,7 +34,7 @@
 - A quoted cell may have several lines, but it's a mistake if it takes in what looks like another part's line, or joins two lines that each have a cell for every column. That happens between two ditto marks ("), and goes for the heading too.
 - A file is refused if it ends a line with CR alone, or has a row with a cell too few, even an empty note or a line of spaces.
 - Any name is a hole, so two parts whose holes are written `?` or `ditto` may share a shaft, while `1/2 hex` and `0.5 hex` may not.
-- In a hole's name, a space may be left out between a number and the word or bracket after it. Other spaces count, so `hex 8` isn't `hex8`, and `1 / 2` isn't `1/2`. Invisible characters are dropped.
+- In a hole's name, a space may be left out between a number and the word or round bracket after it. Other spaces count, so `hex 8` isn't `hex8`, and `1 / 2` isn't `1/2`. Invisible characters are dropped.
 - Tooth sizes in different units never go together, even 25.4DP and M1. Nor do #40 and #41. A size has at most three decimal places.
 - A part has 3 to 10,000 teeth, and each side of a target in lowest terms is at most 10^12, so that ranking is exact.
 - A chain's loop has an even number of links, leaves a pitch between the sprockets' teeth, and wraps at least 120° of the small one. Its spacing is where the shortest such loop is just taut, with no slack. That and the wrap take a sprocket as a circle with a pitch for each tooth.
@@ -42,6 +42,6 @@
 - A sheet ends with a line for each tight part, in order from the motor. With a room of 0 or less, it says that the part covers the far shaft's center. Otherwise the room is rounded half up, so a tight part's may read 0.000 or 0.300.
 - On 80 columns by 24 rows, the sheet on screen shows all of those lines. On 18 to 21 rows the last ones may not fit, and the sheet or its border then ends with "…".
 - If a stage's line doesn't fit the sheet on screen, only its holes' names are shortened, with "…". Each gets half of the spare columns, and any that the other doesn't need. The printed sheet keeps them whole.
-- A target is only shown as `about` and a rounded ratio if that's shorter, so 60:1 and 200:3 never are, even on a narrow screen. The Ratio line takes the sheet's margins before anything in it is rounded.
+- The Ratio line takes the sheet's margins before anything in it is rounded.
 - q exits with 0 and Ctrl-C with 130, and neither prints a sheet.
-- Keys, even Ctrl-C, wait for the search, which takes about 14 seconds with 170 kinds of gear that all mesh and share a hole.
+- Keys, even Ctrl-C, wait for the search.

@@ -72,6 +72,8 @@ A `!` after a row's stages means that one of its parts may be in a shaft's way. 
 
 Unless you ask for no tight parts, the arrangement keeps its place in the list, since a short shaft can save it. **No other collision is checked,** so lay the gearbox out before you drill, even if its row has no `!`.
 
+The 0.3 in is the same for every shaft, since a hole's name doesn't give the shaft's size. **So a part can hit a shaft that's thicker than half-inch hex,** even with Tight parts none.
+
 ## The inventory
 It's a CSV file in UTF-8 with these columns, in any order. Other columns are ignored, but no two may have the same name, and each row needs a cell for every column. A file with no part's row is refused, though a row whose count is 0 will do.
 
@@ -81,13 +83,15 @@ It's a CSV file in UTF-8 with these columns, in any order. Other columns are ign
     sprocket,16,#25,1/2 hex,2
 
 - **size** is a gear's diametral pitch (`20DP`) or module (`M0.8`). For a sprocket it's the chain's number (`#25`, `#35`, `#40`, `#41`, `#50`, `#60` or `#80`) or pitch (`8mm`).
-- **hole** is any name. Two holes are the same if their names are, apart from capitals, extra spaces and inch marks.
+- **hole** is any name. Two holes are the same if their names are, apart from capitals, extra spaces and inch marks. **So `1/2 hex`, `1/2 in hex` and `½ hex` are three holes, and `ditto` is another.** The form that `f` opens shows every spelling in use, so look there for strays.
 
 Cells may be separated by commas, semicolons, tabs or bars (`|`). The file's separator is the one that gives its heading those five columns.
 
 A stray quote (`"`) at the start of a cell joins its line to those below, as far as the next quote. The program refuses what looks like that, but it can miss one, and lose a part. So check the number of kinds at the top of the screen.
 
-With 150 kinds of part in four tooth sizes, a target typically takes 0.3 seconds. With 100 that all mesh and share a hole it takes 1.5 to 3, and twice as many of those would take 16 times as long. Needs usually make little difference, though those 100 can take 10 seconds if every way to the output hole is tight and that isn't allowed. The screen waits meanwhile.
+With 150 kinds of part in four tooth sizes, a target typically takes 0.3 seconds. With 100 that all mesh and share a hole it takes 1.5 to 3, and twice as many of those would take 16 times as long. Needs usually make little difference, though with Tight parts none, 100 gears as fine as M0.3 can take 5 seconds. The screen waits meanwhile.
+
+The slowest case that's known for about 100 kinds takes 10 seconds. It has one each of the 20DP gears from 10T to 109T and one of 10000T, all with one hole, and the target 1000000. Larger inventories can take longer: 170 kinds that all mesh and share a hole take about 15 seconds.
 
 ## What's proved
 **The inventory.** If a file is accepted, at least one part was read from it, each part's count is the sum of the count cells in its rows, and only empty rows are skipped. Lines that a stray quote joins count as one row, so a part can still be lost that way. Decoding the text, finding its separator and its inch marks, and telling which part a row describes are only tested.
@@ -133,7 +137,9 @@ With 150 kinds of part in four tooth sizes, a target typically takes 0.3 seconds
 - **Room beside a chain, or for a sprocket.** Their lengths are worked out in floats, and kept to twelve places of a pitch. The room is compared with a plain model on drawn arrangements in mixed units, and tried at exactly 0.3 in and 0. The model also checks that room goes by the spacing that the sheet gives.
 - **The rest of reading the inventory:** that a good file is accepted, its separator, quotes and headings, each row's kind, teeth, size and hole, and a mistake's line number. Drawn inventories are written in many layouts and read back.
 - **That no stage has two rows.** The lists are compared with a slow model that tries everything, on up to twelve kinds of part in four tooth sizes and four holes, with and without needs.
+- **How long a search takes.** test/drawn_needs.py times drawn inventories and needs. slow/hard_needs.py times hard ones with 100 kinds or more, and is run by hand.
+- Which finish a row shows, when several tie in every way.
 - Reading the target.
 - The text of the sheet's ratio, stage and warning lines, and of a part's line in the parts list: their numbers, names, wording and rounding, and the shortening of holes' names and of long targets and ratios.
 - The form's choices and keys, and the wording when nothing fits.
-- The screen and the keys, including that the needs and the number of gearboxes it shows are the list's, that the highlighted row is the one whose sheet shows and that p prints, and that q prints nothing.
+- The screen and the keys, including that the needs and the number of gearboxes it shows are the list's, that the highlighted row is the one whose sheet shows and that p prints, that the sheet shows from 80 by 18 up, and that q prints nothing.

@@ -1,5 +1,7 @@
 # Reviews
 
+The bugs in both of these reviews have since been fixed.
+
 ## 2027-01-07, after the ticket for several gearboxes
 One bug was found, a search that takes minutes. No wrong answer or panic was found.
 
