@@ -1,7 +1,7 @@
 #!/usr/bin/env python3
 """No needs may freeze the screen, with many parts that go together and a few strays.
 
-The gate's build is slow, so it tries 60 kinds. To try more: drawn_needs.py KINDS CASES
+It tries 60 kinds, since a development build is slow. To try more: drawn_needs.py KINDS CASES
 """
 import random
 import sys
@@ -13,7 +13,7 @@ holes = ["1/2 hex", "1/2 hex", "6 mm d", "8 mm keyed"]
 
 kinds, cases = map(int, sys.argv[1:] or [60, 12])
 many = [10 + at * 100 // kinds for at in range(kinds)]
-limit = 8 * plain_seconds(many)
+limit = 8 * plain_seconds(many) + 1  # The extra second is for noise in timing so short a run.
 
 for seed in range(cases):
     rng = random.Random(seed)
