@@ -1,8 +1,5 @@
 # Notes
 
-## Open questions
-- Should a short target, such as 60:1 or 200:3, say `about` where the title or the Ratio line doesn't fit? That would make the line longer, and cut more of it. So a target is only rounded if that shortens it.
-
 ## Rules that must always hold
 1. No arrangement uses more of a part than we own, counting all of the gearboxes that are being built.
 2. Gears that mesh have the same tooth size, and so do sprockets on one chain. A gear never drives a sprocket.
@@ -43,5 +40,6 @@
 - On 80 columns by 24 rows, the sheet on screen shows all of those lines. On 18 to 21 rows the last ones may not fit, and the sheet or its border then ends with "…".
 - If a stage's line doesn't fit the sheet on screen, only its holes' names are shortened, with "…". Each gets half of the spare columns, and any that the other doesn't need. The printed sheet keeps them whole.
 - The Ratio line takes the sheet's margins before anything in it is rounded.
+- A target only says `about` where that's shorter, so 60:1 or 200:3 stays exact even on a line that doesn't fit.
 - q exits with 0 and Ctrl-C with 130, and neither prints a sheet.
 - Keys, even Ctrl-C, wait for the search.
