@@ -1,57 +1,10 @@
 import random
 import extra/tui { Frame }
-import ./fixtures {
-  Workshop, bin_for, example_inventory, inventory_of, inventory_with, plentiful_inventory,
-}
+import ./fixtures { Workshop, bin_for, example_inventory, inventory_of, inventory_with }
 import ./inventory
-import ./screens { Screen, down, escape, left, right, selected_row, sheet_on, up }
-
-const home = "\x1b[H"
-
-// Opens the form, picks choices such as "Turns same" with the arrows, and applies them.
-fn Screen.ask_for(edit self, choices: [Str]) -> Frame {
-  _ = @press("f")
-  for need in Need.all {
-    if choices.first_where(choice => choice.starts_with(need.title)) is some(wanted) {
-      @turn_to(wanted)
-    }
-
-    _ = @press(down)
-  }
-
-  @press("\r")
-}
-
-fn Screen.turn_to(edit self, choice: Str) {
-  for _ in 0..10 {
-    if selected_row(@press(right)).starts_with("{choice} ") { return }
-  }
-
-  panic("{choice} isn't offered")
-}
-
-fn example_screen() -> Screen {
-  var screen = Screen.new(example_inventory())
-  _ = screen.press("60\r")
-  screen
-}
-
-fn arm_screen(more: [Str]) -> Screen {
-  var screen = example_screen()
-  _ = screen.ask_for(["Motor hole 8 mm keyed", "Output hole 1 1/8 round"] + more)
-  screen
-}
-
-// Reads each row as it's drawn, and leaves the top one selected.
-fn Screen.rows(edit self) -> List<Text> {
-  count = @app.picker?.level.ways.value.size else panic("there's no target")
-  var rows = List<Text>()
-  for at in 0..count {
-    rows.push(selected_row(@press(if at == 0 { home } else { down })))
-  }
-
-  _ = @press(home)
-  rows
+import ./screens {
+  Screen, arm_screen, down, drivetrain_screen, escape, example_screen, four_warnings_screen, left,
+  message_on, needs_on, right, selected_row, sheet_on, shown_row_count, up,
 }
 
 test "f opens the form once there's a target, with its keys and each need's first choice" {
@@ -80,9 +33,9 @@ test "f opens the form once there's a target, with its keys and each need's firs
 }
 
 test "each hole is offered once, in order of name" {
-  (keys, title) = each(("f", "Motor hole"), ("f\x1b[B", "Output hole"))
+  (keys, title) = each(("", "Motor hole"), (down, "Output hole"))
   var screen = example_screen()
-  _ = screen.press(keys + left)
+  _ = screen.press("f{keys}{left}")
   for at, name in ["any", "1 1/8 round", "1/2 hex", "3/8 hex", "6 mm d", "8 mm keyed"] {
     expect selected_row(screen.press(right)) == "{title} {name} {at + 1} of 6"
   }
@@ -162,8 +115,7 @@ test "the printed sheet says nothing of the needs" {
   rows = screen.rows()
   expect rows.size == 6 and rows[0].starts_with("63:1 +5% opposite 12→72 20DP 16→48 #25 12→42 #35")
 
-  _ = screen.press("p")
-  expect screen.app.chosen_sheet.join("\n") == """
+  expect screen.print().join("\n") == """
     Ratio      63:1, +5% from the target of 60:1
     Direction  the output turns the opposite way to the motor
     Stage 1    20DP gears: 12T (8 mm keyed) drives 72T (1/2 hex), 6:1
@@ -190,10 +142,6 @@ test "the needs stay when the target changes" {
   expect screen.rows() == [top]
 }
 
-fn shown_row_count(frame: Frame) -> Int {
-  frame.text().lines().count(line => line.starts_with("│") and line.contains("→"))
-}
-
 test "on 80 by 24, all five needs show with five rows and the whole sheet, at every level" {
   (hole, shown) = each(
     ("1/2 hex", "1/2 hex"),
@@ -209,7 +157,7 @@ test "on 80 by 24, all five needs show with five rows and the whole sheet, at ev
   first = screen.press("1.2\rf{right}{down}{right}{down}{left}{down}{right}{down}{right}\r")
   second = screen.press("\r")
   for frame in [first, second, screen.press("\r")] {
-    expect frame.text().lines()[1..3].map(line => Text(line.trim())) == [
+    expect needs_on(frame) == [
       "Motor hole: {shown}   Output hole: {shown}   Turns: opposite",
       "Tight parts: none   Most stages: 2",
     ]
@@ -220,25 +168,18 @@ test "on 80 by 24, all five needs show with five rows and the whole sheet, at ev
 }
 
 test "with needs set, four warnings still show on 80 by 24, along with five rows" {
-  row = "10→12 48DP, 11→14 48DP, 13→17 48DP"
-  var screen = Screen.new(bin_for(row))
-  _ = screen.press("1428:715\r")
-  _ = screen.ask_for(["Turns opposite"])
-  frame = screen.move_to(row)
+  var screen = four_warnings_screen(24, ["Turns opposite"])
+  frame = screen.press("")
   expect frame.text().contains("Turns: opposite") and shown_row_count(frame) == 5
 
-  _ = screen.press("p")
-  printed = screen.app.chosen_sheet
+  printed = screen.print()
   expect printed.size == 12 and printed.all(line => frame.text().contains(line))
 }
 
 test "with needs set on a shorter screen, a sheet that's cut off ends in an ellipsis" {
-  row = "10→12 48DP, 11→14 48DP, 13→17 48DP"
   rows = each(19..=22)
-  var screen = Screen.new(bin_for(row), (80, rows))
-  _ = screen.press("1428:715\r")
-  _ = screen.ask_for(["Turns opposite"])
-  text = screen.move_to(row).text()
+  var screen = four_warnings_screen(rows, ["Turns opposite"])
+  text = screen.press("").text()
   expect text.count("Tight  ") == rows - 18 and text.contains("…") == (rows < 22)
 }
 
@@ -249,19 +190,13 @@ test "the form and the needs can be drawn on a screen of any size" (columns: u8,
   }
 }
 
-// The words inside the only panel.
-fn message_on(frame: Frame) -> Text {
-  inside = frame.text().lines().filter(line => line.starts_with("│")).join(" ").replace("│", " ")
-  inside.words().list().join(" ")
-}
-
 test "when nothing fits, it names each need that's enough to give up" {
   var screen = arm_screen(["Turns same", "Tight parts none", "Most stages 2"])
   frame = screen.press("")
   expect message_on(frame)
     == "Nothing fits. Something would without any one of these needs:"
       + " - Motor hole - Output hole - Turns - Most stages"
-  expect frame.text().lines()[1..3].map(line => Text(line.trim())) == [
+  expect needs_on(frame) == [
     "Motor hole: 8 mm keyed   Output hole: 1 1/8 round   Turns: same",
     "Tight parts: none   Most stages: 2",
   ]
@@ -297,18 +232,6 @@ test "the needs aren't blamed if the inventory can't make a stage" {
   expect message_on(after) == before and before.starts_with("A stage needs two parts")
 }
 
-fn drivetrain_screen(target: Str, more: [Str]) -> Screen {
-  var screen = Screen.new(plentiful_inventory())
-  _ = screen.press("{target}\r")
-  _ = screen.ask_for(["Motor hole 8 mm keyed"] + more)
-  screen
-}
-
-fn Screen.print(edit self) -> Text {
-  _ = @press("p")
-  @app.chosen_sheet.join("\n")
-}
-
 const sheet_for_15 = """
   Ratio      15:1, exactly the target
   Direction  the output turns the opposite way to the motor
@@ -329,7 +252,7 @@ const parts_for_15 = """
 test "a parts list is printed below the sheet, and isn't on the screen" {
   var screen = drivetrain_screen("15", ["Gearboxes 2"])
   expect sheet_on(screen.press("")) == sheet_for_15.lines().map(line => Text(line.trim()))
-  expect screen.print() == "{sheet_for_15}\n\n{parts_for_15}"
+  expect screen.print().join("\n") == "{sheet_for_15}\n\n{parts_for_15}"
 }
 
 test "the parts list follows the warnings, with each kind where it first appears" {
@@ -344,12 +267,14 @@ test "the parts list follows the warnings, with each kind where it first appears
     6 x 60T 20DP gear (1/2 hex)
     3 x 12T 20DP gear (1/2 hex)
     """
-  expect screen.print().ends_with(ending)
+  expect screen.print().join("\n").ends_with(ending)
 }
 
 test "a stage of two parts that are alike has one line in the parts list" {
   var screen = drivetrain_screen("1", ["Output hole 8 mm keyed", "Gearboxes 2"])
-  expect screen.print().ends_with("\n\nParts for 2 gearboxes\n4 x 12T 20DP gear (8 mm keyed)")
+  expect screen.print()
+    .join("\n")
+    .ends_with("\n\nParts for 2 gearboxes\n4 x 12T 20DP gear (8 mm keyed)")
 }
 
 test "nothing is listed or printed that we only have the parts to build once" {
@@ -362,7 +287,7 @@ test "nothing is listed or printed that we only have the parts to build once" {
     2 x 12T 20DP gear (8 mm keyed)
     2 x 36T 20DP gear (1/2 hex)
     """
-  expect screen.print().ends_with(ending)
+  expect screen.print().join("\n").ends_with(ending)
 }
 
 test "Gearboxes stays when the target changes, and shows at every level" {
@@ -378,7 +303,7 @@ test "Gearboxes stays when the target changes, and shows at every level" {
     8 x 16T #25 sprocket (1/2 hex)
     8 x 48T #25 sprocket (1/2 hex)
     """
-  expect screen.print().ends_with(ending)
+  expect screen.print().join("\n").ends_with(ending)
 }
 
 test "nothing is said of Gearboxes once it's discarded, or put back to 1" {
@@ -393,7 +318,7 @@ test "nothing is said of Gearboxes once it's discarded, or put back to 1" {
   }
 
   expect screen.press("").text() == before and not before.contains("Gearboxes")
-  expect screen.print() == sheet_for_15
+  expect screen.print().join("\n") == sheet_for_15
 }
 
 const other_needs: [Str] = [
@@ -405,7 +330,7 @@ const other_needs: [Str] = [
 
 test "on 80 by 24, Gearboxes shows after all five needs, with five rows and the whole sheet" {
   var screen = drivetrain_screen("15", other_needs + ["Gearboxes 2"])
-  expect screen.press("").text().lines()[1..3].map(line => Text(line.trim())) == [
+  expect needs_on(screen.press("")) == [
     "Motor hole: 8 mm keyed   Output hole: 1/2 hex   Turns: opposite",
     "Tight parts: none   Most stages: 2   Gearboxes: 2",
   ]
@@ -415,29 +340,27 @@ test "on 80 by 24, Gearboxes shows after all five needs, with five rows and the 
   expect shown_row_count(frame) == 5 and sheet_on(frame).size == 6
 
   expect sheet_on(screen.ask_for(["Motor hole 8 mm keyed"])).size == 6
-  expect screen.print() == "{sheet_for_15}\n\n{parts_for_15}"
+  expect screen.print().join("\n") == "{sheet_for_15}\n\n{parts_for_15}"
 }
 
 test "on 80 by 18, a need leaves the sheet and three rows" {
-  var screen = Screen.new(example_inventory(), (80, 18))
-  _ = screen.press("60\r")
+  var screen = example_screen((80, 18))
   frame = screen.ask_for(["Motor hole 8 mm keyed"])
   expect frame.text().contains("Motor hole: 8 mm keyed") and shown_row_count(frame) == 3
   expect frame.text().contains("Ratio      60:1, exactly the target")
 }
 
 test "on 18 or 19 rows, five needs leave a sheet of two stages and three rows" {
-  var screen = Screen.new(example_inventory(), (80, each(18, 19)))
-  _ = screen.press("60\r")
+  var screen = example_screen((80, each(18, 19)))
   frame = screen.ask_for(["Motor hole 8 mm keyed"] + other_needs)
-  expect frame.text().lines()[1..3].map(line => Text(line.trim())) == [
+  expect needs_on(frame) == [
     "Motor hole: 8 mm keyed   Output hole: 1/2 hex   Turns: opposite",
     "Tight parts: none   Most stages: 2",
   ]
 
   expect selected_row(frame).starts_with("18:1 -70% opposite 12→72 20DP 16→48 #25")
   expect shown_row_count(frame) == 3 and sheet_on(frame).size == 6
-  expect sheet_on(frame) == screen.print().lines().map(line => Text(line.trim()))
+  expect sheet_on(frame) == screen.print().map(line => Text(line.trim()))
 }
 
 test "from 80 by 18 up, the selected row's sheet shows whatever the needs are" (seed: u64) {
@@ -479,12 +402,11 @@ test "if Gearboxes takes a second row, four warnings still show, along with five
   var screen = Screen.new(inventory.parse(fixtures.heading + gears.join("")))
   _ = screen.press("2.197\r")
   frame = screen.ask_for(["Motor hole 1/2", "Output hole 1/2", "Turns opposite", "Gearboxes 2"])
-  expect frame.text().lines()[1..3].map(line => Text(line.trim()))
+  expect needs_on(frame)
     == ["Motor hole: {hole}   Output hole: {hole}   Turns: opposite", "Gearboxes: 2"]
   expect shown_row_count(frame) == 5 and frame.text().count("Tight  ") == 4
 
-  _ = screen.press("p")
-  expect screen.app.chosen_sheet[..12].all(line => frame.text().contains(line.cut('(').0))
+  expect screen.print()[..12].all(line => frame.text().contains(line.cut('(').0))
 }
 
 test "it names Gearboxes if there are only parts enough for fewer" {

@@ -2,13 +2,18 @@
 import extra/term_ui as ui
 import extra/tui { Frame }
 import ./app { App }
+import ./fixtures { bin_for, example_inventory, plentiful_inventory }
 import ./inventory { Inventory }
+import ./needs { Need }
 import ./view
 
 pub const up = "\x1b[A"
 pub const down = "\x1b[B"
 pub const right = "\x1b[C"
 pub const left = "\x1b[D"
+pub const page_down = "\x1b[6~"
+pub const home = "\x1b[H"
+pub const end = "\x1b[F"
 pub const escape = "\x1b"
 
 pub data Screen { app: App, session: ui.Session }
@@ -20,6 +25,87 @@ pub fn Screen.new(inventory: Inventory, size: (Int, Int) = (80, 24)) -> Screen {
 pub fn Screen.press(edit self, keys: Str) -> Frame {
   @session.send_keys(keys, uses_alt: false)
   @session.render((edit provider) => with ui.View = edit provider { view.show(edit @app) })
+}
+
+// Opens the form, picks choices such as "Turns same" with the arrows, and applies them.
+pub fn Screen.ask_for(edit self, choices: [Str]) -> Frame {
+  _ = @press("f")
+  for need in Need.all {
+    if choices.first_where(choice => choice.starts_with(need.title)) is some(wanted) {
+      @turn_to(wanted)
+    }
+
+    _ = @press(down)
+  }
+
+  @press("\r")
+}
+
+fn Screen.turn_to(edit self, choice: Str) {
+  for _ in 0..10 {
+    if selected_row(@press(right)).starts_with("{choice} ") { return }
+  }
+
+  panic("{choice} isn't offered")
+}
+
+// Reads each row as it's drawn, and leaves the top one selected.
+pub fn Screen.rows(edit self) -> List<Text> {
+  count = @app.picker?.level.ways.value.size else panic("there's no target")
+  var rows = List<Text>()
+  for at in 0..count {
+    rows.push(selected_row(@press(if at == 0 { home } else { down })))
+  }
+
+  _ = @press(home)
+  rows
+}
+
+fn Screen.move_to(edit self, row: Str) {
+  for _ in 0..20 {
+    if selected_row(@press("")).contains(row.replace(",", "")) { return }
+    _ = @press(down)
+  }
+
+  panic("{row} isn't listed")
+}
+
+// Presses p, and returns the lines that are then printed.
+pub fn Screen.print(edit self) -> List<Text> {
+  _ = @press("p")
+  @app.chosen_sheet
+}
+
+// The example's list for 60.
+pub fn example_screen(size: (Int, Int) = (80, 24)) -> Screen {
+  var screen = Screen.new(example_inventory(), size)
+  _ = screen.press("60\r")
+  screen
+}
+
+// The same, from the motor's hole to the arm's.
+pub fn arm_screen(more: [Str]) -> Screen {
+  var screen = example_screen()
+  _ = screen.ask_for(["Motor hole 8 mm keyed", "Output hole 1 1/8 round"] + more)
+  screen
+}
+
+// There are parts enough for four of anything that this lists.
+pub fn drivetrain_screen(target: Str, more: [Str]) -> Screen {
+  var screen = Screen.new(plentiful_inventory())
+  _ = screen.press("{target}\r")
+  _ = screen.ask_for(["Motor hole 8 mm keyed"] + more)
+  screen
+}
+
+// The selected row has all four warnings, which is the longest sheet that there is.
+pub fn four_warnings_screen(rows: Int, choices: [Str]) -> Screen {
+  row = "10→12 48DP, 11→14 48DP, 13→17 48DP"
+  var screen = Screen.new(bin_for(row), (80, rows))
+  _ = screen.press("1428:715\r")
+  if not choices.is_empty() { _ = screen.ask_for(choices) }
+  screen.move_to(row)
+  screen
 }
 
 pub fn selected_row(frame: Frame) -> Text { ui.highlighted_text(frame).words().list().join(" ") }
@@ -34,12 +120,19 @@ pub fn sheet_on(frame: Frame) -> List<Text> {
     .filter(line => not line.is_empty())
 }
 
-pub fn Screen.move_to(edit self, row: Str) -> Frame {
-  for _ in 0..20 {
-    frame = @press("")
-    if selected_row(frame).contains(row.replace(",", "")) { return frame }
-    _ = @press(down)
-  }
+pub fn shown_row_count(frame: Frame) -> Int {
+  frame.text().lines().count(line => line.starts_with("│") and line.contains("→"))
+}
 
-  panic("{row} isn't listed")
+// The words inside the only panel.
+pub fn message_on(frame: Frame) -> Text {
+  inside = frame.text().lines().filter(line => line.starts_with("│")).join(" ").replace("│", " ")
+  inside.words().list().join(" ")
+}
+
+pub fn title_on(frame: Frame) -> Text { frame.text().lines()[0].words().list().join(" ") }
+
+// The two lines below the title.
+pub fn needs_on(frame: Frame) -> List<Text> {
+  frame.text().lines()[1..3].map(line => Text(line.trim()))
 }

@@ -4,7 +4,10 @@ import ./fixtures {
   Workshop, bin_for, example_inventory, inventory_of, inventory_with, small_inventory,
 }
 import ./parts { Hole, Part }
-import ./screens { Screen, down, escape, left, right, selected_row, sheet_on, up }
+import ./screens {
+  Screen, down, end, escape, four_warnings_screen, left, page_down, right, selected_row, sheet_on,
+  title_on, up,
+}
 
 fn frame_after(keys: Str) -> Frame {
   var screen = Screen.new(small_inventory())
@@ -76,9 +79,7 @@ test "long holes' names are shortened on the screen's sheet, and whole on the pr
   shown = screen.press("5\r").text()
   expect shown.contains("20DP gears: 12T (8 mm keyed mo…) drives 60T (1/2 rounded h…), 5:1")
 
-  _ = screen.press("p")
-  expect screen.app.chosen_sheet[2]
-    == "Stage 1    20DP gears: 12T ({motor}) drives 60T ({output}), 5:1"
+  expect screen.print()[2] == "Stage 1    20DP gears: 12T ({motor}) drives 60T ({output}), 5:1"
 }
 
 test "a stage's line loses only the ends of holes' names, and only if it doesn't fit" (seed: u64) {
@@ -93,9 +94,7 @@ test "a stage's line loses only the ends of holes' names, and only if it doesn't
   columns = each(80, 66 + rng.below(60))
   var screen = Screen.new(inventory_with(workshop.pile), (columns, 24))
   shown = sheet_on(screen.press("{workshop.target}\r"))
-  _ = screen.press("p")
-
-  for at, line in screen.app.chosen_sheet {
+  for at, line in screen.print() {
     if not line.starts_with("Stage") { continue }
 
     // The border and its margins take four columns, and half of a wide letter can't be shown.
@@ -123,11 +122,8 @@ test "a target from a calculator is rounded on the screen, and printed exactly" 
 
   start = "Ratio      200:3 (66.667:1), <0.001% from the target of"
   expect sheet_on(frame)[0] == "{start} about 66.667:1"
-  _ = screen.press("p")
-  expect screen.app.chosen_sheet[0] == "{start} 666666666667:10000000000"
+  expect screen.print()[0] == "{start} 666666666667:10000000000"
 }
-
-fn title_on(frame: Frame) -> Text { frame.text().lines()[0].words().list().join(" ") }
 
 test "the arrangement's ratio is only rounded too, if its line still doesn't fit" {
   bin = inventory_with(
@@ -159,7 +155,7 @@ test "the title and the Ratio line are as exact as they have room for" (seed: u6
   columns = each(80, 60 + rng.below(40))
   var screen = Screen.new(inventory_with(pile), (columns, 24))
   frame = screen.press("{target}\r" + ["", "f{right}\r"][rng.below(2)])
-  _ = screen.press("p")
+  printed = screen.print()
 
   // A target such as 60:1 would only grow.
   about = "about {target.rounded_text()}"
@@ -171,7 +167,7 @@ test "the title and the Ratio line are as exact as they have room for" (seed: u6
   titles = targets.map(shown => "Gearbox From the Bin Target {shown} {kinds}")
   check_first_to_fit(title_on(frame), titles, columns - 9)
 
-  (value, some(miss)) = screen.app.chosen_sheet[0].cut(',') else panic("that isn't a Ratio line")
+  (value, some(miss)) = printed[0].cut(',') else panic("that isn't a Ratio line")
   rounded = screen.app.picker?.selection()?.ratio().rounded_text() else panic("there's no row")
   brief_miss = miss.replace("of {target}", "of {brief}")
   lines: List<Text> = [
@@ -239,11 +235,11 @@ test "p chooses the sheet that's on the screen, however many stages are open" {
 }
 
 table Move  | keys: Str {
-  next_row  | "\x1b[B"
-  next_page | "\x1b[6~"
-  last_row  | "\x1b[F"
+  next_row  | down
+  next_page | page_down
+  last_row  | end
   open      | "\r"
-  back      | "\x1b[D"
+  back      | left
 }
 
 // Reads the stages from a sheet, and names them as a row does.
@@ -263,9 +259,8 @@ test "p prints the row that's highlighted, after any moves" (seed: u64, moves: [
   var screen = Screen.new(inventory_with(workshop.pile), (110, 8))
   keys = moves.map(move => move.keys).join("")
   row = selected_row(screen.press("{workshop.target}\r{keys}"))
-  _ = screen.press("p")
 
-  printed = screen.app.chosen_sheet
+  printed = screen.print()
   expect row.has('!') == printed.any(line => line.starts_with("Tight"))
 
   cells = row.words().filter(word => word != "!")  // The motor's hole is two words.
@@ -275,13 +270,10 @@ test "p prints the row that's highlighted, after any moves" (seed: u64, moves: [
 }
 
 test "all four warnings show on 80 by 24, along with the selected row, and are printed" {
-  row = "10→12 48DP, 11→14 48DP, 13→17 48DP"
-  var screen = Screen.new(bin_for(row))
-  _ = screen.press("1428:715\r")
-  shown = sheet_on(screen.move_to(row))
-  _ = screen.press("p")
+  var screen = four_warnings_screen(24, [])
+  shown = sheet_on(screen.press(""))
 
-  printed = screen.app.chosen_sheet
+  printed = screen.print()
   expect shown == printed.map(line => Text(line.trim()))
   expect printed[8..].join("\n") == """
     Tight      stage 1's 12T is 0.115 in from the center of stage 2's far shaft
@@ -298,11 +290,9 @@ test "the longest warning is whole on 80 columns" {
 }
 
 test "on a shorter screen, a sheet that's cut off has an ellipsis in its border" {
-  row = "10→12 48DP, 11→14 48DP, 13→17 48DP"
   rows = each(18..=22)
-  var screen = Screen.new(bin_for(row), (80, rows))
-  _ = screen.press("1428:715\r")
-  frame = screen.move_to(row)
+  var screen = four_warnings_screen(rows, [])
+  frame = screen.press("")
   expect sheet_on(frame).size == rows - 10 and frame.text().contains("…─╯") == (rows < 22)
 }
 
