@@ -74,30 +74,29 @@ pub fn small_inventory() -> Inventory {
   ])
 }
 
-// The parts in examples/bin.csv.
-pub fn example_inventory() -> Inventory {
-  inventory_of([
-    "gear,12,20DP,8mm keyed,2",
-    "gear,14,20DP,8mm keyed,1",
-    "gear,14,20DP,3/8 hex,1",
-    "gear,18,20DP,1/2 hex,2",
-    "gear,24,20DP,1/2 hex,1",
-    "gear,36,20DP,1/2 hex,2",
-    "gear,50,20DP,3/8 hex,1",
-    "gear,60,20DP,1/2 hex,1",
-    "gear,64,20DP,1/2 hex,0",
-    "gear,72,20DP,1/2 hex,1",
-    "gear,20,32DP,3/8 hex,2",
-    "gear,80,32DP,1/2 hex,1",
-    "gear,20,M0.8,6mm D,1",
-    "gear,100,M0.8,3/8 hex,1",
-    "sprocket,16,#25,1/2 hex,2",
-    "sprocket,22,#25,1/2 hex,1",
-    "sprocket,48,#25,1/2 hex,1",
-    "sprocket,12,#35,1/2 hex,1",
-    "sprocket,42,#35,1 1/8 round,1",
-  ])
-}
+pub const example_file: [u8] = embed "../examples/bin.csv"
+
+pub fn example_inventory() -> Inventory { inventory.parse(example_file) }
+
+// What's printed for the example's top row, for 60. README.md shows it.
+pub const example_sheet = """
+  Ratio      60:1, exactly the target
+  Direction  the output turns the same way as the motor
+  Stage 1    20DP gears: 14T (8 mm keyed) drives 60T (1/2 hex), 30:7
+             shafts 1.850 in (46.99 mm) apart
+  Stage 2    20DP gears: 18T (1/2 hex) drives 72T (1/2 hex), 4:1
+             shafts 2.250 in (57.15 mm) apart
+  Stage 3    #35 chain: 12T (1/2 hex) drives 42T (1 1/8 round), 7:2
+             shafts 3.893 in (98.88 mm) apart, with a loop of 50 links
+  """
+
+// Exactly 15:1 takes all four parts.
+pub const metric_lines: [Str] = [
+  "gear,20,M0.8,6 mm d,1",
+  "gear,100,M0.8,8 mm,1",
+  "sprocket,10,8mm,8 mm,1",
+  "sprocket,30,8mm,10 mm,1",
+]
 
 // There are enough of these for four of any gearbox.
 pub fn plentiful_inventory() -> Inventory {

@@ -2,7 +2,7 @@
 import sockets { FakeSignals }
 import system { FakeDisk, FakeEnv, FakeLog, FakeStdin, FakeStdout }
 import unix { FakeTerminal }
-import ./fixtures { file_with_notes, heading }
+import ./fixtures { example_file, example_sheet, file_with_notes, heading }
 
 fn disk_with_inventory() -> FakeDisk {
   var disk = FakeDisk.new()
@@ -25,6 +25,13 @@ test "q quits, and the terminal is put back" {
   Stdin.after(2s, "q")
   expect main() == 0 and Terminal.mode is :normal
   expect Stdout.out.contains("exact")
+}
+
+test "the example prints the sheet that README.md shows" {
+  run_as_written()
+  Fs.files["bin.csv"] = copy example_file
+  Stdin.after(1s, "60\rp")
+  expect main() == 0 and Console.print.calls.map(call => call.args.t).join("\n") == example_sheet
 }
 
 test "Ctrl-C isn't a success" {
@@ -98,6 +105,18 @@ test "broken CSV is reported like any other mistake" {
   )
   Fs.files["bin.csv"] = concat([text])
   expect main() == 1 and Log.lines == ["gearbox: can't read the inventory: {message}"]
+}
+
+test "a line of spaces is a mistake, but an empty line isn't" {
+  run_as_written()
+  (above, below) = (heading + "gear,12,20DP,hex,1\n", "\ngear,60,20DP,hex,1\n")
+  Fs.files["bin.csv"] = concat([above, "   ", below])
+  message = "line 3: the row has to have as many cells as the heading"
+  expect main() == 1 and Log.lines == ["gearbox: can't read the inventory: {message}"]
+
+  Fs.files["bin.csv"] = concat([above, below])
+  Stdin.after(1s, "5\rq")
+  expect main() == 0 and Stdout.out.contains("2 kinds of part on hand")
 }
 
 test "a file with no part's row is refused" {

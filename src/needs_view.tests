@@ -1,6 +1,8 @@
 import random
 import extra/tui { Frame }
-import ./fixtures { Workshop, bin_for, example_inventory, inventory_of, inventory_with }
+import ./fixtures {
+  Workshop, bin_for, example_inventory, inventory_of, inventory_with, metric_lines,
+}
 import ./inventory
 import ./screens {
   Screen, arm_screen, down, drivetrain_screen, escape, example_screen, four_warnings_screen, left,
@@ -47,6 +49,18 @@ test "a hole named any isn't the first choice, and one that we have none of isn'
   expect selected_row(screen.press("5\rf{right}")) == `Motor hole "any" 2 of 3`
   expect screen.press("\r").text().contains(`Motor hole: "any"`)
   expect screen.rows() == ["5:1 exact opposite 12→60 20DP any"]
+}
+
+test "the hole of a part that meshes with nothing is offered too, and then blamed" {
+  var screen = Screen.new(inventory_of(metric_lines + ["gear,12,32DP,1/4 d,1"]))
+  _ = screen.press("15\rf{left}")
+  for at, name in ["any", "1/4 d", "10 mm", "6 mm d", "8 mm"] {
+    expect selected_row(screen.press(right)) == "Motor hole {name} {at + 1} of 5"
+  }
+
+  _ = screen.press(escape)
+  expect message_on(screen.ask_for(["Motor hole 1/4 d"]))
+    == "Nothing fits. Something would without this need: - Motor hole"
 }
 
 test "a motor hole narrows the list, and putting it back widens it again" {

@@ -1,12 +1,13 @@
 import random
 import extra/tui { Frame }
 import ./fixtures {
-  Workshop, bin_for, example_inventory, inventory_of, inventory_with, small_inventory,
+  Workshop, bin_for, example_inventory, example_sheet, inventory_of, inventory_with, metric_lines,
+  small_inventory,
 }
 import ./parts { Hole, Part }
 import ./screens {
-  Screen, down, end, escape, four_warnings_screen, left, page_down, right, selected_row, sheet_on,
-  title_on, up,
+  Screen, down, end, escape, example_screen, four_warnings_screen, page_up, shown_row_count, left,
+  page_down, right, selected_row, sheet_on, title_on, up,
 }
 
 fn frame_after(keys: Str) -> Frame {
@@ -25,6 +26,38 @@ test "it asks for a target, and then lists the closest arrangement first" {
 test "the arrows move down the ranking" {
   expect selected_row(frame_after("60\r{down}{down}"))
     == "12:1 -80% opposite 16→48 #25 18→72 20DP ! hex"
+}
+
+test "End selects the last row, and Page Up goes back a page" {
+  var screen = example_screen()
+  expect selected_row(screen.press(end)) == "1:5 -99.667% opposite 100→20 M0.8 3/8 hex"
+  expect selected_row(screen.press(page_up))
+    .starts_with("3.472:1 -94.213% opposite 72→14 20DP 12→50 20DP 14→60 20DP")
+}
+
+test "a target below 1 ranks the rows that speed things up first" {
+  var screen = Screen.new(inventory_of(metric_lines))
+  expect title_on(screen.press("0.2\r")).contains("Target 1:5 ")
+  expect screen.rows().map(row => row.words().list()[..2].join(" "))
+    == ["1:5 exact", "1:3 +66.667%", "3:1 +1400%", "5:1 +2400%"]
+}
+
+test "two spellings of a hole only share a shaft if they differ in capitals and inch marks" {
+  (hole, top) = each(
+    (`1/2" HEX`, "15:1 exact"),
+    ("1/2 in hex", "5:1 -66.667%"),
+    ("½ hex", "5:1 -66.667%"),
+    ("ditto", "5:1 -66.667%"),
+  )
+  chain = "sprocket,16,#25,{hole},1"
+  bin = inventory_of([
+    "gear,12,20DP,8mm,1",
+    "gear,60,20DP,1/2 hex,1",
+    chain,
+    "sprocket,48,#25,round,1",
+  ])
+  var screen = Screen.new(bin)
+  expect selected_row(screen.press("15\r")).starts_with(top)
 }
 
 test "a target that's refused stays to be corrected" {
@@ -188,6 +221,14 @@ test "the sheet follows the selection, unless the screen is too short for it" {
   expect text.contains("12→60 20DP") and not text.contains("Build sheet")
 }
 
+test "on 80 by 17, the list takes the sheet's rows, and p still prints it" {
+  var screen = example_screen((80, 17))
+  frame = screen.press("")
+  expect shown_row_count(frame) == 12
+  expect not frame.text().contains("Build sheet") and not frame.text().contains("Direction")
+  expect screen.print().join("\n") == example_sheet
+}
+
 test "Enter or Right opens a stage, and Escape or Left goes back" {
   (open, back) = each(("\r", escape), (right, left))
   expect frame_after("60\r{down}{open}").text().contains("Ways to finish 12→72 20DP")
@@ -232,6 +273,19 @@ test "p chooses the sheet that's on the screen, however many stages are open" {
   _ = screen.press("p")
   expect screen.session.has_quit() and screen.app.chosen_sheet.size >= 4
   expect screen.app.chosen_sheet.all(line => shown.contains(line))
+}
+
+test "metric gears and chain are printed in both units" {
+  var screen = Screen.new(inventory_of(metric_lines))
+  _ = screen.press("15\r")
+  expect screen.print().join("\n") == """
+    Ratio      15:1, exactly the target
+    Direction  the output turns the opposite way to the motor
+    Stage 1    M0.8 gears: 20T (6 mm d) drives 100T (8 mm), 5:1
+               shafts 1.890 in (48.00 mm) apart
+    Stage 2    8mm chain: 10T (8 mm) drives 30T (10 mm), 3:1
+               shafts 2.642 in (67.11 mm) apart, with a loop of 38 links
+    """
 }
 
 table Move  | keys: Str {
