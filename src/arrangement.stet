@@ -30,8 +30,12 @@ pub fn Stage.kind(self) -> Kind { @driver.tooth_size.kind() }
 pub fn Stage.ratio(self) -> Ratio { Ratio { motor: @driven.teeth, output: @driver.teeth } }
 
 // Stages in order from the motor. Each one's driven part shares a shaft with the next one's driver.
-pub type Arrangement { pub readonly inventory: Frozen<Inventory>, pub readonly stages: List<Stage> }
-  claim is_buildable(@stages, @inventory.value)
+pub type Arrangement {
+  // The parts that it may draw on: one gearbox's share of the inventory.
+  pub readonly share: Frozen<Inventory>,
+  pub readonly stages: List<Stage>,
+}
+  claim is_buildable(@stages, @share.value)
 
 pub spec fn is_buildable(stages: [Stage], inventory: Inventory) -> Bool {
   stages.size <= 3
@@ -54,14 +58,14 @@ pub spec fn has_enough(inventory: Inventory, stages: [Stage], gearboxes: Int) ->
 }
 
 // The motor by itself, which every arrangement starts from.
-pub fn Arrangement.bare_motor(inventory: Frozen<Inventory>) -> Arrangement {
-  claim result.stages.is_empty() and identical(result.inventory, inventory)
+pub fn Arrangement.bare_motor(share: Frozen<Inventory>) -> Arrangement {
+  claim result.stages.is_empty() and identical(result.share, share)
 
-  Arrangement { inventory, stages: [] }
+  Arrangement { share, stages: [] }
 }
 
 pub spec fn Arrangement.can_take(self, stage: Stage) -> Bool {
-  is_buildable(@stages + [stage], @inventory.value)
+  is_buildable(@stages + [stage], @share.value)
 }
 
 // Returns none if the result couldn't be built.
@@ -69,7 +73,7 @@ pub fn Arrangement.followed_by(self, stage: Stage) -> Arrangement? {
   claim never panics
   claim (result is not none) == @can_take(stage)
   claim if result is some(longer) {
-    longer.stages == @stages + [stage] and identical(longer.inventory, @inventory)
+    longer.stages == @stages + [stage] and identical(longer.share, @share)
   }
 
   if @stages.size == max_stages { return none }
@@ -78,13 +82,13 @@ pub fn Arrangement.followed_by(self, stage: Stage) -> Arrangement? {
   stages.reserve(max_stages)  // The search builds millions of these, so each allocates just once.
   stages.extend(@stages)
   stages.push(stage)
-  if count_uses(stages, stage.driver.value) > @inventory.owned(stage.driver.value) { return none }
-  if count_uses(stages, stage.driven.value) > @inventory.owned(stage.driven.value) { return none }
-  Arrangement { inventory: @inventory, stages }
+  if count_uses(stages, stage.driver.value) > @share.owned(stage.driver.value) { return none }
+  if count_uses(stages, stage.driven.value) > @share.owned(stage.driven.value) { return none }
+  Arrangement { share: @share, stages }
 }
 
 pub fn Arrangement.has_spare(self, part: Part) -> Bool {
-  count_uses(@stages, part) < @inventory.owned(part)
+  count_uses(@stages, part) < @share.owned(part)
 }
 
 pub fn count_uses(stages: [Stage], part: Part) -> Int {

@@ -72,13 +72,13 @@ fn Catalog.best_finish(
   self,
   start: Arrangement,
   target: Ratio,
-  edit known: BlockedRuns,
+  edit blocked_runs: BlockedRuns,
 ) -> Arrangement? {
   require not start.stages.is_empty()
-  proved require identical(start.inventory, @bare_motor.inventory) and @agrees_with(known)
+  proved require identical(start.share, @bare_motor.share) and @agrees_with(blocked_runs)
 
   claim never panics
-  claim @agrees_with(known)
+  claim @agrees_with(blocked_runs)
   claim if result is some(way) { is_fitting_finish(way, start, @needs) }
   claim is_unbeaten(result, start, Goal { target, needs: @needs })
 
@@ -97,7 +97,7 @@ fn Catalog.best_finish(
   if start.stages.size + 2 <= @needs.most_stages
       and @middles.get(Label { hole: shaft }) is some(groups) {
     for filed_as, middles in groups {
-      invariant @agrees_with(known)
+      invariant @agrees_with(blocked_runs)
       invariant best.finishes(start, goal) and is_no_worse(best.score, after_one, goal)
       invariant every label, group in groups {
         _rest.has(label)
@@ -105,7 +105,8 @@ fn Catalog.best_finish(
       }
 
       route = Route { shaft, so_far: direction, group: filed_as }
-      edit runs = known.get_or_insert_by(route, () => List.filled(middles.size, Run.empty(0)))
+      edit runs =
+        blocked_runs.get_or_insert_by(route, () => List.filled(middles.size, Run.empty(0)))
       best.try_two_stages(start, middles, @lasts_after(direction, middles[0]), goal, edit runs)
     }
 
@@ -137,12 +138,12 @@ fn Best.try_two_stages(
   edit runs: [Run],
 ) {
   proved require start.stages.size + 2 <= max_stages and is_in_order(middles) and is_in_order(lasts)
-  proved require are_blocked(runs, middles, lasts, goal.needs, start.inventory.value)
+  proved require are_blocked(runs, middles, lasts, goal.needs, start.share.value)
 
   claim never panics
   claim @follows(old self, start, goal)
   claim withstands_pairs(@score, start, middles, lasts, goal)
-  claim are_blocked(runs, middles, lasts, goal.needs, start.inventory.value)
+  claim are_blocked(runs, middles, lasts, goal.needs, start.share.value)
 
   // Nothing here could beat a shorter finish that's exact.
   if @score is some(score)
@@ -171,7 +172,7 @@ fn Best.try_two_stages(
     // No middle stage that's been passed leads to a better finish.
     invariant every i in at..middles.size { withstands_all(@score, start, middles[i], lasts, goal) }
 
-    invariant are_blocked(runs, middles, lasts, goal.needs, start.inventory.value)
+    invariant are_blocked(runs, middles, lasts, goal.needs, start.share.value)
     invariant 0 <= crossing <= lasts.size
     invariant crossing == 0
       or start_ratio
@@ -194,7 +195,7 @@ fn Best.try_two_stages(
     }
 
     longer = extended(start, middle, goal.needs) else continue
-    runs[at] = run.widened(middle, lasts, goal.needs, start.inventory.value)
+    runs[at] = run.widened(middle, lasts, goal.needs, start.share.value)
     proof crosses_in_any_run_around(crossing, runs[at], so_far, lasts, goal.target)
     proof scores_add_up(longer, start, middle)
     @try_around(longer, lasts, runs[at], goal)
@@ -211,7 +212,7 @@ fn Best.try_last_stages(edit self, start: Arrangement, candidates: [Stage], goal
   so_far = Score.of(start)
   crossing = candidates.partition_point(stage => so_far.plus(stage).ratio.is_below(goal.target))
   end = start.stages[start.stages.size - 1]
-  run = Run.empty(crossing).widened(end, candidates, goal.needs, start.inventory.value)
+  run = Run.empty(crossing).widened(end, candidates, goal.needs, start.share.value)
   proof crosses_in_any_run_around(crossing, run, so_far.ratio, candidates, goal.target)
   @try_around(start, candidates, run, goal)
 }
@@ -226,7 +227,7 @@ fn Best.try_around(edit self, start: Arrangement, candidates: [Stage], run: Run,
     start.stages[start.stages.size - 1],
     candidates,
     goal.needs,
-    start.inventory.value,
+    start.share.value,
   )
 
   claim never panics

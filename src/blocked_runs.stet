@@ -66,8 +66,8 @@ spec fn are_blocked(
     and every at, run in runs { run.is_blocked(middles[at], lasts, needs, share) }
 }
 
-spec fn Catalog.agrees_with(self, known: BlockedRuns) -> Bool {
-  every route, runs in known {
+spec fn Catalog.agrees_with(self, blocked_runs: BlockedRuns) -> Bool {
+  every route, runs in blocked_runs {
     @middles.get(Label { hole: route.shaft }) is some(groups)
       and groups.get(route.group) is some(middles)
       and middles.size > 0
@@ -76,7 +76,7 @@ spec fn Catalog.agrees_with(self, known: BlockedRuns) -> Bool {
         middles,
         @lasts_after(route.so_far, middles[0]),
         @needs,
-        @bare_motor.inventory.value,
+        @bare_motor.share.value,
       )
   }
 }

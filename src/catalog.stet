@@ -4,6 +4,7 @@ part of search
 
 // Every pair of the inventory's parts that makes a stage. Each list is in order of ratio.
 pub type Catalog {
+  // All that the team owns.
   pub readonly inventory: Frozen<Inventory>,
   all_stages: Frozen<List<Stage>>,
   // This and the lists below draw only on one gearbox's share of the inventory.
@@ -16,9 +17,9 @@ pub type Catalog {
   lasts: Groups,
 }
   claim has_every_stage(@all_stages.value, @inventory.value) and is_in_order(@all_stages.value)
-  claim identical(@bare_motor.inventory.value, @inventory.share(@needs.gearboxes))
-  claim @bare_motor.inventory.is_share_of(@inventory.value, @needs.gearboxes)
-  claim has_every_stage(@stages, @bare_motor.inventory.value)
+  claim identical(@bare_motor.share.value, @inventory.share(@needs.gearboxes))
+  claim @bare_motor.share.is_share_of(@inventory.value, @needs.gearboxes)
+  claim has_every_stage(@stages, @bare_motor.share.value)
   claim @bare_motor.stages.is_empty() and is_in_order(@stages)
   claim has_every_middle(@middles, @stages, @needs)
   claim is_grouped(@lasts, last_stages(@stages, @bare_motor, @needs), filing_for(:driver, @needs))

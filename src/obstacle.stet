@@ -11,7 +11,7 @@ pub spec fn nothing_fits(inventory: Frozen<Inventory>, needs: Needs) -> Bool {
   opaque
   share = inventory.share(needs.gearboxes)
   every way: Arrangement {
-    not (identical(way.inventory.value, share) and fits(way.stages, needs))
+    not (identical(way.share.value, share) and fits(way.stages, needs))
   }
 }
 
@@ -44,14 +44,14 @@ pub fn Catalog.obstacle(self, target: Ratio) -> Obstacle {
 fn Catalog.has_any_fit(self, target: Ratio) -> Bool {
   claim result != nothing_fits(@inventory, @needs)
 
-  var known: BlockedRuns = Map()
+  var blocked_runs: BlockedRuns = Map()
   proof every_next_stage_is_listed(self, @bare_motor)
   for at, stage in @stages {
     invariant every way: Arrangement {
       if is_fitting_finish(way, @bare_motor, @needs) { not @stages[..at].has(way.stages[0]) }
     }
 
-    if @best_through(@bare_motor, stage, target, edit known) is not none { return true }
+    if @best_through(@bare_motor, stage, target, edit blocked_runs) is not none { return true }
   }
 
   false

@@ -31,7 +31,7 @@ pub type Picker {
 // stages, and that a row is selected if there is one.
 spec fn is_sound(level: Level, catalog: Catalog, target: Ratio) -> Bool {
   ways = level.ways.value
-  identical(level.opened.inventory, catalog.bare_motor.inventory)
+  identical(level.opened.share, catalog.bare_motor.share)
     and level.opened.stages.size < max_stages
     and level.selected < max(ways.size, 1)
     and is_ranked(ways, target)
@@ -116,7 +116,7 @@ fn Level.showing(
   catalog: Catalog,
   target: Ratio,
 ) -> Level {
-  proved require identical(opened.inventory, catalog.bare_motor.inventory)
+  proved require identical(opened.share, catalog.bare_motor.share)
   proved require opened.stages.size < max_stages
   proved require is_fitting_finish(selection, opened, catalog.needs)
   proved require is_best_of_row(selection, opened, target, catalog.needs)

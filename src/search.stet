@@ -13,9 +13,9 @@ import ./needs { Need, Needs, fits }
 import ./parts { Hole, Kind, Part }
 import ./ratio { Ratio, is_closer }
 
-// Says that `way` begins with the opened stages, and draws on the same inventory.
+// Says that `way` begins with the opened stages, and draws on the same share.
 pub spec fn is_finish_of(way: Arrangement, opened: Arrangement) -> Bool {
-  identical(way.inventory, opened.inventory)
+  identical(way.share, opened.share)
     and way.stages.size >= max(opened.stages.size, 1)
     and every i in 0..opened.stages.size { way.stages[i] == opened.stages[i] }
 }
@@ -73,7 +73,7 @@ pub spec fn is_ranked(ways: [Arrangement], target: Ratio) -> Bool {
 // Lists `opened` itself, and its best finish through each stage that can follow it, closest first.
 // Only what fits the needs counts.
 pub fn Catalog.ways_to_finish(self, opened: Arrangement, target: Ratio) -> List<Arrangement> {
-  proved require identical(opened.inventory, @bare_motor.inventory)
+  proved require identical(opened.share, @bare_motor.share)
 
   claim never panics
   claim every way in result { is_fitting_finish(way, opened, @needs) }
@@ -82,7 +82,7 @@ pub fn Catalog.ways_to_finish(self, opened: Arrangement, target: Ratio) -> List<
   claim every way in result { is_best_of_row(way, opened, target, @needs) }
 
   var ways = List<Arrangement>()
-  var known: BlockedRuns = Map()
+  var blocked_runs: BlockedRuns = Map()
   if @needs.are_met_by(opened) { ways.push(opened) }
 
   proof every_next_stage_is_listed(self, opened)
@@ -95,7 +95,7 @@ pub fn Catalog.ways_to_finish(self, opened: Arrangement, target: Ratio) -> List<
       }
     }
 
-    if @best_through(opened, stage, target, edit known) is some(way) { ways.push(way) }
+    if @best_through(opened, stage, target, edit blocked_runs) is some(way) { ways.push(way) }
   }
 
   rank(edit ways, target)
@@ -108,12 +108,12 @@ fn Catalog.best_through(
   opened: Arrangement,
   next: Stage,
   target: Ratio,
-  edit known: BlockedRuns,
+  edit blocked_runs: BlockedRuns,
 ) -> Arrangement? {
-  proved require identical(opened.inventory, @bare_motor.inventory) and @agrees_with(known)
+  proved require identical(opened.share, @bare_motor.share) and @agrees_with(blocked_runs)
 
   claim never panics
-  claim @agrees_with(known)
+  claim @agrees_with(blocked_runs)
   claim if result is some(way) {
     is_fitting_finish(way, opened, @needs)
       and way.stages.get(opened.stages.size) == next
@@ -125,7 +125,7 @@ fn Catalog.best_through(
   }
 
   proof every_next_stage_is_listed(self, opened)
-  @best_finish(try extended(opened, next, @needs), target, edit known)
+  @best_finish(try extended(opened, next, @needs), target, edit blocked_runs)
 }
 
 fn rank(edit ways: [Arrangement], target: Ratio) {

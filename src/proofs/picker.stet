@@ -11,7 +11,7 @@ proof fn stays_best_when_opened(
   require is_finish_of(way, outer), is_best_of_row(way, outer, target, needs)
   require way.stages.get(outer.stages.size) is some(stage)
     and inner.stages == outer.stages + [stage]
-  require identical(inner.inventory, outer.inventory)
+  require identical(inner.share, outer.share)
 
   claim is_finish_of(way, inner) and is_best_of_row(way, inner, target, needs)
 }
@@ -40,7 +40,7 @@ proof fn a_tie_can_stand_in(
 // Whatever could be built and fits can be reached, by selecting the row for each of its stages and
 // opening it. This is only here to be proved, and it's code because a claim can't edit a Picker.
 pub fn reach(catalog: Frozen<Catalog>, target: Ratio, wanted: Arrangement) -> Picker {
-  proved require identical(wanted.inventory, catalog.bare_motor.inventory)
+  proved require identical(wanted.share, catalog.bare_motor.share)
   proved require fits(wanted.stages, catalog.needs)
 
   claim never panics

@@ -67,11 +67,11 @@ proof fn scores_add_up(longer: Arrangement, start: Arrangement, last: Stage) {
 }
 
 // Says that one more stage can't take this ratio's terms out of range.
-spec fn has_room(ratio: Ratio) -> Bool { max(ratio.motor, ratio.output) <= 100_000_000 }
+spec fn has_small_terms(ratio: Ratio) -> Bool { max(ratio.motor, ratio.output) <= 100_000_000 }
 
 // This is why last stages that are in order give whole ratios that are in order.
 proof fn times_keeps_order(so_far: Ratio, low: Stage, high: Stage) {
-  require has_room(so_far), not high.ratio().is_below(low.ratio())
+  require has_small_terms(so_far), not high.ratio().is_below(low.ratio())
 
   claim not so_far.times(high.ratio()).is_below(so_far.times(low.ratio()))
 }
@@ -95,7 +95,7 @@ proof fn outer_is_no_closer(low: Ratio, high: Ratio, target: Ratio) {
 
 // Says that `lasts` leave this ratio below the target before the run, and not after it.
 spec fn crosses_in(so_far: Ratio, lasts: [Stage], run: Run, target: Ratio) -> Bool {
-  has_room(so_far)
+  has_small_terms(so_far)
     and is_in_order(lasts)
     and run.from <= run.to <= lasts.size
     and (run.from == 0 or so_far.times(lasts[run.from - 1].ratio()).is_below(target))
@@ -121,7 +121,7 @@ proof fn crosses_in_any_run_around(
 
 proof fn rule_out_blocked(best: Score?, start: Arrangement, lasts: [Stage], run: Run, goal: Goal) {
   require start.stages.size > 0,
-    run.is_blocked(start.stages[start.stages.size - 1], lasts, goal.needs, start.inventory.value)
+    run.is_blocked(start.stages[start.stages.size - 1], lasts, goal.needs, start.share.value)
 
   claim every i in run.from..run.to { withstands(best, start, lasts[i], goal) }
 }
@@ -198,7 +198,7 @@ proof fn rule_out_middle(
   spec so_far = start.ratio().times(middle.ratio())
 
   require crosses_in(so_far, lasts, run, goal.target)
-  require run.is_blocked(middle, lasts, goal.needs, start.inventory.value)
+  require run.is_blocked(middle, lasts, goal.needs, start.share.value)
   require run.from == 0 or is_too_far(so_far.times(lasts[run.from - 1].ratio()), best, goal)
   require run.to == lasts.size or is_too_far(so_far.times(lasts[run.to].ratio()), best, goal)
 
@@ -214,14 +214,14 @@ proof fn rule_out_middle(
 }
 
 proof fn next_stage_is_listed(catalog: Catalog, start: Arrangement, next: Stage) {
-  require identical(start.inventory, catalog.bare_motor.inventory), start.can_take(next)
+  require identical(start.share, catalog.bare_motor.share), start.can_take(next)
 
   claim catalog.stages.has(next)
   claim if start.stages.last() is some(end) { next.driver.hole == end.driven.hole }
 }
 
 proof fn every_next_stage_is_listed(catalog: Catalog, opened: Arrangement) {
-  require identical(opened.inventory, catalog.bare_motor.inventory)
+  require identical(opened.share, catalog.bare_motor.share)
 
   claim every finish: Arrangement {
     if is_finish_of(finish, opened) and finish.stages.get(opened.stages.size) is some(next) {
@@ -234,7 +234,7 @@ proof fn every_next_stage_is_listed(catalog: Catalog, opened: Arrangement) {
 
 proof fn last_stage_is_listed(catalog: Catalog, start: Arrangement, last: Stage) {
   require catalog.stages.has(last), fits(start.stages + [last], catalog.needs)
-  require identical(start.inventory, catalog.bare_motor.inventory), start.can_take(last)
+  require identical(start.share, catalog.bare_motor.share), start.can_take(last)
 
   claim catalog.lasts_on(last.driver.hole, start.direction()).has(last)
 
@@ -279,7 +279,7 @@ proof fn better_is_beating(a: Arrangement, b: Arrangement, target: Ratio) {
 
 // Each finish adds no stage, one or two, and the search has covered all three.
 proof fn no_finish_is_better(catalog: Catalog, best: Best, start: Arrangement, goal: Goal) {
-  require start.stages.size > 0, identical(start.inventory, catalog.bare_motor.inventory)
+  require start.stages.size > 0, identical(start.share, catalog.bare_motor.share)
   require goal.needs == catalog.needs
 
   spec size = start.stages.size
@@ -337,9 +337,9 @@ proof fn no_finish_is_better(catalog: Catalog, best: Best, start: Arrangement, g
 
 // Keeping to one gearbox's share rules out just what we haven't the parts to build that many times.
 pub proof fn share_is_exact(catalog: Catalog, stages: [Stage]) {
-  spec owned = catalog.inventory.value
-  spec share = catalog.bare_motor.inventory.value
+  spec inventory = catalog.inventory.value
+  spec share = catalog.bare_motor.share.value
   spec gearboxes = catalog.needs.gearboxes
   claim is_buildable(stages, share)
-    == (is_buildable(stages, owned) and has_enough(owned, stages, gearboxes))
+    == (is_buildable(stages, inventory) and has_enough(inventory, stages, gearboxes))
 }
