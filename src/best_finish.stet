@@ -31,19 +31,19 @@ spec fn withstands_all(
   score: Score?,
   start: Arrangement,
   middle: Stage,
-  lasts: [Stage],
+  lasts: Lasts,
   goal: Goal,
 ) -> Bool {
   opaque
   longer = start.followed_by(middle) else return true
-  every last in lasts { withstands(score, longer, last, goal) }
+  every last in lasts.stages { withstands(score, longer, last, goal) }
 }
 
 spec fn withstands_pairs(
   score: Score?,
   start: Arrangement,
   middles: [Stage],
-  lasts: [Stage],
+  lasts: Lasts,
   goal: Goal,
 ) -> Bool {
   every middle in middles { withstands_all(score, start, middle, lasts, goal) }
@@ -117,10 +117,6 @@ fn Catalog.best_finish(
   best.arrangement
 }
 
-fn Catalog.lasts_after(self, so_far: Direction, middle: Stage) -> [Stage] {
-  @lasts_on(middle.driven.hole, so_far.after(middle.kind()))
-}
-
 // Returns none if the result couldn't be built, or if it gains a tight part that isn't allowed.
 fn extended(start: Arrangement, next: Stage, needs: Needs) -> Arrangement? {
   if start.stages.last() is some(end) and not needs.allow_neighbors(end, next) { return none }
@@ -133,17 +129,19 @@ fn Best.try_two_stages(
   edit self,
   start: Arrangement,
   middles: [Stage],
-  lasts: [Stage],
+  lasts: Lasts,
   goal: Goal,
   edit runs: [Run],
 ) {
-  proved require start.stages.size + 2 <= max_stages and is_in_order(middles) and is_in_order(lasts)
-  proved require are_blocked(runs, middles, lasts, goal.needs, start.share.value)
+  proved require start.stages.size + 2 <= max_stages
+    and is_in_order(middles)
+    and lasts.are_for(start, goal)
+  proved require are_blocked(runs, middles, lasts)
 
   claim never panics
   claim @follows(old self, start, goal)
   claim withstands_pairs(@score, start, middles, lasts, goal)
-  claim are_blocked(runs, middles, lasts, goal.needs, start.share.value)
+  claim are_blocked(runs, middles, lasts)
 
   // Nothing here could beat a shorter finish that's exact.
   if @score is some(score)
@@ -153,7 +151,7 @@ fn Best.try_two_stages(
   }
 
   // If `start` has taken the only part with the output's hole, no best would ever rule any out.
-  if @score is none and not lasts.any(last => start.has_spare(last.driven.value)) { return }
+  if @score is none and not lasts.stages.any(last => start.has_spare(last.driven.value)) { return }
 
   // Without this, a target that's too low to reach would make every middle stage a new best.
   for middle in middles {
@@ -164,7 +162,7 @@ fn Best.try_two_stages(
 
   start_ratio = start.ratio()
   highest = middles.last() else return
-  var crossing = lasts.partition_point(last => {
+  var crossing = lasts.stages.partition_point(last => {
     start_ratio.times(highest.ratio()).times(last.ratio()).is_below(goal.target)
   })
 
@@ -172,77 +170,74 @@ fn Best.try_two_stages(
     // No middle stage that's been passed leads to a better finish.
     invariant every i in at..middles.size { withstands_all(@score, start, middles[i], lasts, goal) }
 
-    invariant are_blocked(runs, middles, lasts, goal.needs, start.share.value)
-    invariant 0 <= crossing <= lasts.size
+    invariant are_blocked(runs, middles, lasts)
+    invariant 0 <= crossing <= lasts.stages.size
     invariant crossing == 0
       or start_ratio
         .times(middles[min(at, middles.size - 1)].ratio())
-        .times(lasts[crossing - 1].ratio())
+        .times(lasts.stages[crossing - 1].ratio())
         .is_below(goal.target)
 
     so_far = start_ratio.times(middle.ratio())
-    while crossing < lasts.size and so_far.times(lasts[crossing].ratio()).is_below(goal.target) {
-      invariant crossing == 0 or so_far.times(lasts[crossing - 1].ratio()).is_below(goal.target)
+    while crossing < lasts.stages.size
+        and so_far.times(lasts.stages[crossing].ratio()).is_below(goal.target) {
+      invariant crossing == 0
+        or so_far.times(lasts.stages[crossing - 1].ratio()).is_below(goal.target)
 
       crossing += 1
     }
 
     run = runs[at].at(crossing)
-    proof crosses_in_any_run_around(crossing, run, so_far, lasts, goal.target)
+    proof crosses_in_any_run_around(crossing, run, so_far, lasts.stages, goal.target)
     if @is_closer_than_both_sides(run, so_far, lasts, goal.target) {
       proof rule_out_middle(@score, start, middle, lasts, run, goal)
       continue
     }
 
     longer = extended(start, middle, goal.needs) else continue
-    runs[at] = run.widened(middle, lasts, goal.needs, start.share.value)
-    proof crosses_in_any_run_around(crossing, runs[at], so_far, lasts, goal.target)
+    runs[at] = run.widened(middle, lasts)
+    proof crosses_in_any_run_around(crossing, runs[at], so_far, lasts.stages, goal.target)
     proof scores_add_up(longer, start, middle)
     @try_around(longer, lasts, runs[at], goal)
   }
 }
 
-fn Best.try_last_stages(edit self, start: Arrangement, candidates: [Stage], goal: Goal) {
-  proved require 0 < start.stages.size < max_stages and is_in_order(candidates)
+fn Best.try_last_stages(edit self, start: Arrangement, lasts: Lasts, goal: Goal) {
+  proved require 0 < start.stages.size < max_stages and lasts.are_for(start, goal)
 
   claim never panics
   claim @follows(old self, start, goal)
-  claim every last in candidates { withstands(@score, start, last, goal) }
+  claim every last in lasts.stages { withstands(@score, start, last, goal) }
 
   so_far = Score.of(start)
-  crossing = candidates.partition_point(stage => so_far.plus(stage).ratio.is_below(goal.target))
+  crossing = lasts.stages.partition_point(stage => so_far.plus(stage).ratio.is_below(goal.target))
   end = start.stages[start.stages.size - 1]
-  run = Run.empty(crossing).widened(end, candidates, goal.needs, start.share.value)
-  proof crosses_in_any_run_around(crossing, run, so_far.ratio, candidates, goal.target)
-  @try_around(start, candidates, run, goal)
+  run = Run.empty(crossing).widened(end, lasts)
+  proof crosses_in_any_run_around(crossing, run, so_far.ratio, lasts.stages, goal.target)
+  @try_around(start, lasts, run, goal)
 }
 
-// The candidates are in order of ratio, so this starts from the blocked run where they cross the
+// The last stages are in order of ratio, so this starts from the blocked run where they cross the
 // target, and works outward until they're too far from it. It can't stop at the nearest, whose
 // parts may be in use.
-fn Best.try_around(edit self, start: Arrangement, candidates: [Stage], run: Run, goal: Goal) {
-  proved require 0 < start.stages.size < max_stages
-  proved require crosses_in(start.ratio(), candidates, run, goal.target)
-  proved require run.is_blocked(
-    start.stages[start.stages.size - 1],
-    candidates,
-    goal.needs,
-    start.share.value,
-  )
+fn Best.try_around(edit self, start: Arrangement, lasts: Lasts, run: Run, goal: Goal) {
+  proved require 0 < start.stages.size < max_stages and lasts.are_for(start, goal)
+  proved require crosses_in(start.ratio(), lasts.stages, run, goal.target)
+  proved require run.is_blocked(start.stages[start.stages.size - 1], lasts)
 
   claim never panics
   claim @follows(old self, start, goal)
-  claim every last in candidates { withstands(@score, start, last, goal) }
+  claim every last in lasts.stages { withstands(@score, start, last, goal) }
 
   so_far = Score.of(start)
 
   // Nothing inside the run can follow `start`.
-  proof rule_out_blocked(@score, start, candidates, run, goal)
-  for at in run.to..candidates.size {
-    invariant every i in run.from..at { withstands(@score, start, candidates[i], goal) }
+  proof rule_out_blocked(@score, start, lasts, run, goal)
+  for at in run.to..lasts.stages.size {
+    invariant every i in run.from..at { withstands(@score, start, lasts.stages[i], goal) }
 
-    if not @offer(start, candidates[at], so_far.plus(candidates[at]), goal) {
-      proof rule_out_higher(@score, start, candidates, run, at, goal)
+    if not @offer(start, lasts.stages[at], so_far.plus(lasts.stages[at]), goal) {
+      proof rule_out_higher(@score, start, lasts.stages, run, at, goal)
       break
     }
   }
@@ -251,10 +246,10 @@ fn Best.try_around(edit self, start: Arrangement, candidates: [Stage], run: Run,
     invariant @follows(old self, start, goal)
 
     // Everything above has been tried or ruled out.
-    invariant every i in at..candidates.size { withstands(@score, start, candidates[i], goal) }
+    invariant every i in at..lasts.stages.size { withstands(@score, start, lasts.stages[i], goal) }
 
-    if not @offer(start, candidates[at], so_far.plus(candidates[at]), goal) {
-      proof rule_out_lower(@score, start, candidates, run, at, goal)
+    if not @offer(start, lasts.stages[at], so_far.plus(lasts.stages[at]), goal) {
+      proof rule_out_lower(@score, start, lasts.stages, run, at, goal)
       break
     }
   }
@@ -290,9 +285,10 @@ inline fn Best.is_closer_than_both_sides(
   self,
   run: Run,
   so_far: Ratio,
-  lasts: [Stage],
+  lasts: Lasts,
   target: Ratio,
 ) -> Bool {
-  (run.from == 0 or @is_closer_than(so_far.times(lasts[run.from - 1].ratio()), target))
-    and (run.to == lasts.size or @is_closer_than(so_far.times(lasts[run.to].ratio()), target))
+  (run.from == 0 or @is_closer_than(so_far.times(lasts.stages[run.from - 1].ratio()), target))
+    and (run.to == lasts.stages.size
+      or @is_closer_than(so_far.times(lasts.stages[run.to].ratio()), target))
 }

@@ -2,11 +2,19 @@
 // them again for every row.
 part of search
 
+// The stages that could end an arrangement, and what decides whether one can follow another stage.
+data Lasts { stages: [Stage], needs: read Needs, share: read Inventory }
+
+// Says that these are in order of ratio, and go by the same share and needs as the search does.
+spec fn Lasts.are_for(self, start: Arrangement, goal: Goal) -> Bool {
+  is_in_order(@stages) and identical(@share, start.share.value) and @needs == goal.needs
+}
+
 // Says that the two stages would have a tight part that isn't allowed, or both need a lone part.
-fn blocks(earlier: Stage, later: Stage, needs: Needs, share: Inventory) -> Bool {
-  not needs.allow_neighbors(earlier, later)
-    or takes_the_only(earlier, later.driver.value, share)
-    or takes_the_only(earlier, later.driven.value, share)
+fn Lasts.blocks(self, earlier: Stage, last: Stage) -> Bool {
+  not @needs.allow_neighbors(earlier, last)
+    or takes_the_only(earlier, last.driver.value, @share)
+    or takes_the_only(earlier, last.driven.value, @share)
 }
 
 fn takes_the_only(stage: Stage, part: Part, share: Inventory) -> Bool {
@@ -18,33 +26,27 @@ data Run { from: Size, to: Size }
 
 fn Run.empty(place: Size) -> Run { Run { from: place, to: place } }
 
-spec fn Run.is_blocked(
-  self,
-  earlier: Stage,
-  lasts: [Stage],
-  needs: Needs,
-  share: Inventory,
-) -> Bool {
-  @from <= @to <= lasts.size and every at in @from..@to { blocks(earlier, lasts[at], needs, share) }
-}
-
 // This run if it reaches `place`, or else an empty one there.
 fn Run.at(self, place: Size) -> Run {
   if @from <= place <= @to { self } else { Run.empty(place) }
 }
 
+// Says that no stage in this run can follow `earlier`.
+spec fn Run.is_blocked(self, earlier: Stage, lasts: Lasts) -> Bool {
+  @from <= @to <= lasts.stages.size
+    and every at in @from..@to { lasts.blocks(earlier, lasts.stages[at]) }
+}
+
 // Takes in the blocked stages on both sides.
-fn Run.widened(self, earlier: Stage, lasts: [Stage], needs: Needs, share: Inventory) -> Run {
-  proved require @is_blocked(earlier, lasts, needs, share)
+fn Run.widened(self, earlier: Stage, lasts: Lasts) -> Run {
+  proved require @is_blocked(earlier, lasts)
 
   claim never panics
-  claim result.is_blocked(earlier, lasts, needs, share)
-    and result.from <= @from
-    and @to <= result.to
+  claim result.is_blocked(earlier, lasts) and result.from <= @from and @to <= result.to
 
   var from = @from, to = @to
-  while from > 0 and blocks(earlier, lasts[from - 1], needs, share) { from -= 1 }
-  while to < lasts.size and blocks(earlier, lasts[to], needs, share) { to += 1 }
+  while from > 0 and lasts.blocks(earlier, lasts.stages[from - 1]) { from -= 1 }
+  while to < lasts.stages.size and lasts.blocks(earlier, lasts.stages[to]) { to += 1 }
   Run { from, to }
 }
 
@@ -55,15 +57,8 @@ data Route { shaft: Hole, so_far: Direction, group: Label }
 // next one usually needs the same run, and none goes back to an earlier one.
 type BlockedRuns = Map<Route, List<Run>>
 
-spec fn are_blocked(
-  runs: [Run],
-  middles: [Stage],
-  lasts: [Stage],
-  needs: Needs,
-  share: Inventory,
-) -> Bool {
-  runs.size == middles.size
-    and every at, run in runs { run.is_blocked(middles[at], lasts, needs, share) }
+spec fn are_blocked(runs: [Run], middles: [Stage], lasts: Lasts) -> Bool {
+  runs.size == middles.size and every at, run in runs { run.is_blocked(middles[at], lasts) }
 }
 
 spec fn Catalog.agrees_with(self, blocked_runs: BlockedRuns) -> Bool {
@@ -71,12 +66,6 @@ spec fn Catalog.agrees_with(self, blocked_runs: BlockedRuns) -> Bool {
     @middles.get(Label { hole: route.shaft }) is some(groups)
       and groups.get(route.group) is some(middles)
       and middles.size > 0
-      and are_blocked(
-        runs,
-        middles,
-        @lasts_after(route.so_far, middles[0]),
-        @needs,
-        @bare_motor.share.value,
-      )
+      and are_blocked(runs, middles, @lasts_after(route.so_far, middles[0]))
   }
 }

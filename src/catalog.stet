@@ -198,9 +198,14 @@ fn grouped(stages: [Stage], filing: Filing) -> Groups {
 }
 
 // The stages that fit a shaft that turns this way, and give the output its hole and direction.
-fn Catalog.lasts_on(self, shaft: Hole, so_far: Direction) -> [Stage] {
+fn Catalog.lasts_on(self, shaft: Hole, so_far: Direction) -> Lasts {
   claim never panics
-  claim is_in_order(result)
+  claim is_in_order(result.stages)
 
-  @lasts.get(Label { hole: shaft, kind: @needs.last_kind(so_far) }) else []
+  stages = @lasts.get(Label { hole: shaft, kind: @needs.last_kind(so_far) }) else []
+  Lasts { stages, needs: @needs, share: @bare_motor.share.value }
+}
+
+fn Catalog.lasts_after(self, so_far: Direction, middle: Stage) -> Lasts {
+  @lasts_on(middle.driven.hole, so_far.after(middle.kind()))
 }

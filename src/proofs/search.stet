@@ -47,7 +47,7 @@ proof fn still_withstands_all(
   earlier: Score?,
   start: Arrangement,
   middle: Stage,
-  lasts: [Stage],
+  lasts: Lasts,
   goal: Goal,
 ) {
   about is_no_worse(later, earlier, goal), withstands_all(earlier, start, middle, lasts, goal)
@@ -119,11 +119,11 @@ proof fn crosses_in_any_run_around(
   }
 }
 
-proof fn rule_out_blocked(best: Score?, start: Arrangement, lasts: [Stage], run: Run, goal: Goal) {
-  require start.stages.size > 0,
-    run.is_blocked(start.stages[start.stages.size - 1], lasts, goal.needs, start.share.value)
+proof fn rule_out_blocked(best: Score?, start: Arrangement, lasts: Lasts, run: Run, goal: Goal) {
+  require start.stages.size > 0, lasts.are_for(start, goal)
+  require run.is_blocked(start.stages[start.stages.size - 1], lasts)
 
-  claim every i in run.from..run.to { withstands(best, start, lasts[i], goal) }
+  claim every i in run.from..run.to { withstands(best, start, lasts.stages[i], goal) }
 }
 
 spec fn is_too_far(ratio: Ratio, best: Score?, goal: Goal) -> Bool {
@@ -189,27 +189,32 @@ proof fn rule_out_middle(
   best: Score?,
   start: Arrangement,
   middle: Stage,
-  lasts: [Stage],
+  lasts: Lasts,
   run: Run,
   goal: Goal,
 ) {
-  require start.stages.size + 2 <= max_stages
+  require start.stages.size + 2 <= max_stages, lasts.are_for(start, goal)
 
   spec so_far = start.ratio().times(middle.ratio())
 
-  require crosses_in(so_far, lasts, run, goal.target)
-  require run.is_blocked(middle, lasts, goal.needs, start.share.value)
-  require run.from == 0 or is_too_far(so_far.times(lasts[run.from - 1].ratio()), best, goal)
-  require run.to == lasts.size or is_too_far(so_far.times(lasts[run.to].ratio()), best, goal)
+  require crosses_in(so_far, lasts.stages, run, goal.target)
+  require run.is_blocked(middle, lasts)
+  require run.from == 0 or is_too_far(so_far.times(lasts.stages[run.from - 1].ratio()), best, goal)
+  require run.to == lasts.stages.size
+    or is_too_far(so_far.times(lasts.stages[run.to].ratio()), best, goal)
 
   claim withstands_all(best, start, middle, lasts, goal)
 
   if start.followed_by(middle) is some(longer) {
     scores_add_up(longer, start, middle)
     rule_out_blocked(best, longer, lasts, run, goal)
-    if run.from > 0 { rule_out_lower(best, longer, lasts, run, run.from - 1, goal) }
+    if run.from > 0 {
+      rule_out_lower(best, longer, lasts.stages, run, run.from - 1, goal)
+    }
 
-    if run.to < lasts.size { rule_out_higher(best, longer, lasts, run, run.to, goal) }
+    if run.to < lasts.stages.size {
+      rule_out_higher(best, longer, lasts.stages, run, run.to, goal)
+    }
   }
 }
 
@@ -236,7 +241,7 @@ proof fn last_stage_is_listed(catalog: Catalog, start: Arrangement, last: Stage)
   require catalog.stages.has(last), fits(start.stages + [last], catalog.needs)
   require identical(start.share, catalog.bare_motor.share), start.can_take(last)
 
-  claim catalog.lasts_on(last.driver.hole, start.direction()).has(last)
+  claim catalog.lasts_on(last.driver.hole, start.direction()).stages.has(last)
 
   spec stages = start.stages + [last]
   spec label = filing_for(:driver, catalog.needs).label(last)
@@ -287,7 +292,7 @@ proof fn no_finish_is_better(catalog: Catalog, best: Best, start: Arrangement, g
 
   require not fits(start.stages, goal.needs) or is_no_worse(best.score, Score.of(start), goal)
   require size + 1 > goal.needs.most_stages
-    or every last in catalog.lasts_on(shaft, start.direction()) {
+    or every last in catalog.lasts_on(shaft, start.direction()).stages {
       withstands(best.score, start, last, goal)
     }
 
