@@ -1,4 +1,7 @@
 // Finds one row's best finish, without trying most of them.
+//
+// The last stages are in order of ratio, so only those near where they cross the target can beat
+// the best so far. src/two_stages.stet does that for each middle stage.
 part of search
 
 data Goal { target: Ratio, needs: Needs }
@@ -24,29 +27,6 @@ spec fn withstands(score: Score?, start: Arrangement, last: Stage, goal: Goal) -
     or not start.can_take(last)
     or not fits(start.stages + [last], goal.needs)
     or not Score.of(start).plus(last).improves_on(score, goal.target)
-}
-
-// The same of `start`, `middle` and each of `lasts`.
-spec fn withstands_all(
-  score: Score?,
-  start: Arrangement,
-  middle: Stage,
-  lasts: Lasts,
-  goal: Goal,
-) -> Bool {
-  opaque
-  longer = start.followed_by(middle) else return true
-  every last in lasts.stages { withstands(score, longer, last, goal) }
-}
-
-spec fn withstands_pairs(
-  score: Score?,
-  start: Arrangement,
-  middles: [Stage],
-  lasts: Lasts,
-  goal: Goal,
-) -> Bool {
-  every middle in middles { withstands_all(score, start, middle, lasts, goal) }
 }
 
 spec fn Best.finishes(self, start: Arrangement, goal: Goal) -> Bool {
@@ -87,34 +67,24 @@ fn Catalog.best_finish(
   var best = Best {}
   if @needs.are_met_by(start) { best = Best { arrangement: start, score: Score.of(start) } }
 
-  shaft = start.stages[start.stages.size - 1].driven.hole
-  direction = start.direction()
   if start.stages.size + 1 <= @needs.most_stages {
-    best.try_last_stages(start, @lasts_on(shaft, direction), goal)
+    best.try_last_stages(start, @lasts_on(output_hole(start), start.direction()), goal)
   }
 
-  spec after_one = best.score
+  // Two more stages couldn't beat a shorter finish that's exact.
   if start.stages.size + 2 <= @needs.most_stages
-      and @middles.get(Label { hole: shaft }) is some(groups) {
-    for filed_as, middles in groups {
-      invariant @agrees_with(blocked_runs)
-      invariant best.finishes(start, goal) and is_no_worse(best.score, after_one, goal)
-      invariant every label, group in groups {
-        _rest.has(label)
-          or withstands_pairs(best.score, start, group, @lasts_after(direction, group[0]), goal)
-      }
-
-      route = Route { shaft, so_far: direction, group: filed_as }
-      edit runs =
-        blocked_runs.get_or_insert_by(route, () => List.filled(middles.size, Run.empty(0)))
-      best.try_two_stages(start, middles, @lasts_after(direction, middles[0]), goal, edit runs)
-    }
-
-    proof groups_have_every_middle(self, shaft, groups, best.score, start, goal)
+      and not best.is_exact_within(start.stages.size + 1, target) {
+    best.try_two_stages(self, start, goal, edit blocked_runs)
   }
 
   proof no_finish_is_better(self, best, start, goal)
   best.arrangement
+}
+
+fn output_hole(start: Arrangement) -> read Hole {
+  require not start.stages.is_empty()
+
+  start.stages[start.stages.size - 1].driven.hole
 }
 
 // Returns none if the result couldn't be built, or if it gains a tight part that isn't allowed.
@@ -123,85 +93,17 @@ fn extended(start: Arrangement, next: Stage, needs: Needs) -> Arrangement? {
   start.followed_by(next)
 }
 
-// This is the hot loop, so it rules out most middle stages without building anything. As their
-// ratio falls, the place where the last stages cross the target only moves up.
-fn Best.try_two_stages(
-  edit self,
-  start: Arrangement,
-  middles: [Stage],
-  lasts: Lasts,
-  goal: Goal,
-  edit runs: [Run],
-) {
-  proved require start.stages.size + 2 <= max_stages
-    and is_in_order(middles)
-    and lasts.are_for(start, goal)
-  proved require are_blocked(runs, middles, lasts)
+// The crossing is the first of `lasts` that wouldn't leave the ratio so far below the target.
+fn find_crossing(so_far: Ratio, lasts: [Stage], target: Ratio) -> Size {
+  proved require has_small_terms(so_far) and is_in_order(lasts)
 
   claim never panics
-  claim @follows(old self, start, goal)
-  claim withstands_pairs(@score, start, middles, lasts, goal)
-  claim are_blocked(runs, middles, lasts)
+  claim crosses_in(so_far, lasts, Run.empty(result), target)
 
-  // Nothing here could beat a shorter finish that's exact.
-  if @score is some(score)
-      and score.stage_count < start.stages.size + 2
-      and goal.target.closeness(score.ratio, goal.target) is :tied {
-    return
-  }
-
-  // If `start` has taken the only part with the output's hole, no best would ever rule any out.
-  if @score is none and not lasts.stages.any(last => start.has_spare(last.driven.value)) { return }
-
-  // Without this, a target that's too low to reach would make every middle stage a new best.
-  for middle in middles {
-    lowest = extended(start, middle, goal.needs) else continue
-    @try_last_stages(lowest, lasts, goal)
-    break
-  }
-
-  start_ratio = start.ratio()
-  highest = middles.last() else return
-  var crossing = lasts.stages.partition_point(last => {
-    start_ratio.times(highest.ratio()).times(last.ratio()).is_below(goal.target)
-  })
-
-  for at, middle in reverse middles {
-    // No middle stage that's been passed leads to a better finish.
-    invariant every i in at..middles.size { withstands_all(@score, start, middles[i], lasts, goal) }
-
-    invariant are_blocked(runs, middles, lasts)
-    invariant 0 <= crossing <= lasts.stages.size
-    invariant crossing == 0
-      or start_ratio
-        .times(middles[min(at, middles.size - 1)].ratio())
-        .times(lasts.stages[crossing - 1].ratio())
-        .is_below(goal.target)
-
-    so_far = start_ratio.times(middle.ratio())
-    while crossing < lasts.stages.size
-        and so_far.times(lasts.stages[crossing].ratio()).is_below(goal.target) {
-      invariant crossing == 0
-        or so_far.times(lasts.stages[crossing - 1].ratio()).is_below(goal.target)
-
-      crossing += 1
-    }
-
-    run = runs[at].at(crossing)
-    proof crosses_in_any_run_around(crossing, run, so_far, lasts.stages, goal.target)
-    if @is_closer_than_both_sides(run, so_far, lasts, goal.target) {
-      proof rule_out_middle(@score, start, middle, lasts, run, goal)
-      continue
-    }
-
-    longer = extended(start, middle, goal.needs) else continue
-    runs[at] = run.widened(middle, lasts)
-    proof crosses_in_any_run_around(crossing, runs[at], so_far, lasts.stages, goal.target)
-    proof scores_add_up(longer, start, middle)
-    @try_around(longer, lasts, runs[at], goal)
-  }
+  lasts.partition_point(last => so_far.times(last.ratio()).is_below(target))
 }
 
+// Tries the finishes that add one stage to `start`.
 fn Best.try_last_stages(edit self, start: Arrangement, lasts: Lasts, goal: Goal) {
   proved require 0 < start.stages.size < max_stages and lasts.are_for(start, goal)
 
@@ -209,11 +111,11 @@ fn Best.try_last_stages(edit self, start: Arrangement, lasts: Lasts, goal: Goal)
   claim @follows(old self, start, goal)
   claim every last in lasts.stages { withstands(@score, start, last, goal) }
 
-  so_far = Score.of(start)
-  crossing = lasts.stages.partition_point(stage => so_far.plus(stage).ratio.is_below(goal.target))
+  so_far = start.ratio()
+  crossing = find_crossing(so_far, lasts.stages, goal.target)
   end = start.stages[start.stages.size - 1]
   run = Run.empty(crossing).widened(end, lasts)
-  proof crosses_in_any_run_around(crossing, run, so_far.ratio, lasts.stages, goal.target)
+  proof crosses_in_any_run_around(crossing, run, so_far, lasts.stages, goal.target)
   @try_around(start, lasts, run, goal)
 }
 
@@ -280,15 +182,8 @@ fn Best.is_closer_than(self, ratio: Ratio, target: Ratio) -> Bool {
   @score is some(score) and score.ratio.closeness(ratio, target) is :closer
 }
 
-// Says that the last stage on each side of the run, if there is one, is too far from the target.
-inline fn Best.is_closer_than_both_sides(
-  self,
-  run: Run,
-  so_far: Ratio,
-  lasts: Lasts,
-  target: Ratio,
-) -> Bool {
-  (run.from == 0 or @is_closer_than(so_far.times(lasts.stages[run.from - 1].ratio()), target))
-    and (run.to == lasts.stages.size
-      or @is_closer_than(so_far.times(lasts.stages[run.to].ratio()), target))
+fn Best.is_exact_within(self, stage_count: Int, target: Ratio) -> Bool {
+  @score is some(score)
+    and score.stage_count <= stage_count
+    and target.closeness(score.ratio, target) is :tied
 }

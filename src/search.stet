@@ -2,7 +2,7 @@
 //
 // A hundred parts make billions of arrangements, so they're never all listed. A list has one for
 // each stage that could come next: the best that goes through that stage and fits the needs.
-part best_finish, catalog, obstacle, blocked_runs, proofs/search
+part catalog, best_finish, two_stages, blocked_runs, obstacle, proofs/search
 
 import ./arrangement {
   Arrangement, Direction, Stage, fits_stages, has_enough, is_buildable, max_stages, times_used,

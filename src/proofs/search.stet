@@ -126,6 +126,27 @@ proof fn rule_out_blocked(best: Score?, start: Arrangement, lasts: Lasts, run: R
   claim every i in run.from..run.to { withstands(best, start, lasts.stages[i], goal) }
 }
 
+proof fn rule_out_stranded(
+  best: Score?,
+  start: Arrangement,
+  middles: [Stage],
+  lasts: Lasts,
+  goal: Goal,
+) {
+  require every last in lasts.stages { not start.has_spare(last.driven.value) }
+
+  claim withstands_pairs(best, start, middles, lasts, goal)
+
+  prove every middle in middles { withstands_all(best, start, middle, lasts, goal) } by {
+    if start.followed_by(middle) is some(longer) {
+      prove every last in lasts.stages { not longer.can_take(last) } by {
+        spec part = last.driven.value
+        prove times_used(longer.stages + [last], part) > times_used(start.stages, part)
+      }
+    }
+  }
+}
+
 spec fn is_too_far(ratio: Ratio, best: Score?, goal: Goal) -> Bool {
   best is some(score) and is_closer(score.ratio, ratio, goal.target)
 }
@@ -288,25 +309,16 @@ proof fn no_finish_is_better(catalog: Catalog, best: Best, start: Arrangement, g
   require goal.needs == catalog.needs
 
   spec size = start.stages.size
-  spec shaft = start.stages[size - 1].driven.hole
 
   require not fits(start.stages, goal.needs) or is_no_worse(best.score, Score.of(start), goal)
   require size + 1 > goal.needs.most_stages
-    or every last in catalog.lasts_on(shaft, start.direction()).stages {
+    or every last in catalog.lasts_on(output_hole(start), start.direction()).stages {
       withstands(best.score, start, last, goal)
     }
 
-  require size + 2 > goal.needs.most_stages or every middle in catalog.stages {
-    if middle.driver.hole == shaft {
-      withstands_all(
-        best.score,
-        start,
-        middle,
-        catalog.lasts_after(start.direction(), middle),
-        goal,
-      )
-    }
-  }
+  require size + 2 > goal.needs.most_stages
+    or best.is_exact_within(size + 1, goal.target)
+    or withstands_middles(best.score, start, catalog, goal)
 
   claim is_unbeaten(best.arrangement, start, goal)
 
@@ -328,13 +340,14 @@ proof fn no_finish_is_better(catalog: Catalog, best: Best, start: Arrangement, g
         next_stage_is_listed(catalog, longer, last)
         scores_add_up(finish, longer, last)
         last_stage_is_listed(catalog, longer, last)
-        prove withstands_all(
-          best.score,
-          start,
-          next,
-          catalog.lasts_after(start.direction(), next),
-          goal,
-        )
+        prove best.is_exact_within(size + 1, goal.target)
+          or withstands_all(
+            best.score,
+            start,
+            next,
+            catalog.lasts_after(start.direction(), next),
+            goal,
+          )
       }
     }
   }
