@@ -5,7 +5,7 @@ import ./app { App }
 import ./form { Form }
 import ./needs { Need, Needs }
 import ./parts { Hole }
-import ./sheet
+import ./shorten
 
 const gap = "   "
 
@@ -26,7 +26,7 @@ fn holes_and_turns(needs: Needs, columns: Int) -> Text {
   motor = if needs.has(:motor_hole) { choice_text(needs, :motor_hole) } else { "" }
   output = if needs.has(:output_hole) { choice_text(needs, :output_hole) } else { "" }
   spare = columns - tui.display_width(holes_and_turns_with(needs, "", ""))
-  (short_motor, short_output) = sheet.names_within(motor, output, spare)
+  (short_motor, short_output) = shorten.both(motor, output, spare)
   holes_and_turns_with(needs, short_motor, short_output)
 }
 

@@ -8,6 +8,7 @@ import ./screens {
   Screen, arm_screen, down, drivetrain_screen, escape, example_screen, four_warnings_screen, left,
   message_on, needs_on, right, selected_row, sheet_on, shown_row_count, up,
 }
+import ./sheet
 
 test "f opens the form once there's a target, with its keys and each need's first choice" {
   var screen = Screen.new(example_inventory())

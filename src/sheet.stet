@@ -4,6 +4,7 @@ import ./arrangement { Arrangement, Direction, Stage, turns_with_motor }
 import ./clearance { TightPart, tight_parts }
 import ./parts { Kind }
 import ./ratio { Ratio }
+import ./shorten
 import ./spacing
 
 pub fn lines(arrangement: Arrangement, target: Ratio) -> List<Text> {
@@ -20,19 +21,64 @@ pub fn lines(arrangement: Arrangement, target: Ratio) -> List<Text> {
 
   claim every index, stage in arrangement.stages {
     result[2 + 2 * index].ends_with(stage_text(stage))
-      and result[3 + 2 * index].ends_with(spacing_text(stage))
+      and result[3 + 2 * index] == entry("", spacing_text(stage))
   }
 
   claim every index, tight in warnings {
     result[first_warning + index] == entry("Tight", tight_text(tight))
   }
 
-  var sheet: List<Text> = [
-    entry("Ratio", ratio_text(arrangement.ratio(), target)),
-    entry("Direction", direction_text(arrangement.direction())),
-  ]
+  stages = arrangement.stages.map(stage => stage_text(stage))
+  lines_with(arrangement, entry("Ratio", ratio_text(arrangement.ratio(), target)), stages)
+}
+
+// The blank columns on each side of a sheet on the screen.
+pub const margin = 1
+
+// The sheet for a space that's this wide. A stage's line has its holes' names shortened to stay
+// inside the margins, but the Ratio line takes the margins before anything in it is rounded.
+pub fn lines_within(arrangement: Arrangement, target: Ratio, columns: Int) -> List<Text> {
+  claim if lines(arrangement, target) returns printed {
+    result.size == printed.size and every at, line in printed {
+      result[at] == line
+        or (at == 0 and line.size > columns)
+        or (at % 2 == 0 and 2 <= at <= 2 * arrangement.stages.size)
+    }
+  }
+
+  stage_columns = columns - 2 * margin - heading_width
+  stages = arrangement.stages.map(stage => stage_text_within(stage, stage_columns))
+  exact = entry("Ratio", ratio_text(arrangement.ratio(), target))
+  ratio_line = if exact.size <= columns {
+    exact
+  } else {
+    brief_ratio_line(arrangement.ratio(), target, columns)
+  }
+
+  lines_with(arrangement, ratio_line, stages)
+}
+
+// The ratio and the stages come already worded, since only they may differ on the screen.
+fn lines_with(arrangement: Arrangement, ratio_line: Str, stage_texts: [Text]) -> List<Text> {
+  require stage_texts.size == arrangement.stages.size
+
+  spec warnings = tight_parts(arrangement)
+  spec first_warning = 2 + 2 * arrangement.stages.size
+  claim result.size == first_warning + warnings.size
+  claim result[0] == ratio_line
+  claim result[1] == entry("Direction", direction_text(arrangement.direction()))
+  claim every index, stage in arrangement.stages {
+    result[2 + 2 * index].ends_with(stage_texts[index])
+      and result[3 + 2 * index] == entry("", spacing_text(stage))
+  }
+
+  claim every index, tight in warnings {
+    result[first_warning + index] == entry("Tight", tight_text(tight))
+  }
+
+  var sheet: List<Text> = [ratio_line, entry("Direction", direction_text(arrangement.direction()))]
   for index, stage in arrangement.stages {
-    sheet.push(stage_entry(index, stage_text(stage)))
+    sheet.push(entry("Stage {index + 1}", stage_texts[index]))
     sheet.push(entry("", spacing_text(stage)))
   }
 
@@ -40,50 +86,20 @@ pub fn lines(arrangement: Arrangement, target: Ratio) -> List<Text> {
   sheet
 }
 
-// The sheet for a screen. A stage's line that's wider than `columns` has its holes' names
-// shortened, and a ratio's line that's wider than `ratio_columns` is rounded.
-pub fn lines_within(
-  arrangement: Arrangement,
-  target: Ratio,
-  columns: Int,
-  ratio_columns: Int,
-) -> List<Text> {
-  spec printed = lines(arrangement, target)
-  claim result.size == printed.size
-  claim every at, line in printed {
-    result[at] == line
-      or (at == 0 and line.size > ratio_columns)
-      or (at % 2 == 0 and 2 <= at <= 2 * arrangement.stages.size)
-  }
-
-  var sheet = lines(arrangement, target)
-  if sheet[0].size > ratio_columns {
-    sheet[0] =
-      entry("Ratio", brief_ratio_text(arrangement.ratio(), target, ratio_columns - heading_width))
-  }
-
-  for index, stage in arrangement.stages {
-    sheet[2 + 2 * index] = stage_entry(index, stage_text_within(stage, columns - heading_width))
-  }
-
-  sheet
-}
-
 const heading_width = 11
 
 fn entry(heading: Str, text: Str) -> Text { heading.pad_end(heading_width) + text }
-
-fn stage_entry(index: Size, text: Str) -> Text { entry("Stage {index + 1}", text) }
 
 fn ratio_text(ratio: Ratio, target: Ratio) -> Text {
   "{exact_text(ratio)}, {miss_text(ratio, target, target.text())}"
 }
 
 // The target is rounded first. The arrangement only loses its exact ratio if that isn't enough.
-fn brief_ratio_text(ratio: Ratio, target: Ratio, columns: Int) -> Text {
+fn brief_ratio_line(ratio: Ratio, target: Ratio, columns: Int) -> Text {
   miss = miss_text(ratio, target, target.brief_text())
-  with_exact_ratio = "{exact_text(ratio)}, {miss}"
-  if with_exact_ratio.size <= columns { with_exact_ratio } else { "{ratio.rounded_text()}, {miss}" }
+  with_exact_ratio = entry("Ratio", "{exact_text(ratio)}, {miss}")
+  if with_exact_ratio.size <= columns { return with_exact_ratio }
+  entry("Ratio", "{ratio.rounded_text()}, {miss}")
 }
 
 fn exact_text(ratio: Ratio) -> Text {
@@ -113,18 +129,9 @@ fn stage_text(stage: Stage) -> Text {
 
 fn stage_text_within(stage: Stage, columns: Int) -> Text {
   spare = columns - unicode.display_width(stage_text_with(stage, "", ""))
-  (driver_hole, driven_hole) = names_within(Str(stage.driver.hole), Str(stage.driven.hole), spare)
+  (driver_hole, driven_hole) = shorten.both(Str(stage.driver.hole), Str(stage.driven.hole), spare)
   stage_text_with(stage, driver_hole, driven_hole)
 }
-
-// Each name gets half of the columns, and any that the other doesn't need.
-pub fn names_within(first: Str, second: Str, columns: Int) -> (Text, Text) {
-  shown_first = shortened(first, max(columns / 2, columns - unicode.display_width(second)))
-  (shown_first, shortened(second, columns - unicode.display_width(shown_first)))
-}
-
-// At least the ellipsis is left.
-fn shortened(name: Str, columns: Int) -> Text { unicode.truncate(name, max(columns, 1)) }
 
 fn stage_text_with(stage: Stage, driver_hole: Str, driven_hole: Str) -> Text {
   drive = "{stage.driver.tooth_size} {drive_text(stage.kind())}"

@@ -142,7 +142,7 @@ fn obstacle_title(need: Need) -> Text {
 fn sheet_panel(picker: Picker, columns: Size, rows: Size, needs_rows: Size) {
   selection = picker.selection() else return
   width = columns - 4  // Each side has a border and a margin.
-  lines = sheet.lines_within(selection, picker.target, width, ratio_columns: width + 2)
+  lines = sheet.lines_within(selection, picker.target, columns - 2)
 
   // The needs take their rows from the sheet, so its border goes before any of its lines do. For
   // their second row, so does its title.
