@@ -4,22 +4,15 @@ import extra/tui { Style }
 import ./app { App, Prompt }
 import ./arrangement { Arrangement, Stage }
 import ./clearance { is_tight, tight_parts }
-import ./needs { Need, Needs }
+import ./needs { Need }
 import ./needs_view
 import ./picker { Picker }
 import ./ratio { Ratio }
 import ./search { Obstacle }
-import ./sheet
+import ./sheet_view { Space }
 
 const muted = Style { dim: true }
 const title_gap = 3
-
-// A sheet of three stages and its border, without warnings and with all four.
-const min_sheet_rows = 10
-const max_sheet_rows = 14
-
-// On a short screen, the sheet gives way to the list.
-const min_list_rows = 6
 
 // A hole's name may be of any length, so it gets the room that the others leave.
 table Column | title: Str     | align: ui.Align | width: ui.Length {
@@ -112,11 +105,8 @@ fn picker_panels(edit picker: Picker) {
     }
 
     way_list(edit picker)
-
-    // The height doesn't depend on the selection, so that the list doesn't jump.
-    sheet_rows = min(rows - min_list_rows, max_sheet_rows)
-    if sheet_rows >= min_sheet_rows {
-      sheet_panel(picker, columns, sheet_rows - summary.size, summary.size)
+    if picker.selection() is some(way) {
+      sheet_view.show(way, picker.target, Space { columns, rows, needs_rows: summary.size })
     }
   })
 }
@@ -137,31 +127,6 @@ fn obstacle_title(need: Need) -> Text {
   } else {
     need.title
   }
-}
-
-fn sheet_panel(picker: Picker, columns: Size, rows: Size, needs_rows: Size) {
-  selection = picker.selection() else return
-  width = columns - 4  // Each side has a border and a margin.
-  lines = sheet.lines_within(selection, picker.target, columns - 2)
-
-  // The needs take their rows from the sheet, so its border goes before any of its lines do. For
-  // their second row, so does its title.
-  if picker.needs() != Needs {} and lines.size + 2 > rows {
-    return ui.column(height: :fixed(rows), padding: (1, 0), () => {
-      if needs_rows < 2 or lines.size < rows {
-        ui.label("Build sheet", style: Style { bold: true })
-      }
-
-      for line in lines { ui.label(line) }
-    })
-  }
-
-  // A long ratio may need the margins too. On 80 columns, so does the warning for a part with 1000
-  // teeth or more.
-  margin = if lines.all(line => tui.display_width(line) <= width) { 1 } else { 0 }
-  ui.panel("Build sheet", height: :fixed(rows), padding: (margin, 0), () => {
-    for line in lines { ui.label(line) }
-  })
 }
 
 fn way_list(edit picker: Picker) {

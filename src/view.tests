@@ -4,6 +4,7 @@ import ./fixtures {
   Workshop, bin_for, example_inventory, example_sheet, inventory_of, inventory_with, metric_lines,
   small_inventory,
 }
+import ./needs { Needs }
 import ./parts { Hole, Part }
 import ./screens {
   Screen, down, end, escape, example_screen, four_warnings_screen, page_up, shown_row_count, left,
