@@ -6,7 +6,7 @@ import ./fixtures {
 import ./inventory
 import ./screens {
   Screen, arm_screen, down, drivetrain_screen, escape, example_screen, four_warnings_screen, left,
-  message_on, needs_on, right, selected_row, sheet_on, shown_row_count, up,
+  message_on, needs_on, right, selected_row, sheet_on, shown_row_count, stages_on, up,
 }
 import ./sheet
 
@@ -457,13 +457,10 @@ fn check_sheet_fits(take app: App, frame: Frame) {
   expect printed.is_empty() == shown.contains("Nothing fits")
   if printed.is_empty() { return }
 
-  // Every second piece is a hole's name.
-  stages = printed.filter(line => line.starts_with("Stage"))
-  joined = stages.join("")
-  pieces = joined.split_in(ascii_set("()")).list()
-  expect not shown.contains("Motor hole:") or shown.contains("Motor hole: {pieces[1]}")
-  expect not shown.contains("Output hole:")
-    or shown.contains("Output hole: {pieces[pieces.size - 2]}")
+  stages = stages_on(printed)
+  (motor, output) = (stages[0].driver.hole, stages[stages.size - 1].driven.hole)
+  expect not shown.contains("Motor hole:") or shown.contains("Motor hole: {motor}")
+  expect not shown.contains("Output hole:") or shown.contains("Output hole: {output}")
   expect not shown.contains("Turns:") or shown.contains("Turns: {printed[1].words().list()[5]}")
   expect not (shown.contains("Tight parts:") and printed.any(line => line.starts_with("Tight")))
   for fewer in 1..stages.size { expect not shown.contains("Most stages: {fewer}") }
@@ -481,12 +478,9 @@ fn check_parts_list(app: App, shown: Str) {
 
   gearboxes = after_title[..1].to_int() else panic("that isn't a number")
   var wanted = Map<(Text, Text, Text, Text), Int>()
-  for line in printed.filter(line => line.starts_with("Stage")) {
-    words = line.words().list()
-    kind = if words[3] == "gears:" { "gear" } else { "sprocket" }
-    pieces = line.split_in(ascii_set("()")).list()
-    for at, teeth in words.filter_map(word => word.strip_suffix("T")) {
-      wanted.get_or_insert((kind, teeth, words[2], pieces[2 * at + 1]), 0) += gearboxes
+  for stage in stages_on(printed) {
+    for part in [stage.driver, stage.driven] {
+      wanted.get_or_insert((stage.kind, part.teeth, stage.size, part.hole), 0) += gearboxes
     }
   }
 

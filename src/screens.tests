@@ -137,3 +137,39 @@ pub fn title_on(frame: Frame) -> Text { frame.text().lines()[0].words().list().j
 pub fn needs_on(frame: Frame) -> List<Text> {
   frame.text().lines()[1..3].map(line => Text(line.trim()))
 }
+
+// A sheet's line such as "Stage 1    20DP gears: 12T (8 mm) drives 60T (hex), 5:1".
+pub data StageLine {
+  size: Text,
+  kind: Text,
+  driver: NamedPart,
+  driven: NamedPart,
+  // All of the line but its holes' names.
+  wording: Text,
+}
+
+pub data NamedPart { teeth: Text, hole: Text }
+
+// This is none for a sheet's other lines.
+pub fn StageLine.read(line: Str) -> StageLine? {
+  if not line.starts_with("Stage") { return none }
+  [start, driver_hole, middle, driven_hole, ending] =
+    line.split_in(ascii_set("()")).list() else panic("a stage's line has two holes")
+  [_, _, size, drive, driver, _, driven] =
+    (start + middle).words().list() else panic("that isn't a stage's line")
+  StageLine {
+    size,
+    kind: if drive == "gears:" { "gear" } else { "sprocket" },
+    driver: named_part(driver, driver_hole),
+    driven: named_part(driven, driven_hole),
+    wording: "{start}(){middle}(){ending}",
+  }
+}
+
+fn named_part(teeth: Str, hole: Str) -> NamedPart {
+  NamedPart { teeth: teeth.strip_suffix("T") else panic("that isn't a count of teeth"), hole }
+}
+
+pub fn stages_on(lines: [Text]) -> List<StageLine> {
+  lines.filter_map(line => StageLine.read(line))
+}

@@ -7,8 +7,8 @@ import ./fixtures {
 import ./needs { Needs }
 import ./parts { Hole, Part }
 import ./screens {
-  Screen, down, end, escape, example_screen, four_warnings_screen, page_up, shown_row_count, left,
-  page_down, right, selected_row, sheet_on, title_on, up,
+  Screen, StageLine, down, end, escape, example_screen, four_warnings_screen, left, page_down,
+  page_up, right, selected_row, sheet_on, shown_row_count, stages_on, title_on, up,
 }
 
 fn frame_after(keys: Str) -> Frame {
@@ -129,22 +129,21 @@ test "a stage's line loses only the ends of holes' names, and only if it doesn't
   var screen = Screen.new(inventory_with(workshop.pile), (columns, 24))
   shown = sheet_on(screen.press("{workshop.target}\r"))
   for at, line in screen.print() {
-    if not line.starts_with("Stage") { continue }
+    whole = StageLine.read(line) else continue
 
     // The border and its margins take four columns, and half of a wide letter can't be shown.
     expect (shown[at] == line) == (tui.display_width(line) <= columns - 4)
     expect shown[at] == line or tui.display_width(shown[at]) >= columns - 5
 
-    // Every second piece is a hole's name.
-    pieces = shown[at].split_in(ascii_set("()")).list()
-    expect pieces.size == 5
-    for index, whole in line.split_in(ascii_set("()")).list() {
-      expect pieces[index] == whole
-        or (index % 2 == 1
-          and pieces[index].strip_suffix("…") is some(start)
-          and whole.starts_with(start))
-    }
+    short = StageLine.read(shown[at]) else panic("the lines don't match up")
+    expect short.wording == whole.wording
+    expect is_short_for(short.driver.hole, whole.driver.hole)
+    expect is_short_for(short.driven.hole, whole.driven.hole)
   }
+}
+
+fn is_short_for(shown: Str, name: Str) -> Bool {
+  shown == name or (shown.strip_suffix("…") is some(start) and name.starts_with(start))
 }
 
 test "a target from a calculator is rounded on the screen, and printed exactly" {
@@ -297,18 +296,6 @@ table Move  | keys: Str {
   back      | left
 }
 
-// Reads the stages from a sheet, and names them as a row does.
-fn stages_on(printed: [Text]) -> Text {
-  printed
-    .filter(line => line.starts_with("Stage"))
-    .map(line => {
-      words = line.words().list()
-      teeth = words.filter_map(word => word.strip_suffix("T"))
-      "{teeth.join("→")} {words[2]}"
-    })
-    .join(" ")
-}
-
 test "p prints the row that's highlighted, after any moves" (seed: u64, moves: [Move; 5]) {
   workshop = Workshop.drawn(seed)
   var screen = Screen.new(inventory_with(workshop.pile), (110, 8))
@@ -319,7 +306,8 @@ test "p prints the row that's highlighted, after any moves" (seed: u64, moves: [
   expect row.has('!') == printed.any(line => line.starts_with("Tight"))
 
   cells = row.words().filter(word => word != "!")  // The motor's hole is two words.
-  expect cells[3..cells.size - 2].join(" ") == stages_on(printed)
+  names = stages_on(printed).map(stage => "{stage.driver.teeth}→{stage.driven.teeth} {stage.size}")
+  expect cells[3..cells.size - 2].join(" ") == names.join(" ")
   expect printed[0].cut(',').0.words().any(word => word.trim_chars(ascii_set("()")) == cells[0])
   expect printed[1].contains("turns the {cells[2]} way")
 }
