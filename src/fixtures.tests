@@ -157,3 +157,21 @@ pub fn Workshop.drawn_needs(self, edit rng: random.Rng) -> Needs {
   if rng.below(2) == 0 { drawn.most_stages = 1 + rng.below(2) }
   drawn
 }
+
+// What's printed for 15 from the plentiful inventory, with the keyed hole at the motor.
+pub const sheet_for_15 = """
+  Ratio      15:1, exactly the target
+  Direction  the output turns the opposite way to the motor
+  Stage 1    20DP gears: 12T (8 mm keyed) drives 60T (1/2 hex), 5:1
+             shafts 1.800 in (45.72 mm) apart
+  Stage 2    #25 chain: 16T (1/2 hex) drives 48T (1/2 hex), 3:1
+             shafts 2.973 in (75.51 mm) apart, with a loop of 58 links
+  """
+
+pub const parts_for_15 = """
+  Parts for 2 gearboxes
+  2 x 12T 20DP gear (8 mm keyed)
+  2 x 60T 20DP gear (1/2 hex)
+  2 x 16T #25 sprocket (1/2 hex)
+  2 x 48T #25 sprocket (1/2 hex)
+  """

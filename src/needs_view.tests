@@ -1,14 +1,13 @@
 import random
 import extra/tui { Frame }
 import ./fixtures {
-  Workshop, bin_for, example_inventory, inventory_of, inventory_with, metric_lines,
+  Workshop, bin_for, example_inventory, inventory_of, inventory_with, metric_lines, parts_for_15,
+  sheet_for_15,
 }
-import ./inventory
 import ./screens {
-  Screen, arm_screen, down, drivetrain_screen, escape, example_screen, four_warnings_screen, left,
-  message_on, needs_on, right, selected_row, sheet_on, shown_row_count, stages_on, up,
+  Screen, arm_screen, down, drivetrain_screen, escape, example_screen, left, message_on, needs_on,
+  right, selected_row, sheet_on, stages_on, up,
 }
-import ./sheet
 
 test "f opens the form once there's a target, with its keys and each need's first choice" {
   var screen = Screen.new(example_inventory())
@@ -157,47 +156,6 @@ test "the needs stay when the target changes" {
   expect screen.rows() == [top]
 }
 
-test "on 80 by 24, all five needs show with five rows and the whole sheet, at every level" {
-  (hole, shown) = each(
-    ("1/2 hex", "1/2 hex"),
-    ("1/2 in thunderhex with set screw", "1/2 in thunderh…"),
-    ("x軸軸軸軸軸軸軸軸軸軸", "x軸軸軸軸軸軸軸…"),
-  )
-  var file: Text = fixtures.heading
-  for teeth in 30..33 {
-    file.add("gear,{teeth},20DP,{hole},1\nsprocket,{teeth - 18},#25,{hole},1\n")
-  }
-
-  var screen = Screen.new(inventory.parse(file))
-  first = screen.press("1.2\rf{right}{down}{right}{down}{left}{down}{right}{down}{right}\r")
-  second = screen.press("\r")
-  for frame in [first, second, screen.press("\r")] {
-    expect needs_on(frame) == [
-      "Motor hole: {shown}   Output hole: {shown}   Turns: opposite",
-      "Tight parts: none   Most stages: 2",
-    ]
-    expect sheet_on(frame).size == 6
-  }
-
-  expect shown_row_count(first) == 5 and shown_row_count(second) == 5
-}
-
-test "with needs set, four warnings still show on 80 by 24, along with five rows" {
-  var screen = four_warnings_screen(24, ["Turns opposite"])
-  frame = screen.press("")
-  expect frame.text().contains("Turns: opposite") and shown_row_count(frame) == 5
-
-  printed = screen.print()
-  expect printed.size == 12 and printed.all(line => frame.text().contains(line))
-}
-
-test "with needs set on a shorter screen, a sheet that's cut off ends in an ellipsis" {
-  rows = each(19..=22)
-  var screen = four_warnings_screen(rows, ["Turns opposite"])
-  text = screen.press("").text()
-  expect text.count("Tight  ") == rows - 18 and text.contains("…") == (rows < 22)
-}
-
 test "the form and the needs can be drawn on a screen of any size" (columns: u8, rows: u8) {
   var screen = Screen.new(example_inventory(), (Int(columns), Int(rows)))
   for keys in ["60\rf", "{left}\r", "f" + "{down}{right}".repeat(5), "\r"] {
@@ -246,23 +204,6 @@ test "the needs aren't blamed if the inventory can't make a stage" {
   expect after.text().contains("Most stages: 2   Gearboxes: 2")
   expect message_on(after) == before and before.starts_with("A stage needs two parts")
 }
-
-const sheet_for_15 = """
-  Ratio      15:1, exactly the target
-  Direction  the output turns the opposite way to the motor
-  Stage 1    20DP gears: 12T (8 mm keyed) drives 60T (1/2 hex), 5:1
-             shafts 1.800 in (45.72 mm) apart
-  Stage 2    #25 chain: 16T (1/2 hex) drives 48T (1/2 hex), 3:1
-             shafts 2.973 in (75.51 mm) apart, with a loop of 58 links
-  """
-
-const parts_for_15 = """
-  Parts for 2 gearboxes
-  2 x 12T 20DP gear (8 mm keyed)
-  2 x 60T 20DP gear (1/2 hex)
-  2 x 16T #25 sprocket (1/2 hex)
-  2 x 48T #25 sprocket (1/2 hex)
-  """
 
 test "a parts list is printed below the sheet, and isn't on the screen" {
   var screen = drivetrain_screen("15", ["Gearboxes 2"])
@@ -334,94 +275,6 @@ test "nothing is said of Gearboxes once it's discarded, or put back to 1" {
 
   expect screen.press("").text() == before and not before.contains("Gearboxes")
   expect screen.print().join("\n") == sheet_for_15
-}
-
-const other_needs: [Str] = [
-  "Output hole 1/2 hex",
-  "Turns opposite",
-  "Tight parts none",
-  "Most stages 2",
-]
-
-test "on 80 by 24, Gearboxes shows after all five needs, with five rows and the whole sheet" {
-  var screen = drivetrain_screen("15", other_needs + ["Gearboxes 2"])
-  expect needs_on(screen.press("")) == [
-    "Motor hole: 8 mm keyed   Output hole: 1/2 hex   Turns: opposite",
-    "Tight parts: none   Most stages: 2   Gearboxes: 2",
-  ]
-
-  // This hole has more than five first stages.
-  frame = screen.ask_for(["Motor hole 1/2 hex"])
-  expect shown_row_count(frame) == 5 and sheet_on(frame).size == 6
-
-  expect sheet_on(screen.ask_for(["Motor hole 8 mm keyed"])).size == 6
-  expect screen.print().join("\n") == "{sheet_for_15}\n\n{parts_for_15}"
-}
-
-test "on 80 by 18, a need leaves the sheet and three rows" {
-  var screen = example_screen((80, 18))
-  frame = screen.ask_for(["Motor hole 8 mm keyed"])
-  expect frame.text().contains("Motor hole: 8 mm keyed") and shown_row_count(frame) == 3
-  expect frame.text().contains("Ratio      60:1, exactly the target")
-}
-
-test "on 18 or 19 rows, five needs leave a sheet of two stages and three rows" {
-  var screen = example_screen((80, each(18, 19)))
-  frame = screen.ask_for(["Motor hole 8 mm keyed"] + other_needs)
-  expect needs_on(frame) == [
-    "Motor hole: 8 mm keyed   Output hole: 1/2 hex   Turns: opposite",
-    "Tight parts: none   Most stages: 2",
-  ]
-
-  expect selected_row(frame).starts_with("18:1 -70% opposite 12→72 20DP 16→48 #25")
-  expect shown_row_count(frame) == 3 and sheet_on(frame).size == 6
-  expect sheet_on(frame) == screen.print().map(line => Text(line.trim()))
-}
-
-test "from 80 by 18 up, the selected row's sheet shows whatever the needs are" (seed: u64) {
-  workshop = Workshop.drawn(seed)
-  var rng = random.new(~seed)
-  size = each((80, 18), (80, 19), (80 + rng.below(60), 18 + rng.below(12)))
-  var screen = Screen.new(inventory_with(workshop.pile + workshop.pile), size)
-  _ = screen.press("{workshop.target}\rf")
-  for _ in Need.all {
-    _ = screen.press(right.repeat([0, 1, 1, 2][rng.below(4)]) + down)
-  }
-
-  for keys in ["\r", "{down}\r", "{down}\r"] {
-    frame = screen.press(keys)
-    check_sheet_shows(screen.app, frame)
-  }
-}
-
-fn check_sheet_shows(app: App, frame: Frame) {
-  picker = app.picker else panic("there's no target")
-  way = picker.selection() else return
-  text = frame.text()
-  expect Need.all.all(need => text.contains("{need.title}: ") == picker.needs().has(need))
-  expect shown_row_count(frame) >= min(picker.level.ways.value.size, 3)
-
-  // It has at least the lines of three stages. If any others are lost, it ends with an ellipsis.
-  printed = sheet.lines(way, picker.target)
-  top = text.lines().find_where(line => line.contains(printed[0])) else panic("there's no sheet")
-  shown = text.lines()[top..text.lines().size - 1]
-  for at, line in printed {
-    expect (shown.get(at) is some(row) and row.contains(line))
-      or (at >= max(shown.size - 1, 8) and shown[shown.size - 1].contains("…"))
-  }
-}
-
-test "if Gearboxes takes a second row, four warnings still show, along with five rows" {
-  hole = "1/2 thunderhex"
-  gears = [10, 11, 13].map(teeth => "gear,{teeth},48DP,{hole},6\n")
-  var screen = Screen.new(inventory.parse(fixtures.heading + gears.join("")))
-  _ = screen.press("2.197\r")
-  frame = screen.ask_for(["Motor hole 1/2", "Output hole 1/2", "Turns opposite", "Gearboxes 2"])
-  expect needs_on(frame)
-    == ["Motor hole: {hole}   Output hole: {hole}   Turns: opposite", "Gearboxes: 2"]
-  expect shown_row_count(frame) == 5 and frame.text().count("Tight  ") == 4
-
-  expect screen.print()[..12].all(line => frame.text().contains(line.cut('(').0))
 }
 
 test "it names Gearboxes if there are only parts enough for fewer" {

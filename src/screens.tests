@@ -2,7 +2,7 @@
 import extra/term_ui as ui
 import extra/tui { Frame }
 import ./app { App }
-import ./fixtures { bin_for, example_inventory, plentiful_inventory }
+import ./fixtures { bin_for, example_inventory, plentiful_inventory, small_inventory }
 import ./inventory { Inventory }
 import ./needs { Need }
 import ./view
@@ -75,6 +75,12 @@ fn Screen.move_to(edit self, row: Str) {
 pub fn Screen.print(edit self) -> List<Text> {
   _ = @press("p")
   @app.chosen_sheet
+}
+
+// What the screen shows after these keys, with the small inventory.
+pub fn frame_after(keys: Str) -> Frame {
+  var screen = Screen.new(small_inventory())
+  screen.press(keys)
 }
 
 // The example's list for 60.

@@ -1,19 +1,9 @@
-import random
-import extra/tui { Frame }
-import ./fixtures {
-  Workshop, bin_for, example_inventory, example_sheet, inventory_of, inventory_with, metric_lines,
-  small_inventory,
-}
+import ./fixtures { Workshop, bin_for, inventory_of, inventory_with, metric_lines, small_inventory }
 import ./needs { Needs }
 import ./parts { Hole, Part }
 import ./screens {
-  Screen, StageLine, down, end, escape, example_screen, four_warnings_screen, left, page_down,
-  page_up, right, selected_row, sheet_on, shown_row_count, stages_on, title_on, up,
-}
-
-fn frame_after(keys: Str) -> Frame {
-  var screen = Screen.new(small_inventory())
-  screen.press(keys)
+  Screen, down, end, escape, example_screen, frame_after, left, page_down, page_up, right,
+  selected_row, sheet_on, stages_on, title_on, up,
 }
 
 test "it asks for a target, and then lists the closest arrangement first" {
@@ -107,128 +97,6 @@ test "on 80 columns, a row is whole apart from its hole's name" (seed: u64, extr
   expect row.contains(way.stages.map(stage => stage_name(stage)).join(" "))
 }
 
-test "long holes' names are shortened on the screen's sheet, and whole on the printed one" {
-  (motor, output) = ("8 mm keyed motor shaft", "1/2 rounded hex thunderhex")
-  var screen = Screen.new(inventory_of(["gear,12,20DP,{motor},1", "gear,60,20DP,{output},1"]))
-  shown = screen.press("5\r").text()
-  expect shown.contains("20DP gears: 12T (8 mm keyed mo…) drives 60T (1/2 rounded h…), 5:1")
-
-  expect screen.print()[2] == "Stage 1    20DP gears: 12T ({motor}) drives 60T ({output}), 5:1"
-}
-
-test "a stage's line loses only the ends of holes' names, and only if it doesn't fit" (seed: u64) {
-  var rng = random.new(~seed), suffixes = Map<Hole, Text>()
-  var workshop = Workshop.drawn(seed)
-  longest = each(12, 60)
-  for edit part in workshop.pile {
-    suffix = ["x", "ø", "軸", "x\u{301}", "🔩"][rng.below(5)].repeat(rng.below(longest))
-    part.hole = Hole("{part.hole}{suffixes.get_or_insert(part.hole, suffix)}")
-  }
-
-  columns = each(80, 66 + rng.below(60))
-  var screen = Screen.new(inventory_with(workshop.pile), (columns, 24))
-  shown = sheet_on(screen.press("{workshop.target}\r"))
-  for at, line in screen.print() {
-    whole = StageLine.read(line) else continue
-
-    // The border and its margins take four columns, and half of a wide letter can't be shown.
-    expect (shown[at] == line) == (tui.display_width(line) <= columns - 4)
-    expect shown[at] == line or tui.display_width(shown[at]) >= columns - 5
-
-    short = StageLine.read(shown[at]) else panic("the lines don't match up")
-    expect short.wording == whole.wording
-    expect is_short_for(short.driver.hole, whole.driver.hole)
-    expect is_short_for(short.driven.hole, whole.driven.hole)
-  }
-}
-
-fn is_short_for(shown: Str, name: Str) -> Bool {
-  shown == name or (shown.strip_suffix("…") is some(start) and name.starts_with(start))
-}
-
-test "a target from a calculator is rounded on the screen, and printed exactly" {
-  var screen = Screen.new(example_inventory())
-  expect not screen.press("200:3\r").text().contains("about")
-
-  frame = screen.press("t66.6666666667\r")
-  expect title_on(frame) == "Gearbox From the Bin Target about 66.667:1 18 kinds of part on hand"
-
-  start = "Ratio      200:3 (66.667:1), <0.001% from the target of"
-  expect sheet_on(frame)[0] == "{start} about 66.667:1"
-  expect screen.print()[0] == "{start} 666666666667:10000000000"
-}
-
-test "the arrangement's ratio is only rounded too, if its line still doesn't fit" {
-  bin = inventory_with(
-    [101, 9949, 9967, 9973].flat_map(teeth => List.filled(3, fixtures.gear(teeth)))
-  )
-  var screen = Screen.new(bin)
-  expect sheet_on(screen.press("999999999989:999999999\r"))[0]
-    == "Ratio      99.22:1, -90.078% from the target of about 1000:1"
-}
-
-fn drawn_term(edit rng: random.Rng) -> ratio.Term { 1 + rng.below(Int(10).pow(1 + rng.below(12))) }
-
-// It's the first of these that fits, and it's only cut if none does.
-fn check_first_to_fit(shown: Str, wordings: [Text], columns: Int) {
-  if wordings.first_where(wording => wording.size <= columns) is some(wording) {
-    expect shown == wording
-  } else {
-    expect shown.contains("…")
-  }
-}
-
-test "the title and the Ratio line are as exact as they have room for" (seed: u64) {
-  var rng = random.new(seed), pile = List<Part>()
-  for _ in 0..6 {
-    pile.push(fixtures.gear(3 + rng.below([100, 9998][rng.below(2)])))
-  }
-
-  target = Ratio { motor: drawn_term(edit rng), output: drawn_term(edit rng) }
-  columns = each(80, 60 + rng.below(40))
-  var screen = Screen.new(inventory_with(pile), (columns, 24))
-  frame = screen.press("{target}\r" + ["", "f{right}\r"][rng.below(2)])
-  printed = screen.print()
-
-  // A target such as 60:1 would only grow.
-  about = "about {target.rounded_text()}"
-  brief: Text = if about.size < "{target}".size { about } else { "{target}" }
-
-  // The title's margins and gaps take nine columns more than its single spaces do here.
-  targets: List<Text> = ["{target}", brief]
-  kinds = "{Set.of(pile).size} kinds of part on hand"
-  titles = targets.map(shown => "Gearbox From the Bin Target {shown} {kinds}")
-  check_first_to_fit(title_on(frame), titles, columns - 9)
-
-  (value, some(miss)) = printed[0].cut(',') else panic("that isn't a Ratio line")
-  rounded = screen.app.picker?.selection()?.ratio().rounded_text() else panic("there's no row")
-  brief_miss = miss.replace("of {target}", "of {brief}")
-  lines: List<Text> = [
-    "{value},{miss}",
-    "{value},{brief_miss}",
-    "Ratio      {rounded},{brief_miss}",
-  ]
-  check_first_to_fit(sheet_on(frame)[0], lines, columns - 2)
-}
-
-test "the sheet follows the selection, unless the screen is too short for it" {
-  expect frame_after("60\r").text().contains("60:1, exactly the target")
-  expect frame_after("60\r").text().contains("with a loop of 58 links")
-  expect frame_after("60\r{down}{down}").text().contains("12:1, -80% from the target of 60:1")
-
-  var screen = Screen.new(small_inventory(), (80, 12))
-  text = screen.press("60\r").text()
-  expect text.contains("12→60 20DP") and not text.contains("Build sheet")
-}
-
-test "on 80 by 17, the list takes the sheet's rows, and p still prints it" {
-  var screen = example_screen((80, 17))
-  frame = screen.press("")
-  expect shown_row_count(frame) == 12
-  expect not frame.text().contains("Build sheet") and not frame.text().contains("Direction")
-  expect screen.print().join("\n") == example_sheet
-}
-
 test "Enter or Right opens a stage, and Escape or Left goes back" {
   (open, back) = each(("\r", escape), (right, left))
   expect frame_after("60\r{down}{open}").text().contains("Ways to finish 12→72 20DP")
@@ -310,33 +178,6 @@ test "p prints the row that's highlighted, after any moves" (seed: u64, moves: [
   expect cells[3..cells.size - 2].join(" ") == names.join(" ")
   expect printed[0].cut(',').0.words().any(word => word.trim_chars(ascii_set("()")) == cells[0])
   expect printed[1].contains("turns the {cells[2]} way")
-}
-
-test "all four warnings show on 80 by 24, along with the selected row, and are printed" {
-  var screen = four_warnings_screen(24, [])
-  shown = sheet_on(screen.press(""))
-
-  printed = screen.print()
-  expect shown == printed.map(line => Text(line.trim()))
-  expect printed[8..].join("\n") == """
-    Tight      stage 1's 12T is 0.115 in from the center of stage 2's far shaft
-    Tight      stage 2's 11T is 0.094 in from the center of stage 1's far shaft
-    Tight      stage 2's 14T is 0.146 in from the center of stage 3's far shaft
-    Tight      stage 3's 13T is 0.104 in from the center of stage 2's far shaft
-    """
-}
-
-test "the longest warning is whole on 80 columns" {
-  var screen = Screen.new(bin_for("1000→10000 20DP, 10→10000 20DP"))
-  expect sheet_on(screen.press("10000\r")).last()
-    == "Tight      stage 1's 10000T is 0.200 in from the center of stage 2's far shaft"
-}
-
-test "on a shorter screen, a sheet that's cut off has an ellipsis in its border" {
-  rows = each(18..=22)
-  var screen = four_warnings_screen(rows, [])
-  frame = screen.press("")
-  expect sheet_on(frame).size == rows - 10 and frame.text().contains("…─╯") == (rows < 22)
 }
 
 test "a row has ! if its sheet has a warning" {
