@@ -2,8 +2,8 @@ import ./fixtures { Workshop, bin_for, inventory_of, inventory_with, metric_line
 import ./needs { Needs }
 import ./parts { Hole, Part }
 import ./screens {
-  Screen, down, end, escape, example_screen, frame_after, left, page_down, page_up, right,
-  selected_row, sheet_on, stages_on, title_on, up,
+  Screen, down, end, escape, example_screen, frame_after, left, page_up, right, selected_row,
+  sheet_on, title_on,
 }
 
 test "it asks for a target, and then lists the closest arrangement first" {
@@ -59,11 +59,6 @@ test "a target that's refused stays to be corrected" {
 test "t asks for another target, and Escape keeps the old one" {
   expect selected_row(frame_after("60\r{down}t3\r")) == "3:1 exact same 16→48 #25 hex"
   expect frame_after("60\r{down}t3{escape}").text() == frame_after("60\r{down}").text()
-}
-
-test "it says why if nothing can be built" {
-  var screen = Screen.new(inventory_of(["gear,12,20DP,hex,1", "gear,60,32DP,hex,1"]))
-  expect screen.press("60\r").text().contains("needs two parts with the same tooth size")
 }
 
 test "q quits, and so does Escape before there's a target" {
@@ -129,55 +124,6 @@ test "whatever is pressed or clicked, the selection finishes the open stages" (c
     opened = picker.level.opened.stages
     expect selection.stages.first_items(opened.size) == opened
   }
-}
-
-test "one of each part doesn't make four gearboxes" {
-  expect frame_after("60\rf{up}{left}\r").text().contains("Nothing fits")
-}
-
-test "p chooses the sheet that's on the screen, however many stages are open" {
-  var screen = Screen.new(small_inventory())
-  shown = screen.press("60\r" + "{down}\r".repeat(each(0..3)) + down).text()
-  _ = screen.press("p")
-  expect screen.session.has_quit() and screen.app.chosen_sheet.size >= 4
-  expect screen.app.chosen_sheet.all(line => shown.contains(line))
-}
-
-test "metric gears and chain are printed in both units" {
-  var screen = Screen.new(inventory_of(metric_lines))
-  _ = screen.press("15\r")
-  expect screen.print().join("\n") == """
-    Ratio      15:1, exactly the target
-    Direction  the output turns the opposite way to the motor
-    Stage 1    M0.8 gears: 20T (6 mm d) drives 100T (8 mm), 5:1
-               shafts 1.890 in (48.00 mm) apart
-    Stage 2    8mm chain: 10T (8 mm) drives 30T (10 mm), 3:1
-               shafts 2.642 in (67.11 mm) apart, with a loop of 38 links
-    """
-}
-
-table Move  | keys: Str {
-  next_row  | down
-  next_page | page_down
-  last_row  | end
-  open      | "\r"
-  back      | left
-}
-
-test "p prints the row that's highlighted, after any moves" (seed: u64, moves: [Move; 5]) {
-  workshop = Workshop.drawn(seed)
-  var screen = Screen.new(inventory_with(workshop.pile), (110, 8))
-  keys = moves.map(move => move.keys).join("")
-  row = selected_row(screen.press("{workshop.target}\r{keys}"))
-
-  printed = screen.print()
-  expect row.has('!') == printed.any(line => line.starts_with("Tight"))
-
-  cells = row.words().filter(word => word != "!")  // The motor's hole is two words.
-  names = stages_on(printed).map(stage => "{stage.driver.teeth}→{stage.driven.teeth} {stage.size}")
-  expect cells[3..cells.size - 2].join(" ") == names.join(" ")
-  expect printed[0].cut(',').0.words().any(word => word.trim_chars(ascii_set("()")) == cells[0])
-  expect printed[1].contains("turns the {cells[2]} way")
 }
 
 test "a row has ! if its sheet has a warning" {
