@@ -148,7 +148,7 @@ pub fn Workshop.drawn(seed: u64) -> Workshop {
   Workshop { pile, target: Ratio { motor: 1 + rng.below(largest_term), output: 1 + rng.below(12) } }
 }
 
-// Each need is set about half of the time.
+// Gearboxes stays at 1, and each of the other needs is set about half of the time.
 pub fn Workshop.drawn_needs(self, edit rng: random.Rng) -> Needs {
   var drawn = Needs { allows_tight_parts: rng.below(2) == 0 }
   if rng.below(2) == 0 { drawn.motor_hole = rng.choice(@pile)?.hole }

@@ -4,8 +4,9 @@ fn gears_then_chain() -> Arrangement {
   arrangement_of([gear(12, "keyed"), gear(60), sprocket(16), sprocket(48, "round")])
 }
 
+// Gearboxes isn't here, since it's the Catalog that goes by it.
 test "an arrangement has to meet every need" {
-  all_five = Needs {
+  strict = Needs {
     motor_hole: Hole("keyed"),
     output_hole: Hole("round"),
     turns: :opposite,
@@ -13,13 +14,13 @@ test "an arrangement has to meet every need" {
     most_stages: 2,
   }
 
-  expect Needs {}.are_met_by(gears_then_chain()) and all_five.are_met_by(gears_then_chain())
+  expect Needs {}.are_met_by(gears_then_chain()) and strict.are_met_by(gears_then_chain())
 
   unmet = each(
-    Needs { ..all_five, motor_hole: Hole("hex") },
-    Needs { ..all_five, output_hole: Hole("hex") },
-    Needs { ..all_five, turns: :same },
-    Needs { ..all_five, most_stages: 1 },
+    Needs { ..strict, motor_hole: Hole("hex") },
+    Needs { ..strict, output_hole: Hole("hex") },
+    Needs { ..strict, turns: :same },
+    Needs { ..strict, most_stages: 1 },
   )
   expect not unmet.are_met_by(gears_then_chain())
 }

@@ -58,7 +58,7 @@ test "on a shorter screen, a sheet that's cut off has an ellipsis in its border"
   expect sheet_on(frame).size == rows - 10 and frame.text().contains("…─╯") == (rows < 22)
 }
 
-test "on 80 by 24, all five needs show with five rows and the whole sheet, at every level" {
+test "on 80 by 24, two rows of needs show with five rows and the whole sheet, at every level" {
   (hole, shown) = each(
     ("1/2 hex", "1/2 hex"),
     ("1/2 in thunderhex with set screw", "1/2 in thunderh…"),
@@ -119,7 +119,7 @@ const other_needs: [Str] = [
   "Most stages 2",
 ]
 
-test "on 80 by 24, Gearboxes shows after all five needs, with five rows and the whole sheet" {
+test "on 80 by 24, Gearboxes shows after the other needs, with five rows and the whole sheet" {
   var screen = drivetrain_screen("15", other_needs + ["Gearboxes 2"])
   expect needs_on(screen.press("")) == [
     "Motor hole: 8 mm keyed   Output hole: 1/2 hex   Turns: opposite",
@@ -141,7 +141,7 @@ test "on 80 by 18, a need leaves the sheet and three rows" {
   expect frame.text().contains("Ratio      60:1, exactly the target")
 }
 
-test "on 18 or 19 rows, five needs leave a sheet of two stages and three rows" {
+test "on 18 or 19 rows, two rows of needs leave a sheet of two stages and three rows" {
   var screen = example_screen((80, each(18, 19)))
   frame = screen.ask_for(["Motor hole 8 mm keyed"] + other_needs)
   expect needs_on(frame) == [

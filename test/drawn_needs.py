@@ -18,10 +18,10 @@ limit = 8 * plain_seconds(many) + 1  # The extra second is for noise in timing s
 for seed in range(cases):
     rng = random.Random(seed)
     size, count = rng.choice(sizes), rng.randint(1, 2)
-    inventory = parts(size, count, many)
+    strays = []
     for _ in range(rng.randrange(4)):
         teeth = rng.sample(range(10, rng.choice([30, 110])), rng.choice([1, 1, 2, 4]))
-        inventory += parts(rng.choice(sizes + [size]), rng.randint(1, 2), teeth, rng.choice(holes))
+        strays += parts(rng.choice(sizes + [size]), rng.randint(1, 2), teeth, rng.choice(holes))
 
     target = f"{10 ** rng.uniform(-1.5, 3.3):.3f}"
     wanted = dict(
@@ -31,5 +31,5 @@ for seed in range(cases):
         tight=rng.choice([0, 1, 1]),
         gearboxes=rng.randrange(count),
     )
-    print(f"seed {seed}: {target} with {wanted}, from {size} and {inventory[100:]}", flush=True)
-    pick(inventory, [("slower", f"{target}\r{needs(**wanted)}\r\rq")], limit)
+    print(f"seed {seed}: {target} with {wanted}, from {size} and {strays}", flush=True)
+    pick(parts(size, count, many) + strays, [("slower", f"{target}\r{needs(**wanted)}\r\rq")], limit)

@@ -2,7 +2,7 @@
 """Picks from 100 gears that all mesh and share a hole, with the sheet redirected to a file."""
 from fractions import Fraction
 
-from terminal import down, left, parts, pick, right, teeth_on, up
+from terminal import needs, parts, pick, teeth_on
 
 # These are primes, so very few arrangements hit the target. Open two stages, and print.
 target = Fraction(97 * 101 * 103, 19 * 29 * 31)
@@ -14,17 +14,17 @@ assert sorted(teeth[0::2]) == [19, 29, 31] and sorted(teeth[1::2]) == [97, 101, 
 
 # Turns same, and Tight parts none.
 two_each = parts("20DP", 2)
-sheet = pick(two_each, [("slower", f"60\rf{down}{down}{right}{down}{right}\r"), ("9,990 first", "p")])
+sheet = pick(two_each, [("slower", "60\r" + needs(turns=1, tight=1)), ("9,990 first", "p")])
 assert sheet.startswith("Ratio      60:1, exactly the target\n"), sheet
 assert teeth_on(sheet) == [10, 75, 10, 80] and "Tight" not in sheet, sheet
 
 # Both holes, Turns opposite and Tight parts none, which takes a search of all three stages.
-sheet = pick(two_each, [("slower", f"60\rf{right}{down}{right}{down}{left}{down}{right}\rp")])
+sheet = pick(two_each, [("slower", "60\r" + needs(motor=1, output=1, turns=2, tight=1) + "p")])
 assert sheet.startswith("Ratio      60:1, exactly the target\n"), sheet
 assert len(teeth_on(sheet)) == 6 and "Tight" not in sheet, sheet
 
 # Seven of each gear leave one for each of four gearboxes.
-sheet = pick(parts("20DP", 7), [("slower", f"1000\rf{up}{left}\rp")])
+sheet = pick(parts("20DP", 7), [("slower", "1000\r" + needs(gearboxes=3) + "p")])
 built, fetched = sheet.split("\n\nParts for 4 gearboxes\n")
 teeth = teeth_on(built.partition("Tight")[0])
 assert len(set(teeth)) == 6, sheet

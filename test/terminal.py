@@ -10,7 +10,7 @@ import struct
 import subprocess
 import termios
 
-up, down, right, left = "\x1b[A", "\x1b[B", "\x1b[C", "\x1b[D"
+down, right = "\x1b[B", "\x1b[C"
 
 
 def parts(size, count, teeth=range(10, 110), hole="1/2 hex"):
