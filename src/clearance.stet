@@ -6,8 +6,8 @@ part outline, proofs/outline
 
 import big { Integer }
 import ./arrangement { Arrangement, Stage }
+import ./chain_loop
 import ./parts { Part, Teeth, Thousandths, ToothSize }
-import ./spacing
 
 // About what a half-inch hex shaft needs, in inches.
 const min_room: Thousandths = 0.3
@@ -130,7 +130,7 @@ fn shaft_spacing(driver: Part, driven: Part) -> Fraction {
 
   length = match driver.tooth_size.kind() {
     :gear => half(driver.teeth + driven.teeth)
-    :sprocket => to_twelve_places(spacing.pitches_apart(driver.teeth, driven.teeth))
+    :sprocket => to_twelve_places(chain_loop.shortest(driver.teeth, driven.teeth).shaft_spacing)
   }
 
   in_inches(length, driver.tooth_size)
@@ -143,7 +143,7 @@ fn outside_radius(part: Part) -> Fraction {
 
   length = match part.tooth_size.kind() {
     :gear => half(part.teeth + 2)
-    :sprocket => to_twelve_places(spacing.outside_diameter(F64(part.teeth)) / 2.0)
+    :sprocket => to_twelve_places(chain_loop.outside_diameter(F64(part.teeth)) / 2.0)
   }
 
   in_inches(length, part.tooth_size)
@@ -163,7 +163,7 @@ fn in_inches(length: Fraction, size: ToothSize) -> Fraction {
   (times, per) = match size {
     :diametral_pitch(pitch) => (1000, pitch.units)
     :metric_module(mm) | :metric_chain(mm) => (mm.units, 25_400)
-    :numbered_chain(chain) => (chain.number / 10, 8)  // Its first digit counts eighths.
+    :numbered_chain(chain) => (chain.pitch_eighths, 8)
   }
 
   Fraction { numerator: length.numerator * times, denominator: length.denominator * per }

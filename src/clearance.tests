@@ -1,6 +1,7 @@
 import random
 import ./fixtures { arrangement_of, gear, sprocket, stage_of }
 import ./parts { Chain, Measure }
+import ./spacing
 
 fn part_of(teeth: Teeth, tooth_size: ToothSize) -> Part { Part { ..gear(teeth), tooth_size } }
 
@@ -64,7 +65,7 @@ fn modeled_room(part: Part, other: Stage) -> F64 {
   diameter = match part.tooth_size {
     :diametral_pitch(pitch) => (teeth + 2.0) / F64(pitch)
     :metric_module(mm) => (teeth + 2.0) * F64(mm) / 25.4
-    :numbered_chain(chain) => chain.pitch_inches * pitches
+    :numbered_chain(chain) => chain.pitch_inches() * pitches
     :metric_chain(mm) => F64(mm) / 25.4 * pitches
   }
 

@@ -9,16 +9,19 @@ pub type Measure = Thousandths where it > 0
 
 pub type Kind = gear | sprocket
 
-// The standard roller chains. #40 and #41 have one pitch, but their widths differ.
-pub table Chain | number: Int | pitch_inches: F64 {
-  number_25     | 25          | 0.25
-  number_35     | 35          | 0.375
-  number_40     | 40          | 0.5
-  number_41     | 41          | 0.5
-  number_50     | 50          | 0.625
-  number_60     | 60          | 0.75
-  number_80     | 80          | 1.0
+// The standard roller chains, with their pitches in eighths of an inch. #40 and #41 have one pitch,
+// but their widths differ.
+pub table Chain | number: Int | pitch_eighths: Int {
+  number_25     | 25          | 2
+  number_35     | 35          | 3
+  number_40     | 40          | 4
+  number_41     | 41          | 4
+  number_50     | 50          | 5
+  number_60     | 60          | 6
+  number_80     | 80          | 8
 }
+
+pub fn Chain.pitch_inches(self) -> F64 { F64(@pitch_eighths) / 8.0 }
 
 // Gears and sprockets have no case in common, so two parts with one tooth size are of one kind.
 pub type ToothSize =

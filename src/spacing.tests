@@ -1,3 +1,4 @@
+import math { pi }
 import ./fixtures { gear, stage_of }
 import ./parts { Part, Teeth, ToothSize }
 
@@ -25,7 +26,7 @@ test "a short chain reaches around sprockets of very different sizes" {
 
 test "a chain's number begins with its pitch in eighths of an inch" {
   chain = each(parts.Chain.all)
-  expect chain.pitch_inches == F64(chain.number / 10) / 8.0
+  expect chain.pitch_inches() == F64(chain.number / 10) / 8.0
 }
 
 // Two sprockets with their shafts some pitches apart.
@@ -132,7 +133,7 @@ test "every size of chain has the same loop, scaled by its pitch" (
   numbered = spacing_of(:numbered_chain(chain), driver, driven)
   metric = spacing_of(:metric_chain(pitch), driver, driven)
   expect numbered.links == unit.links
-    and is_about(numbered.inches, unit.inches * chain.pitch_inches)
+    and is_about(numbered.inches, unit.inches * chain.pitch_inches())
   expect metric.links == unit.links and is_about(metric.mm(), unit.inches * F64(pitch))
 }
 
