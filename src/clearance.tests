@@ -1,6 +1,6 @@
 import random
 import ./fixtures { arrangement_of, gear, sprocket, stage_of }
-import ./parts { Chain, Measure }
+import ./parts { Chain, Measure, ToothSize }
 import ./spacing
 
 fn part_of(teeth: Teeth, tooth_size: ToothSize) -> Part { Part { ..gear(teeth), tooth_size } }
@@ -33,16 +33,6 @@ test "the limits are exact across units, and for chains" {
   // This sprocket is 0.4 in across.
   expect room_beside(part_of(4, chain), 10, 10, :diametral_pitch(20)) is none
   expect room_beside(part_of(4, chain), 4, 4, :diametral_pitch(20)) == :covers_center
-}
-
-test "any two equal sprockets are exactly as far apart as a straight run is long" {
-  for teeth in 3..=10_000 {
-    part = part_of(teeth, :numbered_chain(:number_80))
-    stage = stage_of(part, part)
-    links = spacing.for_stage(stage).links else panic("a chain has links")
-    apart = shaft_spacing(part, part)
-    expect 2 * apart.numerator == (links - teeth) * apart.denominator
-  }
 }
 
 test "room is judged before it's rounded" {

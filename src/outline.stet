@@ -1,5 +1,6 @@
-// A stage's lengths, in a form that the search can compare millions of times. They're whole numbers
-// of a unit so small that two different Fractions never round to the same number.
+// A stage's Fractions from src/lengths.stet, in a form that the search can compare millions of
+// times. They're whole numbers of a unit so small that two different Fractions never round to the
+// same one.
 part of clearance
 
 // The thousandths of an inch settle nearly every comparison, and are much quicker to read.

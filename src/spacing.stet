@@ -1,4 +1,5 @@
-// How far apart a stage's two shafts go, from center to center.
+// How far apart a stage's two shafts go, from center to center, as the sheet prints it. These
+// floats decide nothing, and src/lengths.stet says how they relate to the exact lengths that do.
 import ./arrangement { Stage }
 import ./chain_loop
 
