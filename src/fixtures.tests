@@ -2,13 +2,14 @@
 import random
 import ./arrangement { Arrangement, Direction, Stage }
 import ./inventory { Inventory }
+import ./inventory_file
 import ./needs { Needs }
 import ./parts { Hole, Part, Teeth, ToothSize }
 import ./ratio { Ratio }
 
 pub const heading = "kind,teeth,size,hole,count\n"
 
-pub fn inventory_of(lines: [Str]) -> Inventory { inventory.parse(heading + lines.join("\n")) }
+pub fn inventory_of(lines: [Str]) -> Inventory { inventory_file.parse(heading + lines.join("\n")) }
 
 // More of its lines have a comma than a semicolon.
 pub const file_with_notes = """
@@ -59,7 +60,7 @@ pub fn bin_for(row: Str, copies: Int = 1) -> Inventory {
     file.add("{kind},{driven},{size},{holes[index + 1]},{copies}\n")
   }
 
-  inventory.parse(file)
+  inventory_file.parse(file)
 }
 
 // Exactly 60:1 takes all six parts.
@@ -76,7 +77,7 @@ pub fn small_inventory() -> Inventory {
 
 pub const example_file: [u8] = embed "../examples/bin.csv"
 
-pub fn example_inventory() -> Inventory { inventory.parse(example_file) }
+pub fn example_inventory() -> Inventory { inventory_file.parse(example_file) }
 
 // What's printed for the example's top row, for 60. README.md shows it.
 pub const example_sheet = """

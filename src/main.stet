@@ -7,7 +7,7 @@ import screen_io { ScreenIo }
 import terminal
 import extra/term_ui as ui
 import ./app { App }
-import ./inventory
+import ./inventory_file
 import ./view
 
 // Lists the gear and chain reductions that can be built from the parts on hand.
@@ -43,7 +43,7 @@ fn run_on_screen(edit app: App) -> ui.Ending {
 
 fn main() -> u8 {
   options = cli.read<Options>("gearbox") catch e { return cli.report(e) }
-  on_hand = inventory.parse(io.read(options.inventory.path())) catch e {
+  on_hand = inventory_file.parse(io.read(options.inventory.path())) catch e {
     return io.report(1, "gearbox: can't read the inventory: {e}")
   }
 

@@ -1,10 +1,10 @@
 // What a finished gearbox has to fit.
 import ./arrangement { Arrangement, Direction, Stage, max_stages, turns_with_motor }
 import ./clearance { has_no_tight_part, leave_room }
+import ./inventory { GearboxCount }
 import ./parts { Hole, Kind }
 
 pub type StageCount = Int where 1 <= it <= max_stages
-pub type GearboxCount = Int where 1 <= it <= 4
 
 // Each default asks for nothing.
 pub data Needs {

@@ -1,6 +1,6 @@
 // What to fetch from the bin for several gearboxes that are all alike.
 import ./arrangement { Arrangement, count_uses, times_used }
-import ./needs { GearboxCount }
+import ./inventory { GearboxCount }
 import ./parts { Part }
 
 // What's printed below the sheet.

@@ -5,7 +5,7 @@ import ./fixtures {
   Workshop, bin_for, example_inventory, example_sheet, inventory_of, inventory_with, parts_for_15,
   sheet_for_15, small_inventory,
 }
-import ./inventory
+import ./inventory_file
 import ./needs { Need }
 import ./parts { Hole, Part }
 import ./screens {
@@ -69,7 +69,7 @@ test "on 80 by 24, two rows of needs show with five rows and the whole sheet, at
     file.add("gear,{teeth},20DP,{hole},1\nsprocket,{teeth - 18},#25,{hole},1\n")
   }
 
-  var screen = Screen.new(inventory.parse(file))
+  var screen = Screen.new(inventory_file.parse(file))
   first = screen.press("1.2\rf{right}{down}{right}{down}{left}{down}{right}{down}{right}\r")
   second = screen.press("\r")
   for frame in [first, second, screen.press("\r")] {
@@ -102,7 +102,7 @@ test "with needs set on a shorter screen, a sheet that's cut off ends in an elli
 test "if Gearboxes takes a second row, four warnings still show, along with five rows" {
   hole = "1/2 thunderhex"
   gears = [10, 11, 13].map(teeth => "gear,{teeth},48DP,{hole},6\n")
-  var screen = Screen.new(inventory.parse(fixtures.heading + gears.join("")))
+  var screen = Screen.new(inventory_file.parse(fixtures.heading + gears.join("")))
   _ = screen.press("2.197\r")
   frame = screen.ask_for(["Motor hole 1/2", "Output hole 1/2", "Turns opposite", "Gearboxes 2"])
   expect needs_on(frame)
