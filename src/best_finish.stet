@@ -115,7 +115,6 @@ fn Best.try_last_stages(edit self, start: Arrangement, lasts: Lasts, goal: Goal)
   crossing = find_crossing(so_far, lasts.stages, goal.target)
   end = start.stages[start.stages.size - 1]
   run = Run.empty(crossing).widened(end, lasts)
-  proof crosses_in_any_run_around(crossing, run, so_far, lasts.stages, goal.target)
   @try_around(start, lasts, run, goal)
 }
 

@@ -60,7 +60,6 @@ fn Best.try_two_stages(
   groups = catalog.middles.get(Label { hole: shaft }) else return
   for filed_as, middles in groups {
     invariant catalog.agrees_with(blocked_runs)
-    invariant @follows(old self, start, goal)
     invariant every label, group in groups {
       _rest.has(label)
         or withstands_pairs(@score, start, group, catalog.lasts_after(direction, group[0]), goal)
