@@ -105,12 +105,17 @@ test "nothing is listed or printed that we only have the parts to build once" {
   _ = screen.ask_for(["Gearboxes 2"])
   expect not screen.rows().any(row => row.contains("→60"))
 
-  ending = """
+  // README.md shows this.
+  expect screen.print().join("\n") == """
+    Ratio      3:1, -95% from the target of 60:1
+    Direction  the output turns the opposite way to the motor
+    Stage 1    20DP gears: 12T (8 mm keyed) drives 36T (1/2 hex), 3:1
+               shafts 1.200 in (30.48 mm) apart
+
     Parts for 2 gearboxes
     2 x 12T 20DP gear (8 mm keyed)
     2 x 36T 20DP gear (1/2 hex)
     """
-  expect screen.print().join("\n").ends_with(ending)
 }
 
 test "Gearboxes stays when the target changes, and shows at every level" {
