@@ -3,7 +3,7 @@
 This program is for a robotics team that needs a gear reduction and has no time to order parts. You give it the gears and sprockets that you own, and say how much slower than the motor the output should turn. It lists the gearboxes of up to three stages that you can build, closest to that target first, and prints a build sheet for the one that you pick.
 
 ## Picking a gearbox
-Build the program, and run it in a terminal on the example inventory. A screen of 80 columns by 24 rows has room for everything.
+Build the program, and run it in a terminal on the example inventory. A screen of 80 columns by 24 rows is enough.
 
     stet build
     tmp/main examples/bin.csv
@@ -52,7 +52,7 @@ Other columns are ignored, but no two may have the same name, and each row needs
 
 **Spell each hole one way.** `1/2 hex`, `1/2 in hex` and `½ hex` are three holes, so their parts never share a shaft, and nothing warns you of the arrangements that you miss. `ditto` and `?` are holes too, so two parts that both say `ditto` may be put on one shaft, whatever their holes really are. The form that `f` opens shows every spelling in use, so look there for strays.
 
-**Check the number of kinds at the top of the screen.** A stray quote (`"`) at the start of a cell joins its line to those below, as far as the next quote. The program refuses what looks like that, but it can miss one, and lose a part, as it does if the second line is short of cells.
+**Check the number of kinds at the top of the screen.** A stray quote (`"`) at the start of a cell joins its line to those below, as far as the next quote. The program refuses what looks like that, but it can miss one, and lose a part, which may happen if the second line is short of cells.
 
 ## What it has to fit
 Once there's a target, `f` opens a form with six needs. Each starts at its first choice, which asks for nothing.
